@@ -1,0 +1,41 @@
+// The measurements that a calibration starts from.
+
+import extra/space { Pose }
+
+// What was measured while the arm stood still.
+pub data Station {
+  // The flange's pose in the robot's base frame, from the controller.
+  flange: Pose<F64>,
+  // The target board's pose in the camera's frame, as a board detector reports it.
+  board: Pose<F64>,
+}
+
+// One move of the arm, measured twice. Each pose is where that part ended up, in the frame that it
+// had before the move. Both use the same unit of length.
+pub data MotionPair { flange: Pose<F64>, camera: Pose<F64> }
+
+// Returns the move from one station to another. The board has to be in the same place for both.
+pub fn MotionPair.between(from: Station, to: Station) -> MotionPair {
+  MotionPair {
+    flange: normalized_if_valid(from.flange).inverse().times(normalized_if_valid(to.flange)),
+    camera: normalized_if_valid(from.board).times(normalized_if_valid(to.board).inverse()),
+  }
+}
+
+// Returns the pair with unit quaternions, or none if either motion is invalid.
+pub fn MotionPair.normalized(self) -> MotionPair? {
+  MotionPair { flange: try normalized(@flange), camera: try normalized(@camera) }
+}
+
+// Controllers print quaternions to a few digits, so their length is seldom exactly 1. Returns none
+// if a number isn't finite, or the quaternion can't be scaled to that length.
+pub fn normalized(pose: Pose<F64>) -> Pose<F64>? {
+  if not pose.at.is_finite() { return none }
+  Pose { turn: try pose.turn.normalize(), at: pose.at }
+}
+
+// An invalid pose makes an invalid motion, which is later set aside with its reason.
+fn normalized_if_valid(pose: Pose<F64>) -> Pose<F64> { normalized(pose) else pose }
+
+// Returns how far a normalized pose turns, from 0 to pi.
+pub fn turn_angle(pose: Pose<F64>) -> F64 { pose.turn.to_rotation_vector().length() }

@@ -1,0 +1,41 @@
+import random
+import vectors { vec3 }
+import extra/space { Quat }
+import /tests/rig { is_close, observe, random_pose, turn, with_scaled_quaternion, z_axis }
+
+test "two stations give the motions of the flange and of the camera on it" (seed: u32) {
+  var rng = random.new(seed)
+  mount = random_pose(edit rng)
+  board = random_pose(edit rng)
+  start = random_pose(edit rng)
+  move = random_pose(edit rng)
+  stations = [start, start.times(move)].map(flange => Station {
+    flange: with_scaled_quaternion(flange, 1.01),
+    board: with_scaled_quaternion(flange.times(mount).inverse().times(board), -0.99),
+  })
+
+  pair = MotionPair.between(stations[0], stations[1])
+  expect is_close(pair.flange, move)
+  expect is_close(pair.camera, observe(mount, move).camera)
+}
+
+test "an invalid pose makes an invalid motion at either end of a move" {
+  good = turn(z_axis, 30.0)
+  bad = each(
+    with_scaled_quaternion(good, 0.0),
+    Pose { ..good, turn: Quat { parts: [F64.nan(), 0.0, 0.0, 1.0] } },
+    Pose { ..good, turn: Quat { parts: [F64.infinity(), 0.0, 0.0, 1.0] } },
+    Pose { ..good, at: vec3(0.0, F64.infinity(), 0.0) },
+  )
+
+  sound = Station { flange: good, board: good }
+  broken = each(Station { ..sound, flange: bad }, Station { ..sound, board: bad })
+  expect normalized(bad) is none
+  expect MotionPair.between(sound, broken).normalized() is none
+  expect MotionPair.between(broken, sound).normalized() is none
+}
+
+test "a turn is measured the shorter way around" {
+  (degrees, expected) = each((0.0, 0.0), (1e-6, 1e-6), (-40.0, 40.0), (180.0, 180.0), (358.0, 2.0))
+  expect turn_angle(turn(z_axis, degrees)).to_degrees().is_near(expected, 1e-12)
+}

@@ -1,0 +1,41 @@
+// A simulated robot and camera, which the other tests share.
+
+import random { Rng }
+import vectors { Vec3, vec3 }
+import extra/space { Pose, Quat }
+import /src/motion { MotionPair }
+
+pub const x_axis: Vec3<F64> = vec3(1.0, 0.0, 0.0)
+pub const y_axis: Vec3<F64> = vec3(0.0, 1.0, 0.0)
+pub const z_axis: Vec3<F64> = vec3(0.0, 0.0, 1.0)
+
+pub fn turn(axis: Vec3<F64>, degrees: F64) -> Pose<F64> {
+  rotation = Quat.from_axis_angle(axis, degrees.to_radians()) else panic("the axis is zero")
+  Pose { turn: rotation, at: Vec3.zero() }
+}
+
+pub fn random_vector(edit rng: Rng) -> Vec3<F64> { vec3(rng.normal(), rng.normal(), rng.normal()) }
+
+// Any rotation, with an offset of some 0.2 along each axis.
+pub fn random_pose(edit rng: Rng) -> Pose<F64> {
+  rotation = turn(random_vector(edit rng), 360.0 * rng.float()).turn
+  Pose { turn: rotation, at: random_vector(edit rng) * 0.2 }
+}
+
+// What a camera on this mount measures when the flange makes this move.
+pub fn observe(mount: Pose<F64>, flange: Pose<F64>) -> MotionPair {
+  MotionPair { flange, camera: mount.inverse().times(flange).times(mount) }
+}
+
+pub fn with_scaled_quaternion(pose: Pose<F64>, factor: F64) -> Pose<F64> {
+  [x, y, z, w] = pose.turn.parts
+  Pose { ..pose, turn: Quat { parts: [x * factor, y * factor, z * factor, w * factor] } }
+}
+
+pub fn angle_apart(a: Quat<F64>, b: Quat<F64>) -> F64 {
+  a.inverse().times(b).to_rotation_vector().length()
+}
+
+pub fn is_close(a: Pose<F64>, b: Pose<F64>, tolerance: F64 = 1e-9) -> Bool {
+  angle_apart(a.turn, b.turn) <= tolerance and (a.at - b.at).length() <= tolerance
+}
