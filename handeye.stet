@@ -3,6 +3,9 @@
 pub module
 
 import ./src/motion
+import ./src/screening
 
 pub type Station = motion.Station
 pub type MotionPair = motion.MotionPair
+pub type Reason = screening.Reason
+pub type Rejection = screening.Rejection
