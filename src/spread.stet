@@ -1,0 +1,47 @@
+// Decides whether the pairs turn about enough different axes. Turns about one axis can't show how
+// the camera is rotated about that axis, or how far along it the camera sits.
+
+import vectors { Vec3 }
+import extra/space { Pose }
+import ./motion { MotionPair }
+
+// The unit axes that a pair's flange and camera turn about.
+pub data Axes { flange: Vec3<F64>, camera: Vec3<F64> }
+
+// Returns whether two of these normalized pairs have axes more than `separation` apart, which is
+// less than a right angle. It only has to compare every two pairs when the answer is no.
+pub fn has_separate_axes(pairs: [MotionPair], separation: F64) -> Bool {
+  claim result == any later in 0..pairs.size { is_new_axis(pairs, later, separation) }
+
+  sine = separation.sin()
+  axes = pairs.map(axes_of)
+  for later, each in axes {
+    invariant every earlier in 0..later { not is_new_axis(pairs, earlier, separation) }
+
+    is_new = axes[..later].any(earlier => are_apart(earlier, each, sine))
+    prove is_new == is_new_axis(pairs, later, separation)
+    if is_new { return true }
+  }
+
+  false
+}
+
+// The pair at `later` turns about an axis that's apart from an earlier pair's.
+pub spec fn is_new_axis(pairs: [MotionPair], later: Int, separation: F64) -> Bool {
+  0 <= later < pairs.size and any earlier in 0..later {
+    are_apart(axes_of(pairs[earlier]), axes_of(pairs[later]), separation.sin())
+  }
+}
+
+pub fn axes_of(pair: MotionPair) -> Axes {
+  Axes { flange: axis_of(pair.flange), camera: axis_of(pair.camera) }
+}
+
+// A pose that doesn't turn gets the zero vector, which is apart from nothing.
+fn axis_of(pose: Pose<F64>) -> Vec3<F64> { pose.turn.to_rotation_vector().normalize_or_zero() }
+
+// An axis is a line, so turning back the other way isn't a new one. The length of a cross product
+// is the sine of the angle between the lines, whichever way they point.
+pub fn are_apart(a: Axes, b: Axes, sine: F64) -> Bool {
+  a.flange.cross(b.flange).length() > sine and a.camera.cross(b.camera).length() > sine
+}
