@@ -39,3 +39,16 @@ pub fn angle_apart(a: Quat<F64>, b: Quat<F64>) -> F64 {
 pub fn is_close(a: Pose<F64>, b: Pose<F64>, tolerance: F64 = 1e-9) -> Bool {
   angle_apart(a.turn, b.turn) <= tolerance and (a.at - b.at).length() <= tolerance
 }
+
+// Exact measurements of moves that turn from 10° to 140°. The first two have perpendicular axes.
+pub fn random_pairs(edit rng: Rng, mount: Pose<F64>, count: Int) -> List<MotionPair> {
+  frame = random_pose(edit rng).turn
+  var pairs = List<MotionPair>()
+  for i in 0..count {
+    axis = frame.rotate([x_axis, y_axis].get(i) else random_vector(edit rng))
+    move = Pose { ..turn(axis, 10.0 + 130.0 * rng.float()), at: random_vector(edit rng) * 0.2 }
+    pairs.push(observe(mount, move))
+  }
+
+  pairs
+}
