@@ -1,12 +1,13 @@
 // The two pieces of linear algebra that the solver needs, for small dense matrices.
 
-// A pivot below this share of its diagonal entry is mostly rounding error.
-const least_pivot = 1e-13
+// A pivot below this share of the matrix's trace leaves few digits that aren't rounding error.
+const least_pivot = 1e-12
 
 // Each of Jacobi's sweeps about doubles the correct digits, so a 4 by 4 matrix needs five or six.
 const jacobi_sweeps = 12
 
-// A linear least-squares problem in n unknowns, kept as its normal equations.
+// A linear least-squares problem in n unknowns, kept as its normal equations. The unknowns have to
+// be in comparable units, since one that counts for almost nothing is taken to be undetermined.
 pub type LeastSquares<n> { matrix: [[F64; n]; n], right_side: [F64; n] }
 
 pub fn LeastSquares.new() -> LeastSquares<n> {
@@ -24,9 +25,12 @@ pub fn LeastSquares.add(edit self, coefficients: [F64; n], total: F64) {
 // Returns none if the equations don't determine every unknown, or if they overflow. The matrix is
 // positive semidefinite, so elimination is stable without swapping rows.
 pub fn LeastSquares.solve(self) -> [F64; n]? {
+  var trace = 0.0
+  for i in 0..n { trace += @matrix[i][i] }
+
   var matrix = copy @matrix, unknowns = copy @right_side
   for i in 0..n {
-    if not (matrix[i][i] > least_pivot * @matrix[i][i]) { return none }
+    if not (matrix[i][i] > least_pivot * trace) { return none }
     for below in i + 1..n {
       factor = matrix[below][i] / matrix[i][i]
       for j in i..n { matrix[below][j] -= factor * matrix[i][j] }

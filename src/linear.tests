@@ -8,15 +8,23 @@ test "a line is fitted through points that aren't on one" {
   expect slope.is_near(2.5, 1e-14) and intercept.is_near(0.5, 1e-14)
 }
 
-test "consistent equations are solved, whatever the units of the unknowns" (seed: u32) {
+test "consistent equations are solved, at any scale" (seed: u32) {
+  scale = each(1e-9, 1.0, 1e9)
   var rng = random.new(seed), problem = LeastSquares<3>.new()
   for _ in 0..10 {
-    row = [rng.normal() * 1e9, rng.normal(), rng.normal() * 1e-9]
-    problem.add(row, row[0] * 2e-9 - row[1] * 3.0 + row[2] * 4e9)
+    row = [rng.normal() * scale, rng.normal() * scale, rng.normal() * scale]
+    problem.add(row, row[0] * 2.0 - row[1] * 3.0 + row[2] * 4.0)
   }
 
   [a, b, c] = problem.solve() else panic("ten equations determine three unknowns")
-  expect a.is_near(2e-9, 1e-20) and b.is_near(-3.0, 1e-11) and c.is_near(4e9, 1e-2)
+  expect a.is_near(2.0, 1e-11) and b.is_near(-3.0, 1e-11) and c.is_near(4.0, 1e-11)
+}
+
+test "an unknown that counts for almost nothing isn't solved" {
+  var problem = LeastSquares<2>.new()
+  problem.add([1.0, 0.0], 1.0)
+  problem.add([0.0, 1e-9], 1e-9)
+  expect problem.solve() is none
 }
 
 test "equations that leave an unknown free, or overflow, have no solution" {
