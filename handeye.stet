@@ -1,11 +1,102 @@
 // Solves a camera's mounting rotation and offset on a robot flange from paired motions.
+//
+//     calibration = handeye.solve(pairs)
+//     camera_in_base = calibration.camera_pose(flange_in_base)
+//
+// Angles are in radians. Lengths are in any one unit.
 
 pub module
 
+import math { pi }
+import vectors { Vec3 }
+import extra/space { Pose, Quat }
 import ./src/motion
-import ./src/screening
+import ./src/offset { solve_offset }
+import ./src/residual { residual_of }
+import ./src/rotation { solve_rotation }
+import ./src/screening { is_usable, keeps_the_usable, lists_each_once, screen }
+import ./src/spread { has_separate_axes }
+import ./src/unit { is_unit, renormalized }
 
 pub type Station = motion.Station
 pub type MotionPair = motion.MotionPair
 pub type Reason = screening.Reason
 pub type Rejection = screening.Rejection
+pub type Residual = residual.Residual
+
+// The squares of a returned rotation's four parts add up to 1, to within this.
+pub const unit_tolerance = unit.unit_tolerance
+
+// No rotation turns by more than a half turn.
+pub type TurnAngle = F64 where 0.0 < it <= pi
+
+// No two lines are more than a right angle apart.
+pub type AxisAngle = F64 where 0.0 < it < pi / 2.0
+
+pub data Settings {
+  // A pair is set aside if its flange or its camera turns by less than this.
+  min_angle: TurnAngle = 5.0.to_radians(),
+  // Two kept pairs have to turn about axes that are more than this far apart.
+  axis_separation: AxisAngle = 10.0.to_radians(),
+}
+
+// A point `p` in the camera's frame is at `rotation.rotate(p) + offset` in the flange's.
+pub data Calibration {
+  rotation: Quat<F64>,
+  offset: Vec3<F64>,
+  // The indexes of the pairs that were used, in ascending order.
+  kept: List<Int>,
+  // All the other pairs, in ascending order.
+  rejected: List<Rejection>,
+  // One for each input pair, kept or not. It's none only if the pair has an invalid motion.
+  residuals: List<Residual?>,
+}
+
+// Returns the camera's pose in the flange's frame.
+pub fn Calibration.mount(self) -> Pose<F64> { Pose { turn: @rotation, at: @offset } }
+
+// Returns the camera's pose in the robot's base frame, given the flange's.
+pub fn Calibration.camera_pose(self, flange: Pose<F64>) -> Pose<F64> { flange.times(@mount()) }
+
+pub table Cause   | advice: Str {
+  too_few_pairs   | "fewer than two pairs can be used, so add larger turns"
+  axes_too_close  | "the kept pairs turn about nearly the same axis, so add a turn about another"
+  ill_conditioned | "the lengths are too large, or the turns too small or too alike, to compute with"
+}
+
+// Why there's no calibration. It has the same lists, so that a tool can still show them.
+pub data Refusal { cause: Cause, kept: List<Int>, rejected: List<Rejection> }
+
+Refusal is Shown {
+  fn text(self) -> Text {
+    "{@cause.advice} ({@kept.size} kept, {@rejected.size} set aside)"
+  }
+}
+
+// Returns the mount that best fits the usable pairs.
+pub fn solve(pairs: [MotionPair], settings: Settings = Settings {}) -> Calibration fails Refusal {
+  claim if succeeds {
+    lists_each_once(result.kept, result.rejected, pairs.size)
+      and keeps_the_usable(result.kept, result.rejected, pairs, settings.min_angle)
+  }
+
+  claim if succeeds { is_unit(result.rotation) and result.offset.is_finite() }
+
+  screening.Screening { kept, rejected } = screen(pairs, settings.min_angle)
+  usable = kept.map(index => pairs[index].normalized() else panic("a kept pair is valid"))
+  mount = fit_mount(usable, settings) catch cause { fail Refusal { cause, kept, rejected } }
+  residuals = pairs.map(pair => pair.normalized().map(valid => residual_of(valid, mount)))
+  Calibration { rotation: mount.turn, offset: mount.at, kept, rejected, residuals }
+}
+
+fn fit_mount(usable: [MotionPair], settings: Settings) -> Pose<F64> fails Cause {
+  claim if succeeds { is_unit(result.turn) and result.at.is_finite() }
+
+  if usable.size < 2 { fail :too_few_pairs }
+  if not has_separate_axes(usable, settings.axis_separation) { fail :axes_too_close }
+
+  turn = solve_rotation(usable)
+  at = solve_offset(usable, turn) else fail :ill_conditioned
+  if not at.is_finite() { fail :ill_conditioned }
+  Pose { turn: renormalized(turn) else fail :ill_conditioned, at }
+}
