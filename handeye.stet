@@ -14,7 +14,7 @@ import ./src/motion
 import ./src/offset { solve_offset }
 import ./src/residual { residual_of }
 import ./src/rotation { solve_rotation }
-import ./src/screening { is_usable, keeps_the_usable, lists_each_once, screen }
+import ./src/screening { Screening, keeps_the_usable, lists_each_once, screen }
 import ./src/spread { has_separate_axes }
 import ./src/unit { is_unit, renormalized }
 
@@ -82,8 +82,22 @@ pub fn solve(pairs: [MotionPair], settings: Settings = Settings {}) -> Calibrati
 
   claim if succeeds { is_unit(result.rotation) and result.offset.is_finite() }
 
-  screening.Screening { kept, rejected } = screen(pairs, settings.min_angle)
-  usable = kept.map(index => pairs[index].normalized() else panic("a kept pair is valid"))
+  claim if fails Refusal { kept: refused_kept, rejected: refused_rejected, .. } {
+    lists_each_once(refused_kept, refused_rejected, pairs.size)
+      and keeps_the_usable(refused_kept, refused_rejected, pairs, settings.min_angle)
+  }
+
+  // The usable pairs, and nothing else, decide whether there's a mount and what it is.
+  spec only_usable = screen(pairs, settings.min_angle).usable
+  claim if fit_mount(only_usable, settings) returns mount {
+    succeeds and identical(result.mount(), mount)
+  } else {
+    fails
+  }
+
+  claim if succeeds { has_separate_axes(only_usable, settings.axis_separation) }
+
+  Screening { kept, rejected, usable } = screen(pairs, settings.min_angle)
   mount = fit_mount(usable, settings) catch cause { fail Refusal { cause, kept, rejected } }
   residuals = pairs.map(pair => pair.normalized().map(valid => residual_of(valid, mount)))
   Calibration { rotation: mount.turn, offset: mount.at, kept, rejected, residuals }

@@ -23,8 +23,8 @@ pub Reason is Shown {
 
 pub data Rejection { index: Int, reason: Reason }
 
-// `kept` holds the indexes of the usable pairs.
-pub data Screening { kept: List<Int>, rejected: List<Rejection> }
+// `kept` holds the indexes of the usable pairs, and `usable` holds those pairs, normalized.
+pub data Screening { kept: List<Int>, rejected: List<Rejection>, usable: List<MotionPair> }
 
 // Returns none for a pair that can be used.
 pub fn reason_to_reject(pair: MotionPair, min_angle: F64) -> Reason? {
@@ -42,20 +42,38 @@ pub fn reason_to_reject(pair: MotionPair, min_angle: F64) -> Reason? {
 pub fn screen(pairs: [MotionPair], min_angle: F64) -> Screening {
   claim lists_each_once(result.kept, result.rejected, pairs.size)
   claim keeps_the_usable(result.kept, result.rejected, pairs, min_angle)
+  claim identical(result.usable, usable_among(pairs, min_angle))
+  claim result.usable.size == result.kept.size
+  claim every i, index in result.kept {
+    identical(pairs[index].normalized(), some(result.usable[i]))
+  }
 
-  var kept = List<Int>(), rejected = List<Rejection>()
+  var kept = List<Int>(), rejected = List<Rejection>(), usable = List<MotionPair>()
   for index, pair in pairs {
     invariant lists_each_once(kept, rejected, index)
     invariant keeps_the_usable(kept, rejected, pairs, min_angle)
+    invariant identical(usable, usable_among(pairs[..index], min_angle))
+    invariant usable.size == kept.size
+    invariant every i, each in kept { identical(pairs[each].normalized(), some(usable[i])) }
 
     if reason_to_reject(pair, min_angle) is some(reason) {
       rejected.push(Rejection { index, reason })
     } else {
       kept.push(index)
+      usable.push(pair.normalized() else panic("a pair with no reason against it is valid"))
     }
   }
 
-  Screening { kept, rejected }
+  Screening { kept, rejected, usable }
+}
+
+// The usable pairs, normalized and in their order.
+pub spec fn usable_among(pairs: [MotionPair], min_angle: F64) -> [MotionPair] {
+  pairs.flat_map(pair => if is_usable(pair, min_angle) and pair.normalized() is some(valid) {
+    [valid]
+  } else {
+    []
+  })
 }
 
 pub spec fn is_usable(pair: MotionPair, min_angle: F64) -> Bool {

@@ -58,4 +58,4 @@ test "each pair is listed once, in order, with its reason" {
   ]
 }
 
-expect screen([], five_degrees) == Screening { kept: [], rejected: [] }
+expect screen([], five_degrees) == Screening { kept: [], rejected: [], usable: [] }

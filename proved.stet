@@ -1,0 +1,34 @@
+// Rules that compare two calls. This file has no "pub module" line, so users can't import it.
+
+import ./handeye { MotionPair, Settings, solve }
+import ./src/motion { normalized, turn_angle }
+import ./src/screening { screen }
+
+// Taking out a pair that turns too little changes neither the mount nor whether there is one.
+pub proof fn a_small_turn_has_no_effect(
+  pairs: [MotionPair],
+  index: Int,
+  others: [MotionPair],
+  settings: Settings,
+) {
+  require 0 <= index < pairs.size
+  require identical(others, pairs[..index] + pairs[index + 1..])
+  require turns_less_than(pairs[index], settings.min_angle)
+
+  claim if solve(pairs, settings) returns with_it {
+    solve(others, settings) returns without_it and identical(with_it.mount(), without_it.mount())
+  }
+
+  claim if solve(others, settings) returns _ { solve(pairs, settings) returns _ }
+
+  prove identical(pairs, pairs[..index] + [pairs[index]] + pairs[index + 1..])
+  prove identical(
+    screen(pairs, settings.min_angle).usable,
+    screen(others, settings.min_angle).usable,
+  )
+}
+
+spec fn turns_less_than(pair: MotionPair, angle: F64) -> Bool {
+  (normalized(pair.flange) is some(flange) and turn_angle(flange) < angle)
+    or (normalized(pair.camera) is some(camera) and turn_angle(camera) < angle)
+}
