@@ -38,6 +38,9 @@ pub data Settings {
   min_angle: TurnAngle = 5.0.to_radians(),
   // Two kept pairs have to turn about axes that are more than this far apart.
   axis_separation: AxisAngle = 10.0.to_radians(),
+  // A half turn looks the same in both directions, which can leave two possible mounts. Some pair
+  // has to tell them apart by more than this, so keep it at several times the camera's noise.
+  half_turn_margin: TurnAngle = 5.0.to_radians(),
 }
 
 // A point `p` in the camera's frame is at `rotation.rotate(p) + offset` in the flange's.
@@ -58,10 +61,11 @@ pub fn Calibration.mount(self) -> Pose<F64> { Pose { turn: @rotation, at: @offse
 // Returns the camera's pose in the robot's base frame, given the flange's.
 pub fn Calibration.camera_pose(self, flange: Pose<F64>) -> Pose<F64> { flange.times(@mount()) }
 
-pub table Cause   | advice: Str {
-  too_few_pairs   | "fewer than two pairs can be used, so add larger turns"
-  axes_too_close  | "the kept pairs turn about nearly the same axis, so add a turn about another"
-  ill_conditioned | "the lengths are too large, or the turns too small or too alike, to compute with"
+pub table Cause        | advice: Str {
+  too_few_pairs        | "fewer than two pairs can be used, so add larger turns"
+  axes_too_close       | "the kept pairs turn about nearly the same axis, so add a turn about another"
+  ambiguous_half_turns | "the half turns fit two different mounts, so add a shorter turn about another axis"
+  ill_conditioned      | "the lengths are too large, or the turns too small or too alike, to compute with"
 }
 
 // Why there's no calibration. It has the same lists, so that a tool can still show them.
@@ -109,7 +113,7 @@ fn fit_mount(usable: [MotionPair], settings: Settings) -> Pose<F64> fails Cause 
   if usable.size < 2 { fail :too_few_pairs }
   if not has_separate_axes(usable, settings.axis_separation) { fail :axes_too_close }
 
-  turn = solve_rotation(usable)
+  turn = solve_rotation(usable, settings.half_turn_margin) else fail :ambiguous_half_turns
   at = solve_offset(usable, turn) else fail :ill_conditioned
   if not at.is_finite() { fail :ill_conditioned }
   Pose { turn: renormalized(turn) else fail :ill_conditioned, at }

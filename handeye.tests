@@ -129,3 +129,11 @@ test "numbers that floats can't resolve are refused" {
   huge = MotionPair { ..pair, flange: Pose { ..pair.flange, at: z_axis * F64.max_value() } }
   expect solve([huge, move(y_axis, 10.0)]) fails Refusal { cause: :ill_conditioned, .. }
 }
+
+test "half turns that fit two mounts are refused" {
+  pairs: List<MotionPair> = [move(z_axis, 90.0), move(x_axis, 180.0)]
+  expect solve(pairs) fails Refusal { cause: :ambiguous_half_turns, kept: [0, 1], .. }
+
+  calibration = solve(pairs + [move(y_axis, 30.0)])
+  expect calibration.kept == [0, 1, 2] and is_close(calibration.mount(), bracket)
+}

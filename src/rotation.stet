@@ -1,16 +1,76 @@
 // Solves the mounting rotation in closed form. It's the rotation that takes each camera motion's
 // rotation vector to the flange motion's.
 
+import math { pi, tau }
 import vectors { Vec3 }
-import extra/space { Mat3, Quat }
+import extra/space { Mat3, Pose, Quat }
 import ./linear
 import ./motion { MotionPair }
+import ./residual { residual_of }
+
+// A rotation vector reverses as its turn passes 180°, so noise can leave a pair's two vectors
+// pointing opposite ways. A turn longer than this is read both ways.
+const near_half_turn = 150.0.to_radians()
 
 // The rotation vectors of a pair's two motions.
 data Turns { flange: Vec3<F64>, camera: Vec3<F64> }
 
-// The pairs are normalized, and turn about at least two separate axes.
-pub fn solve_rotation(pairs: [MotionPair]) -> Quat<F64> { best_fit(pairs.map(turns_of)) }
+// The pairs are normalized, and turn about at least two separate axes. Returns none if half turns
+// leave a second rotation that no pair tells from the best one by more than `margin`.
+pub fn solve_rotation(pairs: [MotionPair], margin: F64) -> Quat<F64>? {
+  candidates = candidate_rotations(pairs.map(turns_of))
+  best = candidates.min_by(each => misfit(pairs, each)) else panic("every turn has a reading")
+  if candidates.any(other => is_rival(pairs, other.times(best.inverse()), margin)) { return none }
+  best
+}
+
+// Two turns about separate axes fix a rotation. So each way to read two of them gives a guess,
+// which then says how to read the rest.
+fn candidate_rotations(turns: [Turns]) -> List<Quat<F64>> {
+  longest = turns.max_by(each => each.flange.length()) else panic("there are two pairs or more")
+  across = turns.max_by(each => each.flange.cross(longest.flange).length())
+    else panic("there are two pairs or more")
+
+  var candidates = List<Quat<F64>>()
+  for first in longest.readings() {
+    for second in across.readings() {
+      guess = best_fit([first, second])
+      candidates.push(best_fit(turns.map(each => each.reading_nearest(guess))))
+    }
+  }
+
+  candidates
+}
+
+// A camera turn of 179° is also one of 181° about the opposite axis.
+fn Turns.readings(self) -> List<Turns> {
+  angle = @camera.length()
+  if angle <= near_half_turn { return [self] }
+  [self, Turns { ..self, camera: @camera * ((angle - tau) / angle) }]
+}
+
+fn Turns.reading_nearest(self, rotation: Quat<F64>) -> Turns {
+  nearest = @readings().min_by(each => (rotation.rotate(each.camera) - each.flange).length())
+  nearest else panic("every turn has a reading")
+}
+
+// The sum of the squared residual angles, which is the same however the turns are read.
+fn misfit(pairs: [MotionPair], rotation: Quat<F64>) -> F64 {
+  mount = Pose { turn: rotation, at: Vec3.zero() }
+  pairs.map(pair => residual_of(pair, mount).angle.powi(2)).sum()
+}
+
+// Returns whether turning the mount by `change` gives a quite different one that explains every
+// flange turn about as well. A change that's symmetric in that way is always a half turn, so
+// anything under a quarter turn is the same answer, reached from another guess.
+fn is_rival(pairs: [MotionPair], change: Quat<F64>, margin: F64) -> Bool {
+  angle_of(change) > pi / 2.0 and pairs.all(pair => {
+    turn = pair.flange.turn
+    angle_of(turn.times(change).inverse().times(change.times(turn))) <= margin
+  })
+}
+
+fn angle_of(rotation: Quat<F64>) -> F64 { rotation.to_rotation_vector().length() }
 
 fn turns_of(pair: MotionPair) -> Turns {
   Turns {

@@ -2,15 +2,61 @@ import random
 import vectors { vec3 }
 import /tests/rig { angle_apart, observe, random_pairs, random_pose, turn, x_axis, y_axis, z_axis }
 
+const margin = 5.0.to_radians()
+
+fn is_solved(pairs: [MotionPair], mount: Pose<F64>, tolerance: F64) -> Bool {
+  solve_rotation(pairs, margin) is some(found) and angle_apart(found, mount.turn) < tolerance
+}
+
+// A flange turn of 179.9° that the camera measures as `camera_degrees`.
+fn half_turn(mount: Pose<F64>, axis: Vec3<F64>, camera_degrees: F64) -> MotionPair {
+  MotionPair { ..observe(mount, turn(axis, camera_degrees)), flange: turn(axis, 179.9) }
+}
+
 test "exact pairs give the true rotation" (seed: u32) {
   var rng = random.new(seed)
   mount = random_pose(edit rng)
   pairs = random_pairs(edit rng, mount, each(2, 3, 20))
-  expect angle_apart(solve_rotation(pairs), mount.turn) < 1e-12
+  expect is_solved(pairs, mount, 1e-12)
 }
 
 test "a camera that's mounted square or upside down is no special case" {
   mount = turn(each(x_axis, y_axis, z_axis, vec3(1.0, 1.0, 0.0)), each(0.0, 90.0, 180.0))
   pairs = [observe(mount, turn(x_axis, 30.0)), observe(mount, turn(z_axis, 30.0))]
-  expect angle_apart(solve_rotation(pairs), mount.turn) < 1e-12
+  expect is_solved(pairs, mount, 1e-12)
+}
+
+test "a half turn is used, whichever side of 180° the camera puts it" (seed: u32) {
+  var rng = random.new(seed)
+  mount = random_pose(edit rng)
+  pairs = [
+    half_turn(mount, x_axis, each(179.9, 180.0, 180.3)),
+    observe(mount, turn(vec3(1.0, 1.0, 0.0), 30.0)),
+  ]
+  expect is_solved(pairs, mount, 1e-12)
+}
+
+test "half turns alone are enough if their axes have no symmetry" (seed: u32) {
+  var rng = random.new(seed)
+  mount = random_pose(edit rng)
+  axes = [x_axis, vec3(1.0, 1.0, 0.0), vec3(1.0, 0.0, 1.0), vec3(1.0, 2.0, 3.0)]
+  pairs = axes.map(axis => half_turn(mount, axis, 179.7 + 0.6 * rng.float()))
+  expect is_solved(pairs, mount, 1e-12)
+}
+
+test "half turns that fit two rotations give neither, until another turn decides" (seed: u32) {
+  var rng = random.new(seed)
+  mount = random_pose(edit rng)
+  other = each(turn(z_axis, 90.0), turn(z_axis, 180.0), turn(vec3(1.0, 1.0, 0.0), 180.0))
+  pairs: List<MotionPair> = [half_turn(mount, x_axis, each(179.9, 180.3)), observe(mount, other)]
+  expect solve_rotation(pairs, margin) is none
+  expect is_solved(pairs + [observe(mount, turn(vec3(1.0, 2.0, 3.0), 20.0))], mount, 1e-12)
+}
+
+test "a turn that's clearly short of a half turn isn't ambiguous" (seed: u32) {
+  var rng = random.new(seed)
+  mount = random_pose(edit rng)
+  pairs = [observe(mount, turn(x_axis, 177.0)), observe(mount, turn(z_axis, 90.0))]
+  expect is_solved(pairs, mount, 1e-12)
+  expect solve_rotation(pairs, 7.0.to_radians()) is none
 }
