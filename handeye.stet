@@ -12,6 +12,7 @@ import vectors { Vec3 }
 import extra/space { Pose, Quat }
 import ./src/motion
 import ./src/offset { solve_offset }
+import ./src/refine { refine }
 import ./src/residual { residual_of }
 import ./src/rotation { solve_rotation }
 import ./src/screening { Screening, keeps_the_usable, lists_each_once, screen }
@@ -115,6 +116,7 @@ fn fit_mount(usable: [MotionPair], settings: Settings) -> Pose<F64> fails Cause 
 
   turn = solve_rotation(usable, settings.half_turn_margin) else fail :ambiguous_half_turns
   at = solve_offset(usable, turn) else fail :ill_conditioned
-  if not at.is_finite() { fail :ill_conditioned }
-  Pose { turn: renormalized(turn) else fail :ill_conditioned, at }
+  refined = refine(usable, Pose { turn, at })
+  if not refined.at.is_finite() { fail :ill_conditioned }
+  Pose { turn: renormalized(refined.turn) else fail :ill_conditioned, at: refined.at }
 }

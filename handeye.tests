@@ -1,8 +1,8 @@
 import random
 import vectors { vec3 }
 import /tests/rig {
-  is_close, observe, random_pairs, random_pose, random_vector, turn, with_scaled_quaternion, x_axis,
-  y_axis, z_axis,
+  is_close, observe, random_pairs, random_pose, random_vector, turn, with_noise,
+  with_scaled_quaternion, x_axis, y_axis, z_axis,
 }
 
 const bracket = Pose { ..turn(vec3(1.0, -2.0, 0.5), 100.0), at: vec3(0.04, -0.02, 0.11) }
@@ -136,4 +136,20 @@ test "half turns that fit two mounts are refused" {
 
   calibration = solve(pairs + [move(y_axis, 30.0)])
   expect calibration.kept == [0, 1, 2] and is_close(calibration.mount(), bracket)
+}
+
+test "the unit of length doesn't change the mount" (seed: u32) {
+  factor = each(1000.0, 1e-100, 1e100)
+  var rng = random.new(seed)
+  pairs = with_noise(edit rng, random_pairs(edit rng, bracket, 6), 0.5, 0.001)
+  scaled = solve(pairs.map(pair => MotionPair {
+    flange: Pose { ..pair.flange, at: pair.flange.at * factor },
+    camera: Pose { ..pair.camera, at: pair.camera.at * factor },
+  }))
+
+  expect is_close(
+    Pose { turn: scaled.rotation, at: scaled.offset / factor },
+    solve(pairs).mount(),
+    1e-7,
+  )
 }

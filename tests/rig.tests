@@ -52,3 +52,20 @@ pub fn random_pairs(edit rng: Rng, mount: Pose<F64>, count: Int) -> List<MotionP
 
   pairs
 }
+
+// Adds normal noise along each axis of the camera's measurements.
+pub fn with_noise(
+  edit rng: Rng,
+  pairs: [MotionPair],
+  degrees: F64,
+  distance: F64,
+) -> List<MotionPair> {
+  pairs.map(pair => {
+    error = Pose {
+      turn: Quat.from_rotation_vector(random_vector(edit rng) * degrees.to_radians()),
+      at: random_vector(edit rng) * distance,
+    }
+
+    MotionPair { ..pair, camera: pair.camera.times(error) }
+  })
+}
