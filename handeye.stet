@@ -7,6 +7,8 @@
 
 pub module
 
+must only panic explicitly
+
 import math { pi }
 import vectors { Vec3 }
 import extra/space { Pose, Quat }
@@ -86,6 +88,16 @@ pub fn solve(pairs: [MotionPair], settings: Settings = Settings {}) -> Calibrati
   }
 
   claim if succeeds { is_unit(result.rotation) and result.offset.is_finite() }
+
+  // Each residual is for the pair at the same index, and for the very mount that's returned.
+  claim if succeeds {
+    result.residuals.size == pairs.size and every index, pair in pairs {
+      identical(
+        result.residuals[index],
+        pair.normalized().map(valid => residual_of(valid, result.mount())),
+      )
+    }
+  }
 
   claim if fails Refusal { kept: refused_kept, rejected: refused_rejected, .. } {
     lists_each_once(refused_kept, refused_rejected, pairs.size)

@@ -1,0 +1,123 @@
+// Checks the package from outside, against rules that are worked out here with matrices.
+
+import handeye { MotionPair, Refusal, Settings, Station, solve }
+import random
+import vectors { Vec3, vec3 }
+import extra/space { Mat3, Pose, Quat }
+import ./rig {
+  angle_apart, is_close, observe, random_pose, random_pairs, random_vector, turn, with_noise,
+  x_axis, y_axis, z_axis,
+}
+
+fn angle_by_trace(m: Mat3<F64>) -> F64 {
+  ((m.x.x + m.y.y + m.z.z - 1.0) / 2.0).clamp(-1.0, 1.0).acos()
+}
+
+fn degrees_turned(pose: Pose<F64>) -> F64 { angle_by_trace(Mat3.from_quat(pose.turn)).to_degrees() }
+
+fn degrees_between_axes(a: Pose<F64>, b: Pose<F64>) -> F64 {
+  [u, v] = [a, b].map(pose => {
+    m = Mat3.from_quat(pose.turn)
+    vec3(m.y.z - m.z.y, m.z.x - m.x.z, m.x.y - m.y.x)
+  }) else panic("there are two")
+
+  min(u.dot(v).abs() / (u.length() * v.length()), 1.0).acos().to_degrees()
+}
+
+test "the lists and the refusals follow the spec's words" (seed: u32) {
+  // The turns are near the minimum angle, and their axes are near the least separation.
+  var rng = random.new(seed)
+  mount = random_pose(edit rng)
+  exact = List.filled_by(
+    rng.below(7),
+    _ => observe(mount, turn(z_axis + random_vector(edit rng) * 0.1, 24.0 * rng.float() - 12.0)),
+  )
+  pairs = with_noise(edit rng, exact, 0.3, 0.001)
+
+  var kept = List<Int>(), rejected = List<Int>()
+  for index, pair in pairs {
+    is_small = degrees_turned(pair.flange) < 5.0 or degrees_turned(pair.camera) < 5.0
+    if is_small { rejected.push(index) } else { kept.push(index) }
+  }
+
+  is_solvable = kept.any(i => kept.any(j => {
+    degrees_between_axes(pairs[i].flange, pairs[j].flange) > 10.0
+      and degrees_between_axes(pairs[i].camera, pairs[j].camera) > 10.0
+  }))
+
+  calibration = solve(pairs) catch refusal {
+    expect not is_solvable
+    expect refusal.cause == if kept.size < 2 { :too_few_pairs } else { :axes_too_close }
+    expect refusal.kept == kept and refusal.rejected.map(each => each.index) == rejected
+    return
+  }
+
+  expect is_solvable
+  expect calibration.kept == kept and calibration.rejected.map(each => each.index) == rejected
+}
+
+test "residuals agree with a product of matrices" (seed: u32) {
+  var rng = random.new(seed)
+  pairs = with_noise(edit rng, random_pairs(edit rng, random_pose(edit rng), 5), 1.0, 0.01)
+  calibration = solve(pairs)
+  mount = calibration.mount().to_affine()
+  for index, pair in pairs {
+    left = pair.flange.to_affine().times(mount)
+    right = mount.times(pair.camera.to_affine())
+    residual = calibration.residuals[index] else panic("every pair is valid")
+    expect residual.angle.is_near(angle_by_trace(left.linear.transpose().times(right.linear)), 1e-7)
+    expect residual.distance.is_near((left.at - right.at).length(), 1e-12)
+  }
+}
+
+test "a pair that was measured wrongly has the largest residual" (seed: u32) {
+  var rng = random.new(seed)
+  var pairs = with_noise(edit rng, random_pairs(edit rng, random_pose(edit rng), 20), 0.05, 0.0002)
+  wrong = rng.below(pairs.size)
+  pairs[wrong].camera = pairs[wrong].camera.times(turn(random_vector(edit rng), 4.0))
+  expect solve(pairs).residuals.find_max_by(each => each?.angle else panic("every pair is valid"))
+    == wrong
+}
+
+test "noisy turns of every size give nearly the true mount" (seed: u32) {
+  var rng = random.new(seed)
+  mount = random_pose(edit rng)
+  exact = List.filled_by(24, i => {
+    move = random_pose(edit rng)
+    observe(
+      mount,
+      if i % 2 == 0 { move } else { Pose { ..turn(random_vector(edit rng), 180.0), at: move.at } },
+    )
+  })
+
+  calibration = solve(with_noise(edit rng, exact, 0.2, 0.001))
+  expect angle_apart(calibration.rotation, mount.turn).to_degrees() < 0.2
+  expect (calibration.offset - mount.at).length() < 0.002
+}
+
+test "a camera at the flange's origin is solved from turns on the spot" (seed: u32) {
+  var rng = random.new(seed)
+  mount = Pose { ..random_pose(edit rng), at: Vec3.zero() }
+  exact = [x_axis, y_axis, z_axis].map(axis => observe(mount, turn(axis, 60.0)))
+  expect is_close(solve(exact).mount(), mount)
+  expect is_close(solve(with_noise(edit rng, exact, 0.1, 0.0)).mount(), mount, 0.01)
+}
+
+// The two sound pairs get most runs past the refusals, so that the solver meets the odd numbers.
+test "no numbers make it panic or return a NaN" (odd: List<MotionPair>, settings: Settings) {
+  pairs = odd + [x_axis, y_axis].map(axis => observe(turn(z_axis, 20.0), turn(axis, 140.0)))
+  calibration = solve(pairs, settings) catch refusal {
+    expect refusal.kept.size + refusal.rejected.size == pairs.size
+    return
+  }
+
+  expect calibration.rotation.parts
+    .map(part => part * part)
+    .sum()
+    .is_near(1.0, handeye.unit_tolerance)
+  for index in calibration.kept {
+    expect calibration.residuals[index] is some(residual)
+      and residual.angle.is_finite()
+      and not residual.distance.is_nan()
+  }
+}
