@@ -121,3 +121,19 @@ test "no numbers make it panic or return a NaN" (odd: List<MotionPair>, settings
       and not residual.distance.is_nan()
   }
 }
+
+test "noise never picks between two mounts that half turns allow" (seed: u32) {
+  // The half turn's axis is tilted by up to 8° from where the two would fit equally well.
+  var rng = random.new(seed)
+  mount = random_pose(edit rng)
+  tilt = if rng.chance(0.5) { 0.0 } else { 0.14 * rng.float() }
+  moves = [turn(z_axis, 20.0 + 160.0 * rng.float()), turn(x_axis + z_axis * tilt, 180.0)]
+  pairs = with_noise(edit rng, moves.map(move => observe(mount, move)), 0.2, 0.0)
+
+  calibration = solve(pairs) catch refusal {
+    expect refusal.cause == :ambiguous_half_turns
+    return
+  }
+
+  expect tilt > 0.0 and angle_apart(calibration.rotation, mount.turn).to_degrees() < 10.0
+}
