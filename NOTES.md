@@ -13,3 +13,13 @@
 4. The rotation is a unit quaternion to within the tolerance, and the offset is finite.
 5. Good measurements give me the true mount, however the camera is bolted on. If they fit two mounts, I get a refusal and not a guess.
 6. A pair's residual tells me how far that pair is from agreeing with the mount that I was given.
+
+## Other rules
+- A turn is measured the shorter way around, so 358° counts as 2°. A turn of exactly the minimum angle is kept.
+- An axis is a line, so a turn back the other way isn't a second axis.
+- A quaternion of either sign and any length is accepted, and scaled to length 1, unless it's too near zero or too large for floats to scale.
+- If several reasons apply to a pair, an invalid motion comes before a small turn, and the flange before the camera.
+- The returned quaternion's real part is never negative.
+- Only the turns decide between two mounts that half turns allow. They're refused even if the translations would favor one.
+- Refining weighs angles against lengths by how large each kind of residual was before it began. It stops after 100 steps, with the best mount so far.
+- A setting that's out of range is the caller's mistake, and panics. `TurnAngle.of` and `AxisAngle.of` check one that a user typed.

@@ -1,3 +1,59 @@
 # handeye
 
-Solves a camera's mounting rotation and offset on a robot flange from paired motions.
+A Stet package that finds how a camera is mounted on a robot's flange. You give it pairs of motions: how the flange moved, from the controller, and how the camera moved, from a target board. It solves the mounting rotation and then the offset, and refines both. It returns them with each pair's residual, and with the pairs that it set aside and why.
+
+## Using it
+Add this folder to your program with `stet add FOLDER robots/handeye`.
+
+```stet
+import robots/handeye { Calibration, MotionPair, Settings, Station }
+
+// At each station, record the flange's pose in the base frame and the board's in the camera's.
+pub fn calibrate(stations: [Station]) -> Calibration {
+  var pairs = List<MotionPair>()
+  for i in 1..stations.size { pairs.push(MotionPair.between(stations[i - 1], stations[i])) }
+
+  calibration = handeye.solve(pairs, Settings { min_angle: 8.0.to_radians() })
+  for each in calibration.rejected { Log.line("pair {each.index} was set aside: {each.reason}") }
+  calibration
+}
+```
+
+demo/main.stet is a whole program with sample measurements. Build it with `stet build demo/main.stet -o tmp/demo`, and run `tmp/demo`.
+
+Poses are extra/space's `Pose<F64>`, whose quaternions have their real part last. Angles are in radians, and lengths are in any one unit. If you already have motions, build `MotionPair { flange, camera }`, where each pose is where that part ended up, in the frame that it had before the move.
+
+| A `Calibration` has | Which is |
+|-|-|
+| `rotation`, `offset` | The camera's pose in the flange's frame. `mount()` returns both as a pose, and `camera_pose(flange)` puts it in the base frame. |
+| `kept` | The indexes of the pairs that were used. |
+| `rejected` | The index of each other pair, with its reason: the flange or the camera turned too little, or its motion is invalid, as with a NaN or a zero quaternion. |
+| `residuals` | For each input pair, the `angle` and `distance` by which its two motions disagree under this mount. An invalid pair has none. |
+
+Look at the residuals before you trust a mount. A pair that was measured wrongly is still used if it turns far enough, and its residual is how you find it.
+
+| Setting | Default | Meaning |
+|-|-|-|
+| `min_angle` | 5° | A pair that turns less is set aside. |
+| `axis_separation` | 10° | Two kept pairs have to turn about axes that are more than this far apart. |
+| `half_turn_margin` | 5° | A turn of 180° looks the same in both directions, which can leave two possible mounts. Some pair has to tell them apart by more than this. |
+
+When `solve` can't give a mount, it fails with a `Refusal`, which has the same two lists and a cause: `too_few_pairs`, `axes_too_close`, `ambiguous_half_turns`, or `ill_conditioned` for numbers that floats can't resolve.
+
+Solving 100,000 pairs takes about 0.2 s. Refusing for `axes_too_close` compares every two pairs, which takes about 0.1 s for 10,000 of them.
+
+## What's proved
+- A pair is kept exactly when it's valid and both of its turns reach the minimum angle. Taking out a pair that turns less changes neither the mount nor whether there is one.
+- There's no mount unless two kept pairs pass the test for separate axes.
+- The kept and rejected lists hold each input index exactly once, in ascending order, in a refusal too.
+- The squares of the rotation's four parts add up to 1, to within `unit_tolerance`, which is 1e-12.
+- Each residual is worked out from the pair at its index, and the mount that's returned.
+
+The offset is checked to be finite on every call.
+
+## What's only tested
+- Measuring a turn's angle, the angle between two axes and a residual. The proofs take those as given, and tests compare them with matrix arithmetic.
+- That good pairs are solved and not refused, and that the mount is the true one, from exact pairs, noisy pairs and half turns.
+- That refining reaches the best fit nearby, and that the unit of length doesn't matter.
+
+All of the tests use simulated measurements.
