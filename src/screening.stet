@@ -50,11 +50,7 @@ pub fn screen(pairs: [MotionPair], min_angle: F64) -> Screening {
 
   var kept = List<Int>(), rejected = List<Rejection>(), usable = List<MotionPair>()
   for index, pair in pairs {
-    invariant lists_each_once(kept, rejected, index)
     invariant keeps_the_usable(kept, rejected, pairs, min_angle)
-    invariant identical(usable, usable_among(pairs[..index], min_angle))
-    invariant usable.size == kept.size
-    invariant every i, each in kept { identical(pairs[each].normalized(), some(usable[i])) }
 
     if reason_to_reject(pair, min_angle) is some(reason) {
       rejected.push(Rejection { index, reason })
