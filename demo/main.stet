@@ -1,6 +1,5 @@
 // Calibrates from six stations, as a tool would log them. Lengths are in millimeters.
 
-import arrays
 import handeye { MotionPair, Station }
 import vectors { vec3 }
 import extra/space { Pose, Quat }
@@ -41,9 +40,9 @@ fn main() {
   pairs = List.filled_by(stations.size - 1, i => MotionPair.between(stations[i], stations[i + 1]))
   calibration = handeye.solve(pairs)  // If it refuses, the program logs why and exits with 1.
 
-  [x, y, z, w] = arrays.map(calibration.rotation.parts, part => part.to_fixed(4))
+  parts = calibration.rotation.parts.map(part => part.to_fixed(4))
   offset = calibration.offset
-  Console.print("rotation: x {x}, y {y}, z {z}, w {w}")
+  Console.print("rotation: x {parts[0]}, y {parts[1]}, z {parts[2]}, w {parts[3]}")
   Console.print("offset: {offset.x.to_fixed(1)}, {offset.y.to_fixed(1)}, {offset.z.to_fixed(1)} mm")
 
   for index in calibration.kept {

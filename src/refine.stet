@@ -1,7 +1,6 @@
 // Refines the rotation and the offset together, by the Gauss-Newton method. The closed form takes
 // the rotation from the turns alone, though the translations say something about it too.
 
-import arrays
 import vectors { Vec3, vec3 }
 import extra/dual { Dual, Elementary }
 import extra/space { Pose, Quat }
@@ -113,8 +112,9 @@ fn stepped<T: Elementary>(mount: Pose<T>, step: [T; 6], noise: Noise) -> Pose<T>
 }
 
 fn as_constant(pose: Pose<F64>) -> Pose<Sloped> {
+  [x, y, z, w] = pose.turn.parts
   Pose {
-    turn: Quat { parts: arrays.map(pose.turn.parts, constant) },
+    turn: Quat { parts: [constant(x), constant(y), constant(z), constant(w)] },
     at: vec3(constant(pose.at.x), constant(pose.at.y), constant(pose.at.z)),
   }
 }
