@@ -88,6 +88,7 @@ pub fn solve(pairs: [MotionPair], settings: Settings = Settings {}) -> Calibrati
   }
 
   claim if succeeds { is_unit(result.rotation) and result.offset.is_finite() }
+  claim if succeeds { result.rotation.parts[3] >= 0.0 }
 
   // Each residual is for the pair at the same index, and for the very mount that's returned.
   claim if succeeds {
@@ -121,7 +122,9 @@ pub fn solve(pairs: [MotionPair], settings: Settings = Settings {}) -> Calibrati
 }
 
 fn fit_mount(usable: [MotionPair], settings: Settings) -> Pose<F64> fails Cause {
-  claim if succeeds { is_unit(result.turn) and result.at.is_finite() }
+  claim if succeeds {
+    is_unit(result.turn) and result.turn.parts[3] >= 0.0 and result.at.is_finite()
+  }
 
   if usable.size < 2 { fail :too_few_pairs }
   if not has_separate_axes(usable, settings.axis_separation) { fail :axes_too_close }

@@ -1,8 +1,12 @@
-// Rules that compare two calls. This file has no "pub module" line, so users can't import it.
+// Rules that aren't about just one call. This file has no "pub module" line, so users can't import
+// it.
 
 import ./handeye { MotionPair, Settings, solve }
 import ./src/motion { normalized, turn_angle }
 import ./src/screening { screen }
+
+// The tolerance that callers are given is the one that `is_unit` holds the rotation to.
+pub proof fn the_stated_tolerance_is_the_proved_one() { claim handeye.unit_tolerance == 1e-12 }
 
 // Taking out a pair that turns too little changes neither the mount nor whether there is one.
 pub proof fn a_small_turn_has_no_effect(

@@ -5,9 +5,10 @@ import extra/space { Quat }
 // The squares of a returned rotation's four parts add up to 1, to within this.
 pub const unit_tolerance = 1e-12
 
+// README.md promises this number. It's written out, so that the claims don't follow the constant.
 pub spec fn is_unit(rotation: Quat<F64>) -> Bool {
   [x, y, z, w] = rotation.parts
-  (x * x + y * y + z * z + w * w - 1.0).abs() <= unit_tolerance
+  (x * x + y * y + z * z + w * w - 1.0).abs() <= 1e-12
 }
 
 // Removes the drift from a quaternion that's nearly of unit length, and chooses the sign that makes

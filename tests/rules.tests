@@ -56,6 +56,17 @@ test "the lists and the refusals follow the spec's words" (seed: u32) {
   expect calibration.kept == kept and calibration.rejected.map(each => each.index) == rejected
 }
 
+expect handeye.unit_tolerance == 1e-12
+
+test "the rotation has unit length, and its real part isn't negative" (seed: u32) {
+  var rng = random.new(seed)
+  mount = turn(random_vector(edit rng), each(0.0, 100.0, 179.99, 180.0, 180.01, 260.0))
+  pairs = with_noise(edit rng, random_pairs(edit rng, mount, 3), each(0.0, 0.1), 0.0)
+  [x, y, z, w] = solve(pairs).rotation.parts
+  expect (x * x + y * y + z * z + w * w).is_near(1.0, 1e-12)
+  expect w >= 0.0
+}
+
 test "residuals agree with a product of matrices" (seed: u32) {
   var rng = random.new(seed)
   pairs = with_noise(edit rng, random_pairs(edit rng, random_pose(edit rng), 5), 1.0, 0.01)
@@ -111,10 +122,7 @@ test "no numbers make it panic or return a NaN" (odd: List<MotionPair>, settings
     return
   }
 
-  expect calibration.rotation.parts
-    .map(part => part * part)
-    .sum()
-    .is_near(1.0, handeye.unit_tolerance)
+  expect calibration.rotation.parts.map(part => part * part).sum().is_near(1.0, 1e-12)
   for index in calibration.kept {
     expect calibration.residuals[index] is some(residual)
       and residual.angle.is_finite()
