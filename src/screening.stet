@@ -29,6 +29,7 @@ pub data Screening { kept: List<Int>, rejected: List<Rejection>, usable: List<Mo
 // Returns none for a pair that can be used.
 pub fn reason_to_reject(pair: MotionPair, min_angle: F64) -> Reason? {
   claim (result is none) == is_usable(pair, min_angle)
+  claim if result is some(reason) { is_first_reason(reason, pair, min_angle) }
 
   flange = normalized(pair.flange) else return :invalid_flange_motion
   camera = normalized(pair.camera) else return :invalid_camera_motion
@@ -78,6 +79,23 @@ pub spec fn is_usable(pair: MotionPair, min_angle: F64) -> Bool {
     and turn_angle(valid.camera) >= min_angle
 }
 
+// The reason is true of the pair, and none that comes before it is. An invalid motion comes before
+// a small turn, and the flange before the camera.
+spec fn is_first_reason(reason: Reason, pair: MotionPair, min_angle: F64) -> Bool {
+  match reason {
+    :invalid_flange_motion => normalized(pair.flange) is none
+    :invalid_camera_motion =>
+      normalized(pair.camera) is none and normalized(pair.flange) is not none
+    :flange_turn_too_small(angle) => pair.normalized() is some(valid)
+      and identical(angle, turn_angle(valid.flange))
+      and not (angle >= min_angle)
+    :camera_turn_too_small(angle) => pair.normalized() is some(valid)
+      and identical(angle, turn_angle(valid.camera))
+      and not (angle >= min_angle)
+      and turn_angle(valid.flange) >= min_angle
+  }
+}
+
 // Each index below `count` is in just one of the lists, no other is in either, and both ascend.
 pub spec fn lists_each_once(kept: [Int], rejected: [Rejection], count: Int) -> Bool {
   kept.size + rejected.size == count
@@ -88,7 +106,7 @@ pub spec fn lists_each_once(kept: [Int], rejected: [Rejection], count: Int) -> B
     and every index in 0..count { kept.has(index) != rejected.any(each => each.index == index) }
 }
 
-// Only usable pairs are kept, and only the others are rejected, each with its own reason.
+// Only usable pairs are kept, and only the others are rejected, each with its first reason.
 pub spec fn keeps_the_usable(
   kept: [Int],
   rejected: [Rejection],
@@ -101,6 +119,6 @@ pub spec fn keeps_the_usable(
     and every rejection in rejected {
       pairs.get(rejection.index) is some(pair)
         and not is_usable(pair, min_angle)
-        and identical(reason_to_reject(pair, min_angle), some(rejection.reason))
+        and is_first_reason(rejection.reason, pair, min_angle)
     }
 }

@@ -24,6 +24,32 @@ test verdict {
   30.0, 360.0  => "the camera turned only 0.00°"
 }
 
+type Measured = sound | small | invalid
+
+fn verdict_on(flange: Measured, camera: Measured) -> Text {
+  verdict(degrees_of(flange), degrees_of(camera))
+}
+
+fn degrees_of(measured: Measured) -> F64 {
+  match measured {
+    :sound => 30.0
+    :small => 2.0
+    :invalid => F64.nan()
+  }
+}
+
+test verdict_on {
+  :invalid, :invalid => "the flange's motion isn't a finite rotation and translation"
+  :invalid, :small   => "the flange's motion isn't a finite rotation and translation"
+  :invalid, :sound   => "the flange's motion isn't a finite rotation and translation"
+  :small, :invalid   => "the camera's motion isn't a finite rotation and translation"
+  :sound, :invalid   => "the camera's motion isn't a finite rotation and translation"
+  :small, :small     => "the flange turned only 2.00°"
+  :small, :sound     => "the flange turned only 2.00°"
+  :sound, :small     => "the camera turned only 2.00°"
+  :sound, :sound     => "kept"
+}
+
 test "a turn of exactly the minimum angle is kept" {
   pose = turn(x_axis, 20.0)
   angle = turn_angle(normalized(pose) else panic("the pose is valid"))
