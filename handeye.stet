@@ -18,7 +18,7 @@ import ./src/refine { refine }
 import ./src/residual { residual_of }
 import ./src/rotation { solve_rotation }
 import ./src/screening { Screening, keeps_the_usable, lists_each_once, screen }
-import ./src/spread { has_separate_axes }
+import ./src/spread { has_separate_axes, turn_about_separate_axes }
 import ./src/unit { is_unit, renormalized }
 
 pub type Station = motion.Station
@@ -113,12 +113,27 @@ pub fn solve(pairs: [MotionPair], settings: Settings = Settings {}) -> Calibrati
     fails
   }
 
-  claim if succeeds { has_separate_axes(only_usable, settings.axis_separation) }
+  claim if succeeds {
+    keeps_separate_axes(result.kept, pairs, settings.axis_separation)
+  }
 
   Screening { kept, rejected, usable } = screen(pairs, settings.min_angle)
   mount = fit_mount(usable, settings) catch cause { fail Refusal { cause, kept, rejected } }
   residuals = pairs.map(pair => pair.normalized().map(valid => residual_of(valid, mount)))
   Calibration { rotation: mount.turn, offset: mount.at, kept, rejected, residuals }
+}
+
+// Two of the caller's pairs that are listed as kept have axes more than `separation` apart.
+spec fn keeps_separate_axes(kept: [Int], pairs: [MotionPair], separation: F64) -> Bool {
+  any later in 0..kept.size {
+    any earlier in 0..later {
+      pairs.get(kept[earlier]) is some(first)
+        and first.normalized() is some(a)
+        and pairs.get(kept[later]) is some(second)
+        and second.normalized() is some(b)
+        and turn_about_separate_axes(a, b, separation)
+    }
+  }
 }
 
 fn fit_mount(usable: [MotionPair], settings: Settings) -> Pose<F64> fails Cause {

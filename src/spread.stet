@@ -6,7 +6,7 @@ import extra/space { Pose }
 import ./motion { MotionPair }
 
 // The unit axes that a pair's flange and camera turn about.
-pub data Axes { flange: Vec3<F64>, camera: Vec3<F64> }
+data Axes { flange: Vec3<F64>, camera: Vec3<F64> }
 
 // Returns whether two of these normalized pairs have axes more than `separation` apart, which is
 // less than a right angle. It only has to compare every two pairs when the answer is no.
@@ -19,6 +19,13 @@ pub fn has_separate_axes(pairs: [MotionPair], separation: F64) -> Bool {
     invariant every earlier in 0..later { not is_new_axis(pairs, earlier, separation) }
 
     is_new = axes[..later].any(earlier => are_apart(earlier, each, sine))
+    prove every earlier in 0..later {
+      are_apart(axes[earlier], each, sine)
+        == turn_about_separate_axes(pairs[earlier], pairs[later], separation)
+    } by {
+      compares_the_axes(pairs[earlier], pairs[later], separation)
+    }
+
     prove is_new == is_new_axis(pairs, later, separation)
     if is_new { return true }
   }
@@ -29,11 +36,24 @@ pub fn has_separate_axes(pairs: [MotionPair], separation: F64) -> Bool {
 // The pair at `later` turns about an axis that's apart from an earlier pair's.
 pub spec fn is_new_axis(pairs: [MotionPair], later: Int, separation: F64) -> Bool {
   0 <= later < pairs.size and any earlier in 0..later {
-    are_apart(axes_of(pairs[earlier]), axes_of(pairs[later]), separation.sin())
+    turn_about_separate_axes(pairs[earlier], pairs[later], separation)
   }
 }
 
-pub fn axes_of(pair: MotionPair) -> Axes {
+// The flange's two axes are more than `separation` apart, and so are the camera's. This calls none
+// of the code below, so that a slip there can't change the rule too.
+pub spec fn turn_about_separate_axes(a: MotionPair, b: MotionPair, separation: F64) -> Bool {
+  sine_between_axes(a.flange, b.flange) > separation.sin()
+    and sine_between_axes(a.camera, b.camera) > separation.sin()
+}
+
+spec fn sine_between_axes(a: Pose<F64>, b: Pose<F64>) -> F64 {
+  first = a.turn.to_rotation_vector().normalize_or_zero()
+  second = b.turn.to_rotation_vector().normalize_or_zero()
+  first.cross(second).length()
+}
+
+fn axes_of(pair: MotionPair) -> Axes {
   Axes { flange: axis_of(pair.flange), camera: axis_of(pair.camera) }
 }
 
@@ -42,6 +62,11 @@ fn axis_of(pose: Pose<F64>) -> Vec3<F64> { pose.turn.to_rotation_vector().normal
 
 // An axis is a line, so turning back the other way isn't a new one. The length of a cross product
 // is the sine of the angle between the lines, whichever way they point.
-pub fn are_apart(a: Axes, b: Axes, sine: F64) -> Bool {
+fn are_apart(a: Axes, b: Axes, sine: F64) -> Bool {
   a.flange.cross(b.flange).length() > sine and a.camera.cross(b.camera).length() > sine
+}
+
+proof fn compares_the_axes(a: MotionPair, b: MotionPair, separation: F64) {
+  claim are_apart(axes_of(a), axes_of(b), separation.sin())
+    == turn_about_separate_axes(a, b, separation)
 }

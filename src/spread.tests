@@ -1,7 +1,7 @@
 import math { pi }
 import random
 import vectors { vec3 }
-import /tests/rig { observe, random_pose, random_vector, turn }
+import /tests/rig { observe, random_pose, random_vector, turn, x_axis, y_axis }
 
 const ten_degrees = 10.0.to_radians()
 
@@ -42,6 +42,14 @@ test "the flange's axes and the camera's have to be apart in the same two pairs"
     pair_about(0.0, 6.0),
   ]
   expect not has_separate_axes(crossed, ten_degrees)
+}
+
+test "axes that are exactly the stated angle apart, on either side, aren't apart" {
+  along = Axes { flange: x_axis, camera: x_axis }
+  tied = vec3(0.75.sqrt(), 0.5, 0.0)
+  other = each(Axes { flange: tied, camera: y_axis }, Axes { flange: y_axis, camera: tied })
+  expect not are_apart(along, other, 0.5)
+  expect are_apart(along, other, 0.5.nextafter(0.0))
 }
 
 test "the angle between two axes agrees with their dot product" (seed: u32) {
