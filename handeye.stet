@@ -117,6 +117,24 @@ pub fn solve(pairs: [MotionPair], settings: Settings = Settings {}) -> Calibrati
     keeps_separate_axes(result.kept, pairs, settings.axis_separation)
   }
 
+  claim if succeeds {
+    solve_rotation(only_usable, settings.half_turn_margin) is not none
+  }
+
+  // A refusal's cause is true of the pairs, and none that comes before it is.
+  claim if fails Refusal { cause, kept: refused_kept, .. } {
+    is_spread = keeps_separate_axes(refused_kept, pairs, settings.axis_separation)
+    match cause {
+      :too_few_pairs => refused_kept.size < 2
+      :axes_too_close => refused_kept.size >= 2 and not is_spread
+      :ambiguous_half_turns =>
+        is_spread and solve_rotation(only_usable, settings.half_turn_margin) is none
+      :ill_conditioned => is_spread
+        and solve_rotation(only_usable, settings.half_turn_margin) is some(turn)
+        and defeats_floats(only_usable, turn)
+    }
+  }
+
   Screening { kept, rejected, usable } = screen(pairs, settings.min_angle)
   mount = fit_mount(usable, settings) catch cause { fail Refusal { cause, kept, rejected } }
   residuals = pairs.map(pair => pair.normalized().map(valid => residual_of(valid, mount)))
@@ -134,6 +152,13 @@ spec fn keeps_separate_axes(kept: [Int], pairs: [MotionPair], separation: F64) -
         and turn_about_separate_axes(a, b, separation)
     }
   }
+}
+
+// The offset can't be solved, or the refined mount has lost its numbers.
+spec fn defeats_floats(usable: [MotionPair], turn: Quat<F64>) -> Bool {
+  at = solve_offset(usable, turn) else return true
+  refined = refine(usable, Pose { turn, at })
+  not refined.at.is_finite() or renormalized(refined.turn) is none
 }
 
 fn fit_mount(usable: [MotionPair], settings: Settings) -> Pose<F64> fails Cause {

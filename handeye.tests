@@ -11,6 +11,11 @@ fn move(axis: Vec3<F64>, degrees: F64) -> MotionPair {
   observe(bracket, Pose { ..turn(axis, degrees), at: vec3(0.1, 0.2, -0.05) })
 }
 
+fn outcome(pairs: [MotionPair], settings: Settings = Settings {}) -> Text {
+  _ = solve(pairs, settings) catch refusal { return "{refusal}" }
+  "solved"
+}
+
 test "exact pairs give the true mount" (seed: u32) {
   var rng = random.new(seed)
   mount = random_pose(edit rng)
@@ -100,14 +105,7 @@ test "too few pairs are refused" {
 
 test "a pair that's set aside doesn't count as a second axis" {
   pairs = [move(z_axis, 40.0), move(x_axis, 4.0), move(z_axis, -70.0)]
-  message = {
-    _ = solve(pairs)
-    "solved"
-  } catch refusal {
-    "{refusal}"
-  }
-
-  expect message
+  expect outcome(pairs)
     == "the kept pairs turn about nearly the same axis, so add a turn about another (2 kept, 1 set aside)"
   expect is_close(solve(pairs, Settings { min_angle: 3.0.to_radians() }).mount(), bracket)
 }
@@ -136,6 +134,23 @@ test "half turns that fit two mounts are refused" {
 
   calibration = solve(pairs + [move(y_axis, 30.0)])
   expect calibration.kept == [0, 1, 2] and is_close(calibration.mount(), bracket)
+}
+
+test "a refusal gives the first cause that applies, and its advice" {
+  // This pair is too long to compute with, which only shows if no earlier cause applies.
+  huge = move(z_axis, 10.0)
+  pairs: List<MotionPair> = [
+    MotionPair { ..huge, flange: Pose { ..huge.flange, at: x_axis * F64.max_value() } },
+  ]
+
+  expect outcome(pairs + [move(x_axis, 10.0)])
+    == "the lengths are too large, or the turns too small or too alike, to compute with (2 kept, 0 set aside)"
+  expect outcome(pairs + [move(x_axis, 180.0)])
+    == "the half turns fit two different mounts, so add a shorter turn about another axis (2 kept, 0 set aside)"
+  expect outcome(pairs + [move(z_axis, 180.0)])
+    == "the kept pairs turn about nearly the same axis, so add a turn about another (2 kept, 0 set aside)"
+  expect outcome(pairs + [move(z_axis, 1.0)])
+    == "fewer than two pairs can be used, so add larger turns (1 kept, 1 set aside)"
 }
 
 test "the unit of length doesn't change the mount" (seed: u32) {
