@@ -9,7 +9,7 @@ import ./motion { MotionPair }
 import ./residual { residual_of }
 
 // A rotation vector reverses as its turn passes 180°, so noise can leave a pair's two vectors
-// pointing opposite ways. A turn longer than this is read both ways.
+// pointing opposite ways. A turn longer than this is always read both ways.
 const near_half_turn = 150.0.to_radians()
 
 // The rotation vectors of a pair's two motions.
@@ -18,7 +18,9 @@ data Turns { flange: Vec3<F64>, camera: Vec3<F64> }
 // The pairs are normalized, and turn about at least two separate axes. Returns none if half turns
 // leave a second rotation that no pair tells from the best one by more than `margin`.
 pub fn solve_rotation(pairs: [MotionPair], margin: F64) -> Quat<F64>? {
-  candidates = candidate_rotations(pairs.map(turns_of))
+  // A turn's two readings differ by twice what it's short of 180°, so a wide margin takes in more.
+  both_ways_above = min(near_half_turn, pi - margin / 2.0)
+  candidates = candidate_rotations(pairs.map(turns_of), both_ways_above)
   best = candidates.min_by(each => misfit(pairs, each)) else panic("every turn has a reading")
   if candidates.any(other => is_rival(pairs, other.times(best.inverse()), margin)) { return none }
   best
@@ -26,16 +28,16 @@ pub fn solve_rotation(pairs: [MotionPair], margin: F64) -> Quat<F64>? {
 
 // Two turns about separate axes fix a rotation. So each way to read two of them gives a guess,
 // which then says how to read the rest.
-fn candidate_rotations(turns: [Turns]) -> List<Quat<F64>> {
+fn candidate_rotations(turns: [Turns], both_ways_above: F64) -> List<Quat<F64>> {
   longest = turns.max_by(each => each.flange.length()) else panic("there are two pairs or more")
   across = turns.max_by(each => each.flange.cross(longest.flange).length())
     else panic("there are two pairs or more")
 
   var candidates = List<Quat<F64>>()
-  for first in longest.readings() {
-    for second in across.readings() {
+  for first in longest.readings(both_ways_above) {
+    for second in across.readings(both_ways_above) {
       guess = best_fit([first, second])
-      candidates.push(best_fit(turns.map(each => each.reading_nearest(guess))))
+      candidates.push(best_fit(turns.map(each => each.reading_nearest(guess, both_ways_above))))
     }
   }
 
@@ -43,14 +45,15 @@ fn candidate_rotations(turns: [Turns]) -> List<Quat<F64>> {
 }
 
 // A camera turn of 179° is also one of 181° about the opposite axis.
-fn Turns.readings(self) -> List<Turns> {
+fn Turns.readings(self, both_ways_above: F64) -> List<Turns> {
   angle = @camera.length()
-  if angle <= near_half_turn { return [self] }
+  if angle <= both_ways_above { return [self] }
   [self, Turns { ..self, camera: @camera * ((angle - tau) / angle) }]
 }
 
-fn Turns.reading_nearest(self, rotation: Quat<F64>) -> Turns {
-  nearest = @readings().min_by(each => (rotation.rotate(each.camera) - each.flange).length())
+fn Turns.reading_nearest(self, rotation: Quat<F64>, both_ways_above: F64) -> Turns {
+  nearest =
+    @readings(both_ways_above).min_by(each => (rotation.rotate(each.camera) - each.flange).length())
   nearest else panic("every turn has a reading")
 }
 

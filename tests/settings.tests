@@ -45,7 +45,7 @@ fn turns_that_tell_mounts_apart_by(degrees: F64) -> [Pose<F64>; 2] {
 }
 
 test "a pair has to tell two mounts apart by more than the caller's margin" {
-  degrees = each(0.5, 5.0, 20.0, 59.0)
+  degrees = each(0.5, 5.0, 20.0, 59.0, 61.0, 100.0, 170.0)
   settings = Settings { half_turn_margin: degrees.to_radians() }
   expect outcome(turns_that_tell_mounts_apart_by(degrees - 0.01), settings)
     == "ambiguous_half_turns"
