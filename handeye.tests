@@ -57,6 +57,18 @@ test "a quaternion's sign and length don't matter" {
   expect calibration.residuals.all(each => each is some(residual) and residual.distance < 1e-12)
 }
 
+test "a quaternion that's too short to square exactly doesn't skew the mount" {
+  // These factors' squares are subnormal, so they have only a few correct digits.
+  factor = each(1e-158, 1e-160, 1e-161)
+  (first, second) = (move(z_axis, 90.0), move(x_axis, 40.0))
+  calibration = solve([
+    MotionPair { ..first, flange: with_scaled_quaternion(first.flange, factor) },
+    MotionPair { ..second, camera: with_scaled_quaternion(second.camera, factor) },
+  ])
+
+  expect is_close(calibration.mount(), bracket, 1e-12)
+}
+
 test "pairs that are set aside don't move the mount by a bit" (seed: u32) {
   var rng = random.new(seed)
   good = random_pairs(edit rng, bracket, 4)

@@ -1,6 +1,7 @@
 // The measurements that a calibration starts from.
 
 import extra/space { Pose }
+import ./unit { is_unit, renormalized }
 
 // What was measured while the arm stood still.
 pub data Station {
@@ -30,8 +31,17 @@ pub fn MotionPair.normalized(self) -> MotionPair? {
 // Controllers print quaternions to a few digits, so their length is seldom exactly 1. Returns none
 // if a number isn't finite, or the quaternion can't be scaled to that length.
 pub fn normalized(pose: Pose<F64>) -> Pose<F64>? {
+  claim if result is some(valid) {
+    is_unit(valid.turn) and identical(valid.at, pose.at) and valid.at.is_finite()
+  }
+
   if not pose.at.is_finite() { return none }
-  Pose { turn: try pose.turn.normalize(), at: pose.at }
+  turn = try pose.turn.normalize()
+
+  // The squares of very short parts lose digits, so scaling once can leave the length 1% out.
+  [x, y, z, w] = turn.parts
+  is_scaled = (x * x + y * y + z * z + w * w - 1.0).abs() <= 1e-15
+  Pose { turn: if is_scaled { turn } else { try renormalized(turn) }, at: pose.at }
 }
 
 // An invalid pose makes an invalid motion, which is later set aside with its reason.

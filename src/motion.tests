@@ -35,6 +35,19 @@ test "an invalid pose makes an invalid motion at either end of a move" {
   expect MotionPair.between(broken, sound).normalized() is none
 }
 
+test "a quaternion of any length that floats can square is scaled to 1" (seed: u32) {
+  var rng = random.new(seed)
+  pose = random_pose(edit rng)
+  factor = each(1.0, -1.0) * each(1e-161, 1e-158, 1e-150, 1e-6, 0.5, 1.0, 1e6, 1e154)
+  valid = normalized(with_scaled_quaternion(pose, factor)) else panic("it can be scaled")
+  expect valid.turn.parts.map(part => part * part).sum().is_near(1.0, 1e-14)
+  expect is_close(valid, pose, 1e-14)
+}
+
+test "a quaternion whose squares vanish or overflow is invalid" {
+  expect normalized(with_scaled_quaternion(turn(z_axis, 30.0), each(1e-170, 1e160))) is none
+}
+
 test "a turn is measured the shorter way around" {
   (degrees, expected) = each((0.0, 0.0), (1e-6, 1e-6), (-40.0, 40.0), (180.0, 180.0), (358.0, 2.0))
   expect turn_angle(turn(z_axis, degrees)).to_degrees().is_near(expected, 1e-12)

@@ -1,4 +1,4 @@
-// Puts the solved rotation in its final form.
+// Gives a rotation's quaternion its standard length and sign.
 
 import extra/space { Quat }
 
