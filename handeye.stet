@@ -82,6 +82,9 @@ Refusal is Shown {
 
 // Returns the mount that best fits the usable pairs.
 pub fn solve(pairs: [MotionPair], settings: Settings = Settings {}) -> Calibration fails Refusal {
+  claim never panics
+  claim terminates
+
   claim if succeeds {
     lists_each_once(result.kept, result.rejected, pairs.size)
       and keeps_the_usable(result.kept, result.rejected, pairs, settings.min_angle)

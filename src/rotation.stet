@@ -18,6 +18,10 @@ data Turns { flange: Vec3<F64>, camera: Vec3<F64> }
 // The pairs are normalized, and turn about at least two separate axes. Returns none if half turns
 // leave a second rotation that no pair tells from the best one by more than `margin`.
 pub fn solve_rotation(pairs: [MotionPair], margin: F64) -> Quat<F64>? {
+  require pairs.size >= 2
+
+  claim never panics
+
   // A turn's two readings differ by twice what it's short of 180°, so a wide margin takes in more.
   both_ways_above = min(near_half_turn, pi - margin / 2.0)
   candidates = candidate_rotations(pairs.map(turns_of), both_ways_above)
