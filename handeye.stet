@@ -16,7 +16,7 @@ import ./src/motion
 import ./src/offset { solve_offset }
 import ./src/refine { refine }
 import ./src/residual { residual_of }
-import ./src/rotation { solve_rotation }
+import ./src/rotation { is_near_half_turn, solve_rotation }
 import ./src/screening { Screening, keeps_the_usable, lists_each_once, screen }
 import ./src/spread { has_separate_axes, turn_about_separate_axes }
 import ./src/unit { is_unit, renormalized }
@@ -136,6 +136,11 @@ pub fn solve(pairs: [MotionPair], settings: Settings = Settings {}) -> Calibrati
         and solve_rotation(only_usable, settings.half_turn_margin) is some(turn)
         and defeats_floats(only_usable, turn)
     }
+  }
+
+  // Nobody is told that half turns are to blame when none was used.
+  claim if fails Refusal { cause: :ambiguous_half_turns, .. } {
+    any pair in only_usable { is_near_half_turn(pair.camera, settings.half_turn_margin) }
   }
 
   Screening { kept, rejected, usable } = screen(pairs, settings.min_angle)

@@ -5,7 +5,7 @@ import math { pi, tau }
 import vectors { Vec3 }
 import extra/space { Mat3, Pose, Quat }
 import ./linear
-import ./motion { MotionPair }
+import ./motion { MotionPair, turn_angle }
 import ./residual { residual_of }
 
 // A rotation vector reverses as its turn passes 180°, so noise can leave a pair's two vectors
@@ -21,18 +21,31 @@ pub fn solve_rotation(pairs: [MotionPair], margin: F64) -> Quat<F64>? {
   require pairs.size >= 2
 
   claim never panics
+  claim if result is none {
+    any pair in pairs { is_near_half_turn(pair.camera, margin) }
+  }
 
   // A turn's two readings differ by twice what it's short of 180°, so a wide margin takes in more.
   both_ways_above = min(near_half_turn, pi - margin / 2.0)
   candidates = candidate_rotations(pairs.map(turns_of), both_ways_above)
+  if candidates is [only] { return only }
+
   best = candidates.min_by(each => misfit(pairs, each)) else panic("every turn has a reading")
   if candidates.any(other => is_rival(pairs, other.times(best.inverse()), margin)) { return none }
   best
 }
 
+// The pose turns by over 150°, or is within half of the margin of 180°.
+pub spec fn is_near_half_turn(pose: Pose<F64>, margin: F64) -> Bool {
+  not (turn_angle(pose) <= min(150.0.to_radians(), pi - margin / 2.0))
+}
+
 // Two turns about separate axes fix a rotation. So each way to read two of them gives a guess,
 // which then says how to read the rest.
 fn candidate_rotations(turns: [Turns], both_ways_above: F64) -> List<Quat<F64>> {
+  claim result.size >= 1
+  claim if turns.all(each => each.camera.length() <= both_ways_above) { result.size == 1 }
+
   longest = turns.max_by(each => each.flange.length()) else panic("there are two pairs or more")
   across = turns.max_by(each => each.flange.cross(longest.flange).length())
     else panic("there are two pairs or more")
