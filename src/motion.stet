@@ -1,6 +1,6 @@
 // The measurements that a calibration starts from.
 
-import extra/space { Pose }
+import extra/space { Pose, Quat }
 import ./unit { is_unit, renormalized }
 
 // What was measured while the arm stood still.
@@ -35,13 +35,30 @@ pub fn normalized(pose: Pose<F64>) -> Pose<F64>? {
     is_unit(valid.turn) and identical(valid.at, pose.at) and valid.at.is_finite()
   }
 
+  claim if pose.at.is_finite() and has_ordinary_length(pose.turn) { result is not none }
+
   if not pose.at.is_finite() { return none }
   turn = try pose.turn.normalize()
+  proof one_scaling_is_enough(pose.turn)
 
   // The squares of very short parts lose digits, so scaling once can leave the length 1% out.
   [x, y, z, w] = turn.parts
   is_scaled = (x * x + y * y + z * z + w * w - 1.0).abs() <= 1e-15
   Pose { turn: if is_scaled { turn } else { try renormalized(turn) }, at: pose.at }
+}
+
+// Its length is at least 0.001, and no part is over 1,000 in size.
+spec fn has_ordinary_length(turn: Quat<F64>) -> Bool {
+  [x, y, z, w] = turn.parts
+  x.abs() <= 1e3
+    and y.abs() <= 1e3
+    and z.abs() <= 1e3
+    and w.abs() <= 1e3
+    and x * x + y * y + z * z + w * w >= 1e-6
+}
+
+proof fn one_scaling_is_enough(turn: Quat<F64>) {
+  claim if has_ordinary_length(turn) { turn.normalize() is some(unit) and is_unit(unit) }
 }
 
 // An invalid pose makes an invalid motion, which is later set aside with its reason.

@@ -15,6 +15,7 @@ pub spec fn is_unit(rotation: Quat<F64>) -> Bool {
 // its real part 0 or more. Returns none if it's far from that length, or has a NaN.
 pub fn renormalized(rotation: Quat<F64>) -> Quat<F64>? {
   claim if result is some(unit) { is_unit(unit) and unit.parts[3] >= 0.0 }
+  claim if is_unit(rotation) { result is not none }
 
   [x, y, z, w] = rotation.parts
   if not (x.abs() <= 2.0 and y.abs() <= 2.0 and z.abs() <= 2.0 and w.abs() <= 2.0) { return none }
