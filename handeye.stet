@@ -116,6 +116,10 @@ pub fn solve(pairs: [MotionPair], settings: Settings = Settings {}) -> Calibrati
     fails
   }
 
+  claim if fails Refusal { cause, .. } {
+    fit_mount(only_usable, settings) fails fit_cause and fit_cause == cause
+  }
+
   claim if succeeds {
     keeps_separate_axes(result.kept, pairs, settings.axis_separation)
   }
