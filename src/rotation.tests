@@ -30,7 +30,7 @@ test "a half turn is used, whichever side of 180° the camera puts it" (seed: u3
   var rng = random.new(seed)
   mount = random_pose(edit rng)
   pairs = [
-    half_turn(mount, x_axis, each(179.9, 180.0, 180.3)),
+    half_turn(mount, x_axis, each(179.9, 180.0, 180.3, 183.0, 195.0, 209.0)),
     observe(mount, turn(vec3(1.0, 1.0, 0.0), 30.0)),
   ]
   expect is_solved(pairs, mount, 1e-12)
@@ -59,4 +59,23 @@ test "a turn that's clearly short of a half turn isn't ambiguous" (seed: u32) {
   pairs = [observe(mount, turn(x_axis, 177.0)), observe(mount, turn(z_axis, 90.0))]
   expect is_solved(pairs, mount, 1e-12)
   expect solve_rotation(pairs, 7.0.to_radians()) is none
+}
+
+test "a pair that tells two mounts apart by exactly the margin doesn't settle it" {
+  // Every mount explains a pair that doesn't turn, so it tells them apart by exactly 0.
+  pairs = [observe(Pose.identity(), turn(z_axis, 0.0))]
+  expect is_rival(pairs, turn(x_axis, 180.0).turn, 0.0)
+}
+
+test "a change has to be over a quarter turn to be a rival" {
+  pairs = [observe(Pose.identity(), turn(z_axis, 30.0))]
+  expect not is_rival(pairs, turn(z_axis, 89.0).turn, margin)
+  expect is_rival(pairs, turn(z_axis, 91.0).turn, margin)
+}
+
+test "both readings of a turn are the same rotation" {
+  pair = observe(turn(y_axis, 40.0), turn(x_axis, 160.0))
+  [first, second] = turns_of(pair).readings(near_half_turn) else panic("it's read both ways")
+  expect first.camera.dot(second.camera) < 0.0
+  expect angle_apart(Quat.from_rotation_vector(second.camera), pair.camera.turn) < 1e-14
 }
