@@ -28,9 +28,16 @@ type Sloped = Dual<F64, 6>
 
 // The pairs are normalized. Returns a mount that fits them at least as well as `start`.
 pub fn refine(pairs: [MotionPair], start: Pose<F64>) -> Pose<F64> {
+  spec weights = estimate_noise(pairs, start)
+  claim identical(result, start) or cost_of(pairs, result, weights) < cost_of(pairs, start, weights)
+  claim improve.calls.size <= 100
+
   noise = estimate_noise(pairs, start)
   var mount = start, cost = cost_of(pairs, start, noise)
   for _ in 0..max_steps {
+    invariant identical(cost, cost_of(pairs, mount, noise))
+    invariant identical(mount, start) or cost < cost_of(pairs, start, noise)
+
     (better, lower_cost) = improve(pairs, mount, cost, noise) else break
     has_settled = cost - lower_cost <= least_gain * cost
     mount = better
@@ -74,6 +81,10 @@ fn cost_of(pairs: [MotionPair], mount: Pose<F64>, noise: Noise) -> F64 {
 
 // Returns a mount with a lower cost, and that cost, or none if no step leads to one.
 fn improve(pairs: [MotionPair], mount: Pose<F64>, cost: F64, noise: Noise) -> (Pose<F64>, F64)? {
+  claim if result is some((better, lower_cost)) {
+    identical(lower_cost, cost_of(pairs, better, noise)) and lower_cost < cost
+  }
+
   var step = try gauss_newton_step(pairs, mount, noise)
   for _ in 0..max_halvings {
     trial = stepped(mount, step, noise)

@@ -30,7 +30,8 @@ test "the gradients are sound where a gap is exactly zero" {
 // This uses no gradients, so it checks the ones that the steps follow.
 test "no nearby mount fits noisy pairs better" (seed: u32) {
   var rng = random.new(seed)
-  pairs = with_noise(edit rng, random_pairs(edit rng, random_pose(edit rng), 8), 0.5, 0.001)
+  exact = random_pairs(edit rng, random_pose(edit rng), each(8, 60))
+  pairs = with_noise(edit rng, exact, 0.5, 0.001)
   start = closed_form(pairs)
   noise = estimate_noise(pairs, start)
   refined = refine(pairs, start)
@@ -55,11 +56,31 @@ test "pairs that contradict each other are never fitted worse than at the start"
   expect cost_of(pairs, refine(pairs, start), noise) <= cost_of(pairs, start, noise)
 }
 
+// Full steps overshoot here, and settling takes dozens of them. The seeds are fixed, since some
+// such pairs need far more than the 100 steps that are allowed.
+test "pairs that contradict each other are still refined to the best fit nearby" {
+  var rng = random.new(each(0..12))
+  pairs = List.filled_by(4, _ => MotionPair {
+    flange: random_pose(edit rng),
+    camera: random_pose(edit rng),
+  })
+
+  start = random_pose(edit rng)
+  noise = estimate_noise(pairs, start)
+  refined = refine(pairs, start)
+  cost = cost_of(pairs, refined, noise)
+  for axis in [x_axis, y_axis, z_axis, -x_axis, -y_axis, -z_axis] {
+    expect cost_of(pairs, refined.times(turn(axis, 0.1)), noise) > cost
+    expect cost_of(pairs, Pose { ..refined, at: refined.at + axis * 1e-3 }, noise) > cost
+  }
+}
+
 test "steady translations halve the error that noisy turns leave" {
+  scale = each(1.0, 1e-4)
   var rng = random.new(1), before = vectors.vec2(0.0, 0.0), after = vectors.vec2(0.0, 0.0)
   for _ in 0..40 {
     mount = random_pose(edit rng)
-    pairs = with_noise(edit rng, random_pairs(edit rng, mount, 12), 0.5, 0.0002)
+    pairs = with_noise(edit rng, random_pairs(edit rng, mount, 12), 0.5 * scale, 0.0002 * scale)
     start = closed_form(pairs)
     refined = refine(pairs, start)
     before += vectors.vec2(angle_apart(start.turn, mount.turn), (start.at - mount.at).length())
