@@ -19,3 +19,10 @@ test "a residual is the error in the camera's measurement" (seed: u32) {
   expect residual.angle.to_degrees().is_near(2.0, 1e-12)
   expect residual.distance.is_near(0.05, 1e-14)
 }
+
+test "a distance is measured even if its square is out of a float's range" {
+  unit = each(1e-200, 1e200)
+  still = Pose<F64>.identity()
+  pair = MotionPair { flange: still, camera: Pose { ..still, at: vec3(3.0, 4.0, 12.0) * unit } }
+  expect (residual_of(pair, still).distance / unit).is_near(13.0, 1e-14)
+}

@@ -2,9 +2,9 @@
 // rotation vector to the flange motion's.
 
 import math { pi, tau }
-import vectors { Vec3 }
+import vectors { Vec3, vec3 }
 import extra/space { Mat3, Pose, Quat }
-import ./linear
+import ./linear { LeastSquares }
 import ./motion { MotionPair, turn_angle }
 import ./residual { residual_of }
 
@@ -117,5 +117,22 @@ fn best_fit(turns: [Turns]) -> Quat<F64> {
     [y.z - z.y, z.x - x.z, x.y - y.x, x.x + y.y + z.z],
   ])
 
-  Quat { parts }
+  corrected(turns, Quat { parts })
+}
+
+// Where the axes are close, the sums above lose twice as many digits as the turns themselves would,
+// and the offset then magnifies that. One linear step on the errors that remain wins them back.
+fn corrected(turns: [Turns], rotation: Quat<F64>) -> Quat<F64> {
+  var problem = LeastSquares<3>.new()
+  for each in turns {
+    turned = rotation.rotate(each.camera)
+    error = each.flange - turned
+    problem.add([0.0, turned.z, -turned.y], error.x)
+    problem.add([-turned.z, 0.0, turned.x], error.y)
+    problem.add([turned.y, -turned.x, 0.0], error.z)
+  }
+
+  // If these axes are too close even for that, `solve_offset` refuses them.
+  [x, y, z] = problem.solve() else return rotation
+  Quat.from_rotation_vector(vec3(x, y, z)).times(rotation)
 }

@@ -130,6 +130,41 @@ test "no numbers make it panic or return a NaN" (odd: List<MotionPair>, settings
   }
 }
 
+// A NaN would pass a caller's test such as `residual.distance > limit`, and hide a wild pair.
+test "a set-aside pair's residual shows that it's wild, however far out it is" (seed: u32) {
+  var rng = random.new(seed)
+  mount = random_pose(edit rng)
+  far = random_vector(edit rng).map(part => part / part.abs()) * each(1e200, F64.max_value())
+  wild = Pose { ..turn(random_vector(edit rng), 1.0), at: far }
+  pairs =
+    random_pairs(edit rng, mount, 2) + [MotionPair { flange: turn(x_axis, 1.0), camera: wild }]
+  expect solve(pairs).residuals[2] is some(residual) and residual.distance > 1e199
+}
+
+test "the order of the pairs doesn't change the mount" (seed: u32) {
+  var rng = random.new(seed)
+  var pairs = with_noise(edit rng, random_pairs(edit rng, random_pose(edit rng), 50), 0.5, 0.001)
+  mount = solve(pairs).mount()
+  rng.shuffle(edit pairs)
+  expect is_close(solve(pairs).mount(), mount, 1e-8)
+}
+
+test "axes that are barely apart give nearly the true mount, or else a refusal" (seed: u32) {
+  var rng = random.new(seed)
+  mount = random_pose(edit rng)
+  radians = each(1e-2, 1e-4, 1e-5, 1e-6, 1e-7, 1e-8)
+  pairs = [z_axis, vec3(radians, 0.0, 1.0)].map(axis => {
+    observe(mount, Pose { ..turn(axis, 40.0), at: random_vector(edit rng) * 0.2 })
+  })
+
+  calibration = solve(pairs, Settings { axis_separation: 1e-10 }) catch refusal {
+    expect refusal.cause == :ill_conditioned and radians < 1e-5
+    return
+  }
+
+  expect radians >= 1e-5 and is_close(calibration.mount(), mount, 1e-14 / (radians * radians))
+}
+
 test "noise never picks between two mounts that half turns allow" (seed: u32) {
   // The half turn's axis is tilted by up to 8° from where the two would fit equally well.
   var rng = random.new(seed)
