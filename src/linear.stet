@@ -1,7 +1,8 @@
 // The two pieces of linear algebra that the solver needs, for small dense matrices.
 
-// A pivot below this share of the matrix's trace leaves few digits that aren't rounding error.
-const least_pivot = 1e-12
+// An eigenvalue below this share of the matrix's trace leaves few digits that aren't rounding
+// error.
+const least_eigenvalue = 1e-12
 
 // Each of Jacobi's sweeps about doubles the correct digits, so a 4 by 4 matrix needs five or six.
 const jacobi_sweeps = 12
@@ -22,28 +23,42 @@ pub fn LeastSquares.add(edit self, coefficients: [F64; n], total: F64) {
   }
 }
 
-// Returns none if the equations don't determine every unknown, or if they overflow. The matrix is
-// positive semidefinite, so elimination is stable without swapping rows.
+// Returns none if the equations don't determine every unknown, or if they overflow.
 pub fn LeastSquares.solve(self) -> [F64; n]? {
   var trace = 0.0
   for i in 0..n { trace += @matrix[i][i] }
 
-  var matrix = copy @matrix, unknowns = copy @right_side
-  for i in 0..n {
-    if not (matrix[i][i] > least_pivot * trace) { return none }
-    for below in i + 1..n {
-      factor = matrix[below][i] / matrix[i][i]
-      for j in i..n { matrix[below][j] -= factor * matrix[i][j] }
-      unknowns[below] -= factor * unknowns[i]
-    }
-  }
+  // Every pivot can be far above the least eigenvalue, depending on how the axes lie. But lowering
+  // the diagonal leaves them all positive only if each eigenvalue is above that amount.
+  var lowered = copy self
+  for i in 0..n { lowered.matrix[i][i] -= least_eigenvalue * trace }
+  _ = try lowered.triangular()
 
+  reduced = try @triangular()
+  matrix = reduced.matrix
+  var unknowns = copy reduced.right_side
   for i in reverse 0..n {
     for j in i + 1..n { unknowns[i] -= matrix[i][j] * unknowns[j] }
     unknowns[i] /= matrix[i][i]
   }
 
   if unknowns.all(x => x.is_finite()) { unknowns } else { none }
+}
+
+// Clears the entries below the diagonal, or returns none if a pivot isn't positive. The matrix is
+// symmetric, so with positive pivots that's stable without swapping rows.
+fn LeastSquares.triangular(self) -> LeastSquares<n>? {
+  var matrix = copy @matrix, right_side = copy @right_side
+  for i in 0..n {
+    if not (matrix[i][i] > 0.0) { return none }
+    for below in i + 1..n {
+      factor = matrix[below][i] / matrix[i][i]
+      for j in i..n { matrix[below][j] -= factor * matrix[i][j] }
+      right_side[below] -= factor * right_side[i]
+    }
+  }
+
+  LeastSquares { matrix, right_side }
 }
 
 // Returns a unit eigenvector for the greatest eigenvalue of a symmetric matrix, by Jacobi's method.

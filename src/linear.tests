@@ -27,6 +27,14 @@ test "an unknown that counts for almost nothing isn't solved" {
   expect problem.solve() is none
 }
 
+test "a nearly free direction is found, even if it hides from every pivot" {
+  // Taken in this order, the pivots are 1e-6 and 1e-8, but the least eigenvalue is 1e-14.
+  var problem = LeastSquares<2>.new()
+  problem.add([1e-3, 1.0], 1.0)
+  problem.add([0.0, 1e-4], 1.0)
+  expect problem.solve() is none
+}
+
 test "equations that leave an unknown free, or overflow, have no solution" {
   var problem = LeastSquares<2>.new()
   expect problem.solve() is none

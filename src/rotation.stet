@@ -132,7 +132,7 @@ fn corrected(turns: [Turns], rotation: Quat<F64>) -> Quat<F64> {
     problem.add([turned.y, -turned.x, 0.0], error.z)
   }
 
-  // If these axes are too close even for that, `solve_offset` refuses them.
+  // Whether the axes are too close to solve at all is left to `solve_offset`.
   [x, y, z] = problem.solve() else return rotation
   Quat.from_rotation_vector(vec3(x, y, z)).times(rotation)
 }

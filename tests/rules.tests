@@ -152,9 +152,10 @@ test "the order of the pairs doesn't change the mount" (seed: u32) {
 test "axes that are barely apart give nearly the true mount, or else a refusal" (seed: u32) {
   var rng = random.new(seed)
   mount = random_pose(edit rng)
+  frame = each(turn(z_axis, 0.0), turn(x_axis, 89.0), random_pose(edit rng)).turn
   radians = each(1e-2, 1e-4, 1e-5, 1e-6, 1e-7, 1e-8)
   pairs = [z_axis, vec3(radians, 0.0, 1.0)].map(axis => {
-    observe(mount, Pose { ..turn(axis, 40.0), at: random_vector(edit rng) * 0.2 })
+    observe(mount, Pose { ..turn(frame.rotate(axis), 40.0), at: random_vector(edit rng) * 0.2 })
   })
 
   calibration = solve(pairs, Settings { axis_separation: 1e-10 }) catch refusal {
