@@ -35,6 +35,7 @@ pub fn refine(pairs: [MotionPair], start: Pose<F64>) -> Pose<F64> {
   noise = estimate_noise(pairs, start)
   var mount = start, cost = cost_of(pairs, start, noise)
   for _ in 0..max_steps {
+    // `cost` is always the mount's own, and any step that was taken has lowered it.
     invariant identical(cost, cost_of(pairs, mount, noise))
     invariant identical(mount, start) or cost < cost_of(pairs, start, noise)
 

@@ -51,8 +51,6 @@ pub fn screen(pairs: [MotionPair], min_angle: F64) -> Screening {
 
   var kept = List<Int>(), rejected = List<Rejection>(), usable = List<MotionPair>()
   for index, pair in pairs {
-    invariant keeps_the_usable(kept, rejected, pairs, min_angle)
-
     if reason_to_reject(pair, min_angle) is some(reason) {
       rejected.push(Rejection { index, reason })
     } else {

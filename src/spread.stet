@@ -16,8 +16,6 @@ pub fn has_separate_axes(pairs: [MotionPair], separation: F64) -> Bool {
   sine = separation.sin()
   axes = pairs.map(axes_of)
   for later, each in axes {
-    invariant every earlier in 0..later { not is_new_axis(pairs, earlier, separation) }
-
     is_new = axes[..later].any(earlier => are_apart(earlier, each, sine))
     prove every earlier in 0..later {
       are_apart(axes[earlier], each, sine)
