@@ -56,8 +56,23 @@ test "pairs that contradict each other are never fitted worse than at the start"
   expect cost_of(pairs, refine(pairs, start), noise) <= cost_of(pairs, start, noise)
 }
 
-// Full steps overshoot here, and settling takes dozens of them. The seeds are fixed, since some
-// such pairs need far more than the 100 steps that are allowed.
+test "a step that overshoots is shortened" {
+  var rng = random.new(each(13, 17, 18))
+  pairs = List.filled_by(2, _ => MotionPair {
+    flange: random_pose(edit rng),
+    camera: random_pose(edit rng),
+  })
+
+  start = random_pose(edit rng)
+  noise = estimate_noise(pairs, start)
+  cost = cost_of(pairs, start, noise)
+  step = gauss_newton_step(pairs, start, noise) else panic("the axes are apart")
+  expect cost_of(pairs, stepped(start, step, noise), noise) > cost
+  expect cost_of(pairs, refine(pairs, start), noise) < cost
+}
+
+// Settling takes dozens of steps here. The seeds are fixed, since some such pairs need far more
+// than the 100 that are allowed.
 test "pairs that contradict each other are still refined to the best fit nearby" {
   var rng = random.new(each(0..12))
   pairs = List.filled_by(4, _ => MotionPair {
