@@ -40,20 +40,32 @@ Look at the residuals before you trust a mount. A pair that was measured wrongly
 
 When `solve` can't give a mount, it fails with a `Refusal`, which has the same two lists and a cause: `too_few_pairs`, `axes_too_close`, `ambiguous_half_turns`, or `ill_conditioned` for numbers that floats can't resolve.
 
+Keep `axis_separation` well above zero. Even with exact pairs, rounding costs the offset two more digits each time the axes are ten times closer. With turns of 40° it's good to about five digits at 0.001°, and axes under about 0.0001° apart are refused.
+
 Solving 100,000 pairs takes about 0.2 s. Refusing for `axes_too_close` compares every two pairs, which takes about 0.1 s for 10,000 of them.
 
 ## What's proved
-- A pair is kept exactly when it's valid and both of its turns reach the minimum angle. Taking out a pair that turns less changes neither the mount nor whether there is one.
-- There's no mount unless two kept pairs pass the test for separate axes.
+- A pair is kept exactly when it's valid and both of its turns reach the minimum angle. Any other gets the first reason that applies, with the angle that was measured if it turned too little.
+- A motion with a finite translation is valid if its quaternion is at least 0.001 long and has no part over 1,000 in size. A valid motion's quaternion is scaled to length 1 before it's used.
+- Taking out a pair that was set aside changes neither the mount, nor whether there is one, nor a refusal's cause.
+- There's no mount unless two kept pairs have axes more than `axis_separation` apart, for the flange and the camera both. A tie isn't enough.
 - The kept and rejected lists hold each input index exactly once, in ascending order, in a refusal too.
-- The squares of the rotation's four parts add up to 1, to within `unit_tolerance`, which is 1e-12.
+- A refusal's cause is the first that applies. It's `too_few_pairs` exactly when fewer than two are kept, and otherwise `axes_too_close` exactly when no two of them are far enough apart. It's `ambiguous_half_turns` exactly when the search for a second mount then finds one, using your `half_turn_margin`. That takes a kept camera turn of over 150°, or within half the margin of 180°. It's `ill_conditioned` only if solving the offset or refining broke down after that.
+- The squares of the rotation's four parts add up to 1, to within 1e-12, which is `unit_tolerance`. Its real part is never negative.
 - Each residual is worked out from the pair at its index, and the mount that's returned.
+- Refining never makes the weighted sum of squared residuals larger, and takes at most 100 steps.
+- `solve` always ends and never panics, whatever the pairs hold, unless memory runs out.
 
-The offset is checked to be finite on every call.
+## What's checked as it runs
+- The offset is checked to be finite on every call.
+- A setting's range is checked where the `Settings` is built.
 
 ## What's only tested
-- Measuring a turn's angle, the angle between two axes and a residual. The proofs take those as given, and tests compare them with matrix arithmetic.
-- That good pairs are solved and not refused, and that the mount is the true one, from exact pairs, noisy pairs and half turns.
-- That refining reaches the best fit nearby, and that the unit of length doesn't matter.
+- Measuring a turn's angle, the angle between two axes and a residual. The proofs take those formulas as given, with their rounding, and tests compare them with matrix arithmetic.
+- That scaling a quaternion keeps its rotation, which other lengths are valid, and that a NaN or a zero quaternion isn't.
+- That the search for a second mount finds one when half turns allow it, and only then. Tests compare it with a rule from geometry.
+- That good pairs are solved and not refused as `ill_conditioned`, and that the mount is the true one, from exact pairs, noisy pairs and half turns.
+- That refining reaches the best fit nearby, and that neither the unit of length nor the order of the pairs matters.
+- The settings' defaults, `MotionPair.between`, `camera_pose` and the wording of reasons and refusals.
 
 All of the tests use simulated measurements.
