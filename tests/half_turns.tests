@@ -76,3 +76,19 @@ test "translations that favor one of two mounts don't settle it" {
     ..,
   }
 }
+
+test "a half turn that the camera measured wrongly doesn't settle the other half turns" {
+  mount = turn(y_axis, 30.0)
+  var pairs = [
+    turn(z_axis, 90.0),
+    turn(z_axis, 40.0),
+    turn(x_axis, 180.0),
+    turn(y_axis, 180.0),
+  ].map(move => observe(mount, move))
+  pairs.push(MotionPair {
+    ..observe(mount, turn(vec3(1.0, -1.0, 1.0), 100.0)),
+    flange: turn(x_axis, 180.0),
+  })
+
+  expect solve(pairs) fails Refusal { cause: :ambiguous_half_turns, .. }
+}
