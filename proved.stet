@@ -3,6 +3,7 @@
 
 import ./handeye { MotionPair, Refusal, Settings, solve }
 import ./src/motion { normalized, turn_angle }
+import ./src/rotation { solve_rotation }
 import ./src/screening { screen }
 
 // The tolerance that callers are given is the one that `is_unit` holds the rotation to.
@@ -40,4 +41,17 @@ pub proof fn a_pair_set_aside_has_no_effect(
 spec fn turns_less_than(pair: MotionPair, angle: F64) -> Bool {
   (normalized(pair.flange) is some(flange) and turn_angle(flange) < angle)
     or (normalized(pair.camera) is some(camera) and turn_angle(camera) < angle)
+}
+
+// Whether half turns leave two mounts follows from how the flange moved. Nothing that the camera
+// measured, rightly or wrongly, can settle it.
+pub proof fn the_camera_never_settles_half_turns(
+  pairs: [MotionPair],
+  remeasured: [MotionPair],
+  margin: F64,
+) {
+  require pairs.size >= 2, remeasured.size == pairs.size
+  require every index, pair in pairs { identical(remeasured[index].flange, pair.flange) }
+
+  claim (solve_rotation(pairs, margin) is none) == (solve_rotation(remeasured, margin) is none)
 }

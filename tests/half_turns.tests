@@ -92,3 +92,21 @@ test "a half turn that the camera measured wrongly doesn't settle the other half
 
   expect solve(pairs) fails Refusal { cause: :ambiguous_half_turns, .. }
 }
+
+test "no wrong measurement by the camera changes whether two mounts fit" (seed: u32) {
+  var rng = random.new(seed)
+  mount = random_pose(edit rng)
+  moves = random_moves(edit rng)
+  if moves.all(move => is_along(move, moves[0].axis)) { return }
+
+  // Each move is made twice, so the camera still sees separate axes.
+  var pairs = measure(edit rng, mount, moves + moves)
+  wrong = rng.below(pairs.size)
+  pairs[wrong].camera = turn(random_vector(edit rng), 10.0 + 170.0 * rng.float())
+
+  if fit_two_mounts(moves) {
+    expect solve(pairs) fails Refusal { cause: :ambiguous_half_turns, .. }
+  } else {
+    expect solve(pairs).kept.size == pairs.size
+  }
+}
