@@ -20,7 +20,7 @@
 - A quaternion of either sign and any length is accepted, and scaled to length 1, unless it's too near zero or too large for floats to scale.
 - If several reasons apply to a pair, an invalid motion comes before a small turn, and the flange before the camera.
 - The returned quaternion's real part is never negative.
-- Only the turns decide between two mounts that half turns allow. They're refused even if the translations would favor one.
+- Only the flange's turns decide whether half turns allow two mounts. They're refused even if the translations would favor one.
 - `half_turn_margin` is applied to the rotation that best fits the half turns read the other way. One near it may fit a little more closely than the margin, and isn't looked for.
 - Refining weighs angles against lengths by how large each kind of residual was before it began. It stops after 100 steps, with the best mount so far.
 - A setting that's out of range is the caller's mistake, and panics. `TurnAngle.of` and `AxisAngle.of` check one that a user typed.

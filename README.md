@@ -50,7 +50,7 @@ Solving 100,000 pairs takes about 0.2 s. Refusing for `axes_too_close` compares 
 - Taking out a pair that was set aside changes neither the mount, nor whether there is one, nor a refusal's cause.
 - There's no mount unless two kept pairs have axes more than `axis_separation` apart, for the flange and the camera both. A tie isn't enough.
 - The kept and rejected lists hold each input index exactly once, in ascending order, in a refusal too.
-- A refusal's cause is the first that applies. It's `too_few_pairs` exactly when fewer than two are kept, and otherwise `axes_too_close` exactly when no two of them are far enough apart. It's `ambiguous_half_turns` exactly when the search for a second mount then finds one, using your `half_turn_margin`. That takes a kept camera turn of over 150°, or within half the margin of 180°. It's `ill_conditioned` only if solving the offset or refining broke down after that.
+- A refusal's cause is the first that applies. It's `too_few_pairs` exactly when fewer than two are kept, and otherwise `axes_too_close` exactly when no two of them are far enough apart. It's `ambiguous_half_turns` exactly when the search for a second mount then finds one, using your `half_turn_margin`. That search goes by the flange's moves alone, and takes a kept one of over 150°, or within half the margin of 180°. It's `ill_conditioned` only if solving the offset or refining broke down after that.
 - The squares of the rotation's four parts add up to 1, to within 1e-12, which is `unit_tolerance`. Its real part is never negative.
 - Each residual is worked out from the pair at its index, and the mount that's returned.
 - Refining never makes the weighted sum of squared residuals larger, and takes at most 100 steps.

@@ -144,7 +144,7 @@ pub fn solve(pairs: [MotionPair], settings: Settings = Settings {}) -> Calibrati
 
   // Nobody is told that half turns are to blame when none was used.
   claim if fails Refusal { cause: :ambiguous_half_turns, .. } {
-    any pair in only_usable { is_near_half_turn(pair.camera, settings.half_turn_margin) }
+    any pair in only_usable { is_near_half_turn(pair.flange, settings.half_turn_margin) }
   }
 
   Screening { kept, rejected, usable } = screen(pairs, settings.min_angle)

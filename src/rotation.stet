@@ -22,18 +22,32 @@ pub fn solve_rotation(pairs: [MotionPair], margin: F64) -> Quat<F64>? {
 
   claim never panics
   claim if result is none {
-    any pair in pairs { is_near_half_turn(pair.camera, margin) }
+    any pair in pairs { is_near_half_turn(pair.flange, margin) }
   }
 
-  // A turn's two readings differ by twice what it's short of 180°, so a wide margin takes in more.
-  both_ways_above = min(near_half_turn, pi - margin / 2.0)
-  candidates = candidate_rotations(pairs.map(turns_of), both_ways_above)
-  if candidates is [only] { return only }
+  if allow_two_mounts(pairs.map(pair => pair.flange), margin) { return none }
 
-  best = candidates.min_by(each => misfit(pairs, each)) else panic("every turn has a reading")
-  if candidates.any(other => is_rival(pairs, other.times(best.inverse()), margin)) { return none }
-  best
+  candidates = candidate_rotations(pairs.map(turns_of), margin)
+  if candidates is [only] { return only }
+  candidates.min_by(each => misfit(pairs, each)) else panic("every turn has a reading")
 }
+
+// This is a matter of the flange's moves alone, and errors in the camera's could only hide it. So
+// it solves for a perfect camera that's mounted square, where any other answer is a second mount.
+fn allow_two_mounts(flanges: [Pose<F64>], margin: F64) -> Bool {
+  require flanges.size >= 2
+
+  claim if result {
+    any flange in flanges { is_near_half_turn(flange, margin) }
+  }
+
+  turns = flanges.map(flange => turns_of(MotionPair { flange, camera: flange }))
+  changes = candidate_rotations(turns, margin)
+  changes.size > 1 and changes.any(change => is_rival(flanges, change, margin))
+}
+
+// A turn's two readings differ by twice what it's short of 180°, so a wide margin takes in more.
+fn longest_plain_turn(margin: F64) -> F64 { min(near_half_turn, pi - margin / 2.0) }
 
 // The pose turns by over 150°, or is within half of the margin of 180°.
 pub spec fn is_near_half_turn(pose: Pose<F64>, margin: F64) -> Bool {
@@ -42,10 +56,13 @@ pub spec fn is_near_half_turn(pose: Pose<F64>, margin: F64) -> Bool {
 
 // Two turns about separate axes fix a rotation. So each way to read two of them gives a guess,
 // which then says how to read the rest.
-fn candidate_rotations(turns: [Turns], both_ways_above: F64) -> List<Quat<F64>> {
+fn candidate_rotations(turns: [Turns], margin: F64) -> List<Quat<F64>> {
   claim result.size >= 1
-  claim if turns.all(each => each.camera.length() <= both_ways_above) { result.size == 1 }
+  claim if turns.all(each => each.camera.length() <= longest_plain_turn(margin)) {
+    result.size == 1
+  }
 
+  both_ways_above = longest_plain_turn(margin)
   longest = turns.max_by(each => each.flange.length()) else panic("there are two pairs or more")
   across = turns.max_by(each => each.flange.cross(longest.flange).length())
     else panic("there are two pairs or more")
@@ -83,9 +100,9 @@ fn misfit(pairs: [MotionPair], rotation: Quat<F64>) -> F64 {
 // Returns whether turning the mount by `change` gives a quite different one that explains every
 // flange turn about as well. A change that's symmetric in that way is always a half turn, so
 // anything under a quarter turn is the same answer, reached from another guess.
-fn is_rival(pairs: [MotionPair], change: Quat<F64>, margin: F64) -> Bool {
-  angle_of(change) > pi / 2.0 and pairs.all(pair => {
-    turn = pair.flange.turn
+fn is_rival(flanges: [Pose<F64>], change: Quat<F64>, margin: F64) -> Bool {
+  angle_of(change) > pi / 2.0 and flanges.all(flange => {
+    turn = flange.turn
     angle_of(turn.times(change).inverse().times(change.times(turn))) <= margin
   })
 }

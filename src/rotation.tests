@@ -63,14 +63,13 @@ test "a turn that's clearly short of a half turn isn't ambiguous" (seed: u32) {
 
 test "a pair that tells two mounts apart by exactly the margin doesn't settle it" {
   // Every mount explains a pair that doesn't turn, so it tells them apart by exactly 0.
-  pairs = [observe(Pose.identity(), turn(z_axis, 0.0))]
-  expect is_rival(pairs, turn(x_axis, 180.0).turn, 0.0)
+  expect is_rival([turn(z_axis, 0.0)], turn(x_axis, 180.0).turn, 0.0)
 }
 
 test "a change has to be over a quarter turn to be a rival" {
-  pairs = [observe(Pose.identity(), turn(z_axis, 30.0))]
-  expect not is_rival(pairs, turn(z_axis, 89.0).turn, margin)
-  expect is_rival(pairs, turn(z_axis, 91.0).turn, margin)
+  flanges = [turn(z_axis, 30.0)]
+  expect not is_rival(flanges, turn(z_axis, 89.0).turn, margin)
+  expect is_rival(flanges, turn(z_axis, 91.0).turn, margin)
 }
 
 test "both readings of a turn are the same rotation" {
