@@ -110,3 +110,20 @@ test "no wrong measurement by the camera changes whether two mounts fit" (seed: 
     expect solve(pairs).kept.size == pairs.size
   }
 }
+
+test "one misread board among sixty long turns doesn't flip the mount" {
+  var rng = random.new(7)
+  mount = random_pose(edit rng)
+  moves = List.filled_by(60, i => Move {
+    axis: random_vector(edit rng),
+    degrees: if i == 0 { 175.0 } else { 160.0 },
+  })
+
+  // A detector can take a chessboard to be upside down.
+  var pairs = measure(edit rng, mount, moves)
+  pairs[0].camera = pairs[0].camera.times(turn(z_axis, 180.0))
+
+  calibration = solve(pairs)
+  expect is_close(calibration.mount(), mount, 0.1)
+  expect calibration.residuals.find_max_by(each => each?.angle else panic("it's valid")) == 0
+}
