@@ -90,6 +90,26 @@ test "a pair that was measured wrongly has the largest residual" (seed: u32) {
     == wrong
 }
 
+test "no one pair outweighs thirty good ones, however wrong it is" (seed: u32) {
+  var rng = random.new(seed)
+  mount = random_pose(edit rng)
+  shortest = [60.0, 150.0, 180.0][rng.below(3)]
+  good = List.filled_by(31, _ => {
+    move = turn(random_vector(edit rng), shortest + (180.0 - shortest) * rng.float())
+    observe(mount, Pose { ..move, at: random_vector(edit rng) * 0.2 })
+  })
+
+  for wrong in 0..good.size {
+    var pairs = copy good
+    error = turn(random_vector(edit rng), 30.0 + 150.0 * rng.float())
+    pairs[wrong].camera = pairs[wrong].camera.times(error)
+
+    calibration = solve(pairs)
+    expect angle_apart(calibration.rotation, mount.turn).to_degrees() < 15.0
+    expect calibration.residuals.find_max_by(each => each?.angle else panic("it's valid")) == wrong
+  }
+}
+
 test "noisy turns of every size give nearly the true mount" (seed: u32) {
   var rng = random.new(seed)
   mount = random_pose(edit rng)
