@@ -6,11 +6,14 @@ import vectors { Vec3, vec3 }
 import extra/space { Mat3, Pose, Quat }
 import ./linear { LeastSquares }
 import ./motion { MotionPair, turn_angle }
-import ./residual { residual_of }
 
 // A rotation vector reverses as its turn passes 180°, so noise can leave a pair's two vectors
 // pointing opposite ways. A turn longer than this is always read both ways.
 const near_half_turn = 150.0.to_radians()
+
+// Every rotation is within 63° of one of these, which is near enough to read all the half turns
+// the right way. A guess that was taken from a few pairs would be lost if one of them was wrong.
+const guesses = cube_rotations()
 
 // The rotation vectors of a pair's two motions.
 data Turns { flange: Vec3<F64>, camera: Vec3<F64> }
@@ -27,7 +30,7 @@ pub fn solve_rotation(pairs: [MotionPair], margin: F64) -> Quat<F64>? {
 
   if allow_two_mounts(pairs.map(pair => pair.flange), margin) { return none }
 
-  candidates = candidate_rotations(pairs.map(turns_of), margin)
+  candidates = candidate_rotations(pairs.map(turns_of), longest_plain_turn(margin))
   if candidates is [only] { return only }
   candidates.min_by(each => misfit(pairs, each)) else panic("every turn has a reading")
 }
@@ -35,15 +38,19 @@ pub fn solve_rotation(pairs: [MotionPair], margin: F64) -> Quat<F64>? {
 // This is a matter of the flange's moves alone, and errors in the camera's could only hide it. So
 // it solves for a perfect camera that's mounted square, where any other answer is a second mount.
 fn allow_two_mounts(flanges: [Pose<F64>], margin: F64) -> Bool {
-  require flanges.size >= 2
-
   claim if result {
     any flange in flanges { is_near_half_turn(flange, margin) }
   }
 
+  both_ways_above = longest_plain_turn(margin)
+  if flanges.all(flange => turn_angle(flange) <= both_ways_above) { return false }
+
+  // A change that reverses no half turn is the same answer, or a twist about axes that are close.
   turns = flanges.map(flange => turns_of(MotionPair { flange, camera: flange }))
-  changes = candidate_rotations(turns, margin)
-  changes.size > 1 and changes.any(change => is_rival(flanges, change, margin))
+  candidate_rotations(turns, both_ways_above).any(change => {
+    turns.any(each => each.is_reversed_by(change, both_ways_above))
+      and explains_all(flanges, change, margin)
+  })
 }
 
 // A turn's two readings differ by twice what it's short of 180°, so a wide margin takes in more.
@@ -54,60 +61,57 @@ pub spec fn is_near_half_turn(pose: Pose<F64>, margin: F64) -> Bool {
   not (turn_angle(pose) <= min(150.0.to_radians(), pi - margin / 2.0))
 }
 
-// Two turns about separate axes fix a rotation. So each way to read two of them gives a guess,
-// which then says how to read the rest.
-fn candidate_rotations(turns: [Turns], margin: F64) -> List<Quat<F64>> {
+// Each guess says how to read the half turns, and leads to the rotation that best fits that
+// reading.
+fn candidate_rotations(turns: [Turns], both_ways_above: F64) -> List<Quat<F64>> {
   claim result.size >= 1
-  claim if turns.all(each => each.camera.length() <= longest_plain_turn(margin)) {
-    result.size == 1
-  }
 
-  both_ways_above = longest_plain_turn(margin)
-  longest = turns.max_by(each => each.flange.length()) else panic("there are two pairs or more")
-  across = turns.max_by(each => each.flange.cross(longest.flange).length())
-    else panic("there are two pairs or more")
+  if turns.all(each => each.camera.length() <= both_ways_above) { return [best_fit(turns)] }
+  guesses.map(guess => best_fit(turns.map(each => each.as_read_by(guess, both_ways_above))))
+}
 
-  var candidates = List<Quat<F64>>()
-  for first in longest.readings(both_ways_above) {
-    for second in across.readings(both_ways_above) {
-      guess = best_fit([first, second])
-      candidates.push(best_fit(turns.map(each => each.reading_nearest(guess, both_ways_above))))
+// Returns the 24 rotations that leave a cube in place: six faces on top, each four ways around.
+fn cube_rotations() -> List<Quat<F64>> {
+  var rotations = List<Quat<F64>>()
+  for (x, y) in [(0.0, 0.0), (1.0, 0.0), (2.0, 0.0), (3.0, 0.0), (0.0, 1.0), (0.0, 3.0)] {
+    for z in [0.0, 1.0, 2.0, 3.0] {
+      rotations.push(quarter_turns(vec3(x, y, 0.0)).times(quarter_turns(vec3(0.0, 0.0, z))))
     }
   }
 
-  candidates
+  rotations
 }
 
-// A camera turn of 179° is also one of 181° about the opposite axis.
-fn Turns.readings(self, both_ways_above: F64) -> List<Turns> {
+fn quarter_turns(count: Vec3<F64>) -> Quat<F64> { Quat.from_rotation_vector(count * (pi / 2.0)) }
+
+// A camera turn of 179° is also one of 181° about the opposite axis. This takes the reading that
+// `rotation` points the same way as the flange's turn.
+fn Turns.as_read_by(self, rotation: Quat<F64>, both_ways_above: F64) -> Turns {
+  if not @is_reversed_by(rotation, both_ways_above) { return self }
   angle = @camera.length()
-  if angle <= both_ways_above { return [self] }
-  [self, Turns { ..self, camera: @camera * ((angle - tau) / angle) }]
+  Turns { ..self, camera: @camera * ((angle - tau) / angle) }
 }
 
-fn Turns.reading_nearest(self, rotation: Quat<F64>, both_ways_above: F64) -> Turns {
-  nearest =
-    @readings(both_ways_above).min_by(each => (rotation.rotate(each.camera) - each.flange).length())
-  nearest else panic("every turn has a reading")
+fn Turns.is_reversed_by(self, rotation: Quat<F64>, both_ways_above: F64) -> Bool {
+  @camera.length() > both_ways_above and rotation.rotate(@camera).dot(@flange) < 0.0
 }
 
 // The sum of the squared residual angles, which is the same however the turns are read.
 fn misfit(pairs: [MotionPair], rotation: Quat<F64>) -> F64 {
-  mount = Pose { turn: rotation, at: Vec3.zero() }
-  pairs.map(pair => residual_of(pair, mount).angle.powi(2)).sum()
+  pairs.map(pair => angle_missed(pair.flange, pair.camera, rotation).powi(2)).sum()
 }
 
-// Returns whether turning the mount by `change` gives a quite different one that explains every
-// flange turn about as well. A change that's symmetric in that way is always a half turn, so
-// anything under a quarter turn is the same answer, reached from another guess.
-fn is_rival(flanges: [Pose<F64>], change: Quat<F64>, margin: F64) -> Bool {
-  angle_of(change) > pi / 2.0 and flanges.all(flange => {
-    turn = flange.turn
-    angle_of(turn.times(change).inverse().times(change.times(turn))) <= margin
-  })
+// Returns whether turning the mount by `change` gives one that explains every flange turn about as
+// well.
+fn explains_all(flanges: [Pose<F64>], change: Quat<F64>, margin: F64) -> Bool {
+  flanges.all(flange => angle_missed(flange, flange, change) <= margin)
 }
 
-fn angle_of(rotation: Quat<F64>) -> F64 { rotation.to_rotation_vector().length() }
+// The angle by which two motions disagree, if the camera is mounted with this rotation.
+fn angle_missed(flange: Pose<F64>, camera: Pose<F64>, rotation: Quat<F64>) -> F64 {
+  by_flange = flange.turn.times(rotation)
+  by_flange.inverse().times(rotation.times(camera.turn)).to_rotation_vector().length()
+}
 
 fn turns_of(pair: MotionPair) -> Turns {
   Turns {

@@ -63,18 +63,39 @@ test "a turn that's clearly short of a half turn isn't ambiguous" (seed: u32) {
 
 test "a pair that tells two mounts apart by exactly the margin doesn't settle it" {
   // Every mount explains a pair that doesn't turn, so it tells them apart by exactly 0.
-  expect is_rival([turn(z_axis, 0.0)], turn(x_axis, 180.0).turn, 0.0)
+  expect explains_all([turn(z_axis, 0.0)], turn(x_axis, 180.0).turn, 0.0)
 }
 
-test "a change has to be over a quarter turn to be a rival" {
-  flanges = [turn(z_axis, 30.0)]
-  expect not is_rival(flanges, turn(z_axis, 89.0).turn, margin)
-  expect is_rival(flanges, turn(z_axis, 91.0).turn, margin)
+test "turns about close axes aren't taken for half turns that fit two mounts" (seed: u32) {
+  // Any twist about z explains these to within the margin, but it reverses none of them.
+  var rng = random.new(seed)
+  moves = [
+    (vec3(0.2, 0.0, 1.0), 6.0),
+    (z_axis, 150.0),
+    (vec3(0.003, -0.017, 1.0), 176.0),
+    (vec3(0.0, -0.004, 1.0), 178.0),
+    (vec3(-0.006, -0.016, 1.0), 180.0),
+  ]
+  for frame in [Quat.identity(), random_pose(edit rng).turn] {
+    expect not allow_two_mounts(
+      moves.map(((axis, degrees)) => turn(frame.rotate(axis), degrees)),
+      margin,
+    )
+  }
+}
+
+test "every rotation is within 63° of a guess" (seed: u32) {
+  var rng = random.new(seed)
+  for _ in 0..100 {
+    rotation = random_pose(edit rng).turn
+    expect guesses.any(guess => angle_apart(guess, rotation).to_degrees() < 63.0)
+  }
 }
 
 test "both readings of a turn are the same rotation" {
   pair = observe(turn(y_axis, 40.0), turn(x_axis, 160.0))
-  [first, second] = turns_of(pair).readings(near_half_turn) else panic("it's read both ways")
+  first = turns_of(pair)
+  second = first.as_read_by(turn(y_axis, 220.0).turn, near_half_turn)
   expect first.camera.dot(second.camera) < 0.0
   expect angle_apart(Quat.from_rotation_vector(second.camera), pair.camera.turn) < 1e-14
 }
