@@ -57,6 +57,15 @@ test "a quaternion's sign and length don't matter" {
   expect calibration.residuals.all(each => each is some(residual) and residual.distance < 1e-12)
 }
 
+test "the camera is placed rightly by a flange pose whose quaternion is 1% long" {
+  calibration = solve([move(x_axis, 40.0), move(y_axis, 60.0)])
+  flange = Pose { ..turn(x_axis, 120.0), at: vec3(0.5, 0.0, 0.3) }
+  expect is_close(
+    calibration.camera_pose(with_scaled_quaternion(flange, 1.01)),
+    flange.times(bracket),
+  )
+}
+
 test "a quaternion that's too short to square exactly doesn't skew the mount" {
   // These factors' squares are subnormal, so they have only a few correct digits.
   factor = each(1e-158, 1e-160, 1e-161)

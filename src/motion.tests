@@ -35,6 +35,13 @@ test "an invalid pose makes an invalid motion at either end of a move" {
   expect MotionPair.between(broken, sound).normalized() is none
 }
 
+test "two invalid poses don't make a valid motion" {
+  good = turn(z_axis, 30.0)
+  from = Station { flange: with_scaled_quaternion(good, 1e-170), board: good }
+  to = Station { flange: with_scaled_quaternion(good, 1e160), board: good }
+  expect MotionPair.between(from, to).normalized() is none
+}
+
 test "a quaternion of any length that floats can square is scaled to 1" (seed: u32) {
   var rng = random.new(seed)
   pose = random_pose(edit rng)
