@@ -17,6 +17,14 @@ pub data MotionPair { flange: Pose<F64>, camera: Pose<F64> }
 
 // Returns the move from one station to another. The board has to be in the same place for both.
 pub fn MotionPair.between(from: Station, to: Station) -> MotionPair {
+  claim if normalized(from.flange) is none or normalized(to.flange) is none {
+    normalized(result.flange) is none
+  }
+
+  claim if normalized(from.board) is none or normalized(to.board) is none {
+    normalized(result.camera) is none
+  }
+
   MotionPair {
     flange: normalized_if_valid(from.flange).inverse().times(normalized_if_valid(to.flange)),
     camera: normalized_if_valid(from.board).times(normalized_if_valid(to.board).inverse()),

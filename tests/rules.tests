@@ -1,12 +1,12 @@
 // Checks the package from outside, against rules that are worked out here with matrices.
 
 import handeye { MotionPair, Refusal, Settings, Station, solve }
-import random
+import random { Rng }
 import vectors { Vec3, vec3 }
 import extra/space { Mat3, Pose, Quat }
 import ./rig {
   angle_apart, is_close, observe, random_pose, random_pairs, random_vector, turn, with_noise,
-  x_axis, y_axis, z_axis,
+  with_scaled_quaternion, x_axis, y_axis, z_axis,
 }
 
 fn angle_by_trace(m: Mat3<F64>) -> F64 {
@@ -65,6 +65,48 @@ test "the rotation has unit length, and its real part isn't negative" (seed: u32
   [x, y, z, w] = solve(pairs).rotation.parts
   expect (x * x + y * y + z * z + w * w).is_near(1.0, 1e-12)
   expect w >= 0.0
+}
+
+// Multiplies the quaternion by a factor of either sign, from 0.001 to 1,000 in size.
+fn rescaled(edit rng: Rng, pose: Pose<F64>) -> Pose<F64> {
+  sign = if rng.chance(0.5) { 1.0 } else { -1.0 }
+  with_scaled_quaternion(pose, sign * 1000.0.pow(2.0 * rng.float() - 1.0))
+}
+
+test "the camera is found where it is, whatever length each quaternion has" (seed: u32) {
+  var rng = random.new(seed)
+  mount = random_pose(edit rng)
+  board = random_pose(edit rng)
+  flanges = List.filled_by(10, _ => random_pose(edit rng))
+  stations = flanges.map(flange => Station {
+    flange: rescaled(edit rng, flange),
+    board: rescaled(edit rng, flange.times(mount).inverse().times(board)),
+  })
+
+  calibration = solve(List.filled_by(9, i => {
+    MotionPair { flange, camera } = MotionPair.between(stations[i], stations[i + 1])
+    MotionPair { flange: rescaled(edit rng, flange), camera: rescaled(edit rng, camera) }
+  }))
+
+  for i, station in stations {
+    camera = calibration.camera_pose(station.flange)
+    expect is_close(camera, flanges[i].times(mount))
+    expect camera.turn.parts.map(part => part * part).sum().is_near(1.0, 1e-12)
+  }
+}
+
+test "a flange pose that's invalid puts the camera nowhere" {
+  calibration = solve([x_axis, y_axis].map(axis => observe(turn(z_axis, 20.0), turn(axis, 40.0))))
+  good = turn(x_axis, 30.0)
+  camera = calibration.camera_pose(
+    each(with_scaled_quaternion(good, each(0.0, 1e-170, 1e160, F64.nan())), Pose {
+      ..good,
+      at: vec3(0.0, F64.infinity(), 0.0),
+    })
+  )
+
+  expect camera.turn.parts.all(part => part.is_nan())
+  expect camera.at.x.is_nan() and camera.at.y.is_nan() and camera.at.z.is_nan()
 }
 
 test "residuals agree with a product of matrices" (seed: u32) {
