@@ -18,6 +18,7 @@
 - A turn is measured the shorter way around, so 358° counts as 2°. A turn that measures exactly the minimum angle is kept, though rounding can put a programmed 5° on either side of 5°.
 - An axis is a line, so a turn back the other way isn't a second axis.
 - A quaternion of either sign and any length is accepted, and scaled to length 1, unless it's too near zero or too large for floats to scale.
+- `camera_pose` returns all NaNs for a flange pose that's invalid.
 - If several reasons apply to a pair, an invalid motion comes before a small turn, and the flange before the camera.
 - The returned quaternion's real part is never negative.
 - Only the flange's turns decide whether half turns allow two mounts. They're refused even if the translations would favor one.

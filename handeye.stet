@@ -12,7 +12,7 @@ must only panic explicitly
 import math { pi }
 import vectors { Vec3 }
 import extra/space { Pose, Quat }
-import ./src/motion
+import ./src/motion { normalized_or_nan }
 import ./src/offset { solve_offset }
 import ./src/refine { refine }
 import ./src/residual { residual_of }
@@ -61,8 +61,11 @@ pub data Calibration {
 // Returns the camera's pose in the flange's frame.
 pub fn Calibration.mount(self) -> Pose<F64> { Pose { turn: @rotation, at: @offset } }
 
-// Returns the camera's pose in the robot's base frame, given the flange's.
-pub fn Calibration.camera_pose(self, flange: Pose<F64>) -> Pose<F64> { flange.times(@mount()) }
+// Returns the camera's pose in the robot's base frame, given the flange's. It's all NaNs if the
+// flange's pose is invalid.
+pub fn Calibration.camera_pose(self, flange: Pose<F64>) -> Pose<F64> {
+  normalized_or_nan(flange).times(@mount())
+}
 
 pub table Cause        | advice: Str {
   too_few_pairs        | "fewer than two pairs can be used, so add larger turns"

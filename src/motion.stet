@@ -1,5 +1,6 @@
 // The measurements that a calibration starts from.
 
+import vectors { vec3 }
 import extra/space { Pose, Quat }
 import ./unit { is_unit, renormalized }
 
@@ -17,6 +18,7 @@ pub data MotionPair { flange: Pose<F64>, camera: Pose<F64> }
 
 // Returns the move from one station to another. The board has to be in the same place for both.
 pub fn MotionPair.between(from: Station, to: Station) -> MotionPair {
+  // An invalid pose makes an invalid motion, which is later set aside with its reason.
   claim if normalized(from.flange) is none or normalized(to.flange) is none {
     normalized(result.flange) is none
   }
@@ -26,8 +28,8 @@ pub fn MotionPair.between(from: Station, to: Station) -> MotionPair {
   }
 
   MotionPair {
-    flange: normalized_if_valid(from.flange).inverse().times(normalized_if_valid(to.flange)),
-    camera: normalized_if_valid(from.board).times(normalized_if_valid(to.board).inverse()),
+    flange: normalized_or_nan(from.flange).inverse().times(normalized_or_nan(to.flange)),
+    camera: normalized_or_nan(from.board).times(normalized_or_nan(to.board).inverse()),
   }
 }
 
@@ -69,8 +71,11 @@ proof fn one_scaling_is_enough(turn: Quat<F64>) {
   claim if has_ordinary_length(turn) { turn.normalize() is some(unit) and is_unit(unit) }
 }
 
-// An invalid pose makes an invalid motion, which is later set aside with its reason.
-fn normalized_if_valid(pose: Pose<F64>) -> Pose<F64> { normalized(pose) else pose }
+// An invalid pose becomes all NaNs, so that nothing that's worked out from it can look valid.
+pub fn normalized_or_nan(pose: Pose<F64>) -> Pose<F64> {
+  nan = F64.nan()
+  normalized(pose) else Pose { turn: Quat { parts: [nan; 4] }, at: vec3(nan, nan, nan) }
+}
 
 // Returns how far a normalized pose turns, from 0 to pi.
 pub fn turn_angle(pose: Pose<F64>) -> F64 { pose.turn.to_rotation_vector().length() }
