@@ -46,7 +46,37 @@ fn refuses_one_axis(edit rng: Rng) -> Bool {
   false
 }
 
+// Returns how many seconds it takes, and "solved" or the refusal's cause.
+fn timed(pairs: [MotionPair]) -> (F64, Str) {
+  started = Clock.monotonic()
+  outcome = {
+    _ = handeye.solve(pairs)
+    "solved"
+  } catch refusal {
+    refusal.cause.name
+  }
+
+  ((Clock.monotonic() - started).float_seconds(), outcome)
+}
+
+// A time is judged against that of as many ordinary pairs, so that a slow machine passes too.
+fn one_axis_is_not_slow(edit rng: Rng) -> Bool {
+  (usual, _) =
+    timed(List.filled_by(pairs_to_solve, _ => noisy_pair(edit rng, random_vector(edit rng))))
+
+  var pairs =
+    List.filled_by(pairs_to_solve, _ => noisy_pair(edit rng, vec3(0.0, 0.0, rng.normal())))
+  pairs.push(noisy_pair(edit rng, vec3(1.0, 0.0, 0.0)))
+  (seconds, outcome) = timed(pairs)
+  Console.print("{outcome} in {seconds.to_fixed(2)} s, with the second axis last")
+  outcome == "solved" and seconds < 10.0 * usual
+}
+
 fn main() -> u8 {
   var rng = random.new(1)
-  if finds_the_mount(edit rng) and refuses_one_axis(edit rng) { 0 } else { 1 }
+  if finds_the_mount(edit rng) and refuses_one_axis(edit rng) and one_axis_is_not_slow(edit rng) {
+    0
+  } else {
+    1
+  }
 }
