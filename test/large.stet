@@ -1,12 +1,11 @@
-// Runs far more pairs than a calibration needs, through a solution and through the slowest refusal.
+// Runs far more pairs than a calibration needs, and checks the mount and the time.
 
 import handeye { MotionPair }
 import random { Rng }
 import vectors { Vec3, vec3 }
 import extra/space { Pose, Quat }
 
-const pairs_to_solve = 100_000
-const pairs_to_refuse = 10_000
+const count = 100_000
 
 const mount = Pose {
   turn: Quat.from_rotation_vector(vec3(0.3, -1.1, 2.0)),
@@ -26,24 +25,13 @@ fn noisy_pair(edit rng: Rng, turn: Vec3<F64>) -> MotionPair {
 }
 
 fn finds_the_mount(edit rng: Rng) -> Bool {
-  pairs = List.filled_by(pairs_to_solve, _ => noisy_pair(edit rng, random_vector(edit rng)))
+  pairs = List.filled_by(count, _ => noisy_pair(edit rng, random_vector(edit rng)))
   started = Clock.monotonic()
   calibration = handeye.solve(pairs)
   Console.print("solved {pairs.size} pairs in {Clock.monotonic() - started}")
 
   error = mount.inverse().times(calibration.mount())
   error.turn.to_rotation_vector().length() < 1e-4 and error.at.length() < 0.05
-}
-
-fn refuses_one_axis(edit rng: Rng) -> Bool {
-  pairs = List.filled_by(pairs_to_refuse, _ => noisy_pair(edit rng, vec3(0.0, 0.0, rng.normal())))
-  started = Clock.monotonic()
-  _ = handeye.solve(pairs) catch refusal {
-    Console.print("refused {pairs.size} pairs in {Clock.monotonic() - started}")
-    return refusal.cause == :axes_too_close
-  }
-
-  false
 }
 
 // Returns how many seconds it takes, and "solved" or the refusal's cause.
@@ -60,23 +48,33 @@ fn timed(pairs: [MotionPair]) -> (F64, Str) {
 }
 
 // A time is judged against that of as many ordinary pairs, so that a slow machine passes too.
-fn one_axis_is_not_slow(edit rng: Rng) -> Bool {
-  (usual, _) =
-    timed(List.filled_by(pairs_to_solve, _ => noisy_pair(edit rng, random_vector(edit rng))))
+fn no_order_is_slow(edit rng: Rng) -> Bool {
+  (usual, _) = timed(List.filled_by(count, _ => noisy_pair(edit rng, random_vector(edit rng))))
 
-  var pairs =
-    List.filled_by(pairs_to_solve, _ => noisy_pair(edit rng, vec3(0.0, 0.0, rng.normal())))
-  pairs.push(noisy_pair(edit rng, vec3(1.0, 0.0, 0.0)))
-  (seconds, outcome) = timed(pairs)
-  Console.print("{outcome} in {seconds.to_fixed(2)} s, with the second axis last")
-  outcome == "solved" and seconds < 10.0 * usual
+  // One joint turns both ways, and the controller's readings of it are a little rough.
+  axis = random_vector(edit rng).normalize_or_zero()
+  one_axis = List.filled_by(
+    count,
+    _ => noisy_pair(edit rng, axis * rng.normal() + random_vector(edit rng) * 1e-4),
+  )
+  across = noisy_pair(edit rng, axis.cross(random_vector(edit rng)).normalize_or_zero())
+
+  var is_sound = true
+  for (name, pairs, expected) in [
+    ("one axis", one_axis, "axes_too_close"),
+    ("a second axis first", [across] + one_axis, "solved"),
+    ("a second axis halfway", one_axis[..count / 2] + [across] + one_axis[count / 2..], "solved"),
+    ("a second axis last", one_axis + [across], "solved"),
+  ] {
+    (seconds, outcome) = timed(pairs)
+    Console.print("{name}: {outcome} in {seconds.to_fixed(2)} s")
+    if outcome != expected or seconds > 10.0 * usual { is_sound = false }
+  }
+
+  is_sound
 }
 
 fn main() -> u8 {
   var rng = random.new(1)
-  if finds_the_mount(edit rng) and refuses_one_axis(edit rng) and one_axis_is_not_slow(edit rng) {
-    0
-  } else {
-    1
-  }
+  if finds_the_mount(edit rng) and no_order_is_slow(edit rng) { 0 } else { 1 }
 }
