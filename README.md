@@ -42,7 +42,7 @@ When `solve` can't give a mount, it fails with a `Refusal`, which has the same t
 
 Keep `axis_separation` well above zero. Even with exact pairs, rounding costs the offset two more digits each time the axes are ten times closer. With turns of 40° it's good to about five digits at 0.001°, and axes under about 0.0001° apart are refused.
 
-Solving 100,000 pairs takes about 0.2 s, or twice that if some are near a half turn. Refusing for `axes_too_close` compares every two pairs, which takes about 0.1 s for 10,000 of them.
+Solving 100,000 pairs takes about 0.25 s, or twice that if some are near a half turn. Refusing them for `axes_too_close` is quicker, if the flange's axes are within about a degree of each other. If they're spread wider, but still too close, every two pairs are compared, which takes about 0.3 s for 10,000.
 
 ## What's proved
 - A pair is kept exactly when it's valid and both of its turns reach the minimum angle. Any other gets the first reason that applies, with the angle that was measured if it turned too little.

@@ -3,29 +3,61 @@
 
 import vectors { Vec3 }
 import extra/space { Pose }
+import ./line { along_one_line_is_not_apart, lies_along }
 import ./motion { MotionPair }
 
 // The unit axes that a pair's flange and camera turn about.
 data Axes { flange: Vec3<F64>, camera: Vec3<F64> }
 
 // Returns whether two of these normalized pairs have axes more than `separation` apart, which is
-// less than a right angle. It only has to compare every two pairs when the answer is no.
+// less than a right angle.
 pub fn has_separate_axes(pairs: [MotionPair], separation: F64) -> Bool {
   claim result == any later in 0..pairs.size { is_new_axis(pairs, later, separation) }
 
   sine = separation.sin()
   axes = pairs.map(axes_of)
-  for later, each in axes {
-    is_new = axes[..later].any(earlier => are_apart(earlier, each, sine))
+  prove every later in 0..pairs.size {
+    is_new_axis(pairs, later, separation)
+      == any earlier in 0..later { are_apart(axes[earlier], axes[later], sine) }
+  } by {
     prove every earlier in 0..later {
-      are_apart(axes[earlier], each, sine)
+      are_apart(axes[earlier], axes[later], sine)
         == turn_about_separate_axes(pairs[earlier], pairs[later], separation)
     } by {
       compares_the_axes(pairs[earlier], pairs[later], separation)
     }
+  }
 
-    prove is_new == is_new_axis(pairs, later, separation)
-    if is_new { return true }
+  any_are_apart(axes, sine)
+}
+
+// Two pairs whose flange axes both lie along the first one can't be apart. So only the others are
+// compared with the rest, which keeps a long run of turns about one axis quick.
+fn any_are_apart(axes: [Axes], sine: F64) -> Bool {
+  claim result == any later in 0..axes.size {
+    any earlier in 0..later { are_apart(axes[earlier], axes[later], sine) }
+  }
+
+  first = axes.first() else return false
+  for index, each in axes {
+    invariant every later in 0..axes.size {
+      every earlier in 0..later {
+        if are_apart(axes[earlier], axes[later], sine) {
+          (earlier >= index or lies_along(axes[earlier].flange, first.flange, sine))
+            and (later >= index or lies_along(axes[later].flange, first.flange, sine))
+        }
+      }
+    }
+
+    if lies_along(each.flange, first.flange, sine) { continue }
+    if axes[..index].any(earlier => are_apart(earlier, each, sine)) { return true }
+    if axes[index + 1..].any(later => are_apart(each, later, sine)) { return true }
+  }
+
+  prove every later in 0..axes.size {
+    every earlier in 0..later { not are_apart(axes[earlier], axes[later], sine) }
+  } by {
+    along_one_line_is_not_apart(axes[earlier].flange, axes[later].flange, first.flange, sine)
   }
 
   false

@@ -29,6 +29,9 @@ test is_spread {
   [0.0, 170.01]         => false
   [0.0, 180.0]          => false
   [0.0, 6.0, 1.0, -6.0] => true
+  [0.0, 9.5, -1.0]      => true
+  [0.0, -1.0, 9.5]      => true
+  [0.0, 181.0, -1.0]    => false
 }
 
 test "the flange's axes and the camera's have to be apart in the same two pairs" {
