@@ -35,21 +35,12 @@ proof fn cross_part_is_small(ax: F64, ay: F64, bx: F64, by: F64, gap: F64) {
 
   claim (ax * by - ay * bx).abs() <= 2.1 * gap + 1e-12
 
+  // Adding or subtracting `a` doesn't change its cross product with `b`, but makes `b` small.
   if (bx - ax).abs() <= gap and (by - ay).abs() <= gap {
     prove ((ax * by - ay * bx) - (ax * (by - ay) - ay * (bx - ax))).abs() <= 1e-13
-    product_is_small(ax, by - ay, gap)
-    product_is_small(ay, bx - ax, gap)
   } else {
     prove ((ax * by - ay * bx) - (ax * (by + ay) - ay * (bx + ax))).abs() <= 1e-13
-    product_is_small(ax, by + ay, gap)
-    product_is_small(ay, bx + ax, gap)
   }
-}
-
-proof fn product_is_small(part: F64, difference: F64, gap: F64) {
-  require 0.0 <= gap <= 1.0, part.abs() <= 1.01, difference.abs() <= gap
-
-  claim (part * difference).abs() <= 1.02 * gap + 1e-14
 }
 
 proof fn small_parts_are_short(v: Vec3<F64>, sine: F64) {
