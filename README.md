@@ -30,7 +30,7 @@ Poses are extra/space's `Pose<F64>`, whose quaternions have their real part last
 | `rejected` | The index of each other pair, with its reason: the flange or the camera turned too little, or its motion is invalid, as with a NaN or a zero quaternion. |
 | `residuals` | For each input pair, the `angle` and `distance` by which its two motions disagree under this mount. An invalid pair has none. |
 
-Look at the residuals before you trust a mount. A pair that was measured wrongly is still used if it turns far enough, and its residual is how you find it.
+Look at the residuals before you trust a mount. A pair that was measured wrongly is still used if it turns far enough, and its residual is how you find it. That takes enough good pairs to outweigh it, so give 20 or more. Small residuals only show that the pairs agree, so use large turns about very different axes too.
 
 | Setting | Default | Meaning |
 |-|-|-|
@@ -47,6 +47,7 @@ Solving 100,000 pairs takes about 0.25 s, or twice that if some are near a half 
 ## What's proved
 - A pair is kept exactly when it's valid and both of its turns reach the minimum angle. Any other gets the first reason that applies, with the angle that was measured if it turned too little.
 - A motion with a finite translation is valid if its quaternion is at least 0.001 long and has no part over 1,000 in size. A valid motion's quaternion is scaled to length 1 before it's used.
+- `MotionPair.between` gives an invalid motion if either station's pose is invalid.
 - Taking out a pair that was set aside changes neither the mount, nor whether there is one, nor a refusal's cause.
 - There's no mount unless two kept pairs have axes more than `axis_separation` apart, for the flange and the camera both. A tie isn't enough.
 - The kept and rejected lists hold each input index exactly once, in ascending order, in a refusal too.
@@ -64,8 +65,9 @@ Solving 100,000 pairs takes about 0.25 s, or twice that if some are near a half 
 - Measuring a turn's angle, the angle between two axes and a residual. The proofs take those formulas as given, with their rounding, and tests compare them with matrix arithmetic.
 - That scaling a quaternion keeps its rotation, which other lengths are valid, and that a NaN or a zero quaternion isn't.
 - That the search for a second mount finds one when half turns allow it, and only then. Tests compare it with a rule from geometry.
+- That one wrong pair among thirty good ones has the largest residual, and leaves the rotation within 15°.
 - That good pairs are solved and not refused as `ill_conditioned`, and that the mount is the true one, from exact pairs, noisy pairs and half turns.
 - That refining reaches the best fit nearby, and that neither the unit of length nor the order of the pairs matters.
-- The settings' defaults, `MotionPair.between`, `camera_pose` and the wording of reasons and refusals.
+- The settings' defaults, the poses that `MotionPair.between` and `camera_pose` work out, and the wording of reasons and refusals.
 
 All of the tests use simulated measurements.
