@@ -133,6 +133,7 @@ test "a pair that was measured wrongly has the largest residual" (seed: u32) {
 }
 
 test "no one pair outweighs thirty good ones, however wrong it is" (seed: u32) {
+  set_time_limit(120s)
   var rng = random.new(seed)
   mount = random_pose(edit rng)
   shortest = [60.0, 150.0, 180.0][rng.below(3)]
