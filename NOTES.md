@@ -1,11 +1,7 @@
 # Notes
 
 ## Open questions
-- SPEC.md speaks of a minimum angle, a stated angle between axes and a stated tolerance, and gives none of them. The two angles are settings, which default to 5° and 10°. The tolerance is fixed at 1e-12.
-- Should a pair that turns far enough, but disagrees with the others, be set aside too? SPEC.md only names small turns, so it's kept, and it pulls the mount. Its residual shows it up among 20 pairs. Among 8, a grossly wrong one can pull the mount so far that a good pair looks worst, in up to 2% of simulated sets.
-- Should a mount that's only weakly determined be refused, or come with an error estimate? It's returned like any other. Two 6° turns about axes 14° apart, with noise of 0.05° and 0.3 mm, typically give an offset 50 mm out and residuals under 1 mm.
-- Whose axes have to be apart, the flange's or the camera's? Both do, in the same two pairs.
-- Does "each pair's residual" cover the pairs that were set aside? It does here, as long as the pair can be read.
+None.
 
 ## Rules that must always hold
 1. A pair in which the flange or the camera turned less than the minimum angle has no effect on the mount.
@@ -14,8 +10,16 @@
 4. The rotation is a unit quaternion to within the tolerance, and the offset is finite.
 5. Good measurements give me the true mount, however the camera is bolted on. If they fit two mounts, I get a refusal and not a guess.
 6. A pair's residual tells me how far that pair is from agreeing with the mount that I was given.
+7. With agreement limits, every kept pair agrees with the mount that I'm given, and every pair rejected as disagreeing really disagrees with it.
+8. A pair that was set aside, for any reason, doesn't pull the mount: the kept pairs alone give the very same one.
+9. With agreement limits, I get no mount unless more than half of the usable pairs are kept.
 
 ## Other rules
+- A pair agrees with a mount if its residual's angle and distance are both within the limits. A tie agrees.
+- The usable pairs are those that are valid and turn far enough. Only they can be rejected as disagreeing, and only they count toward the half.
+- A refusal of the usable pairs as too few, for close axes or for half turns stands with limits too. Any other is because the pairs don't agree on a mount, and lists all the usable pairs as kept.
+- If every usable pair agrees with the mount that they give together, limits change nothing.
+- The same input always gives the same answer.
 - A turn is measured the shorter way around, so 358° counts as 2°. A turn that measures exactly the minimum angle is kept, though rounding can put a programmed 5° on either side of 5°.
 - An axis is a line, so a turn back the other way isn't a second axis.
 - A quaternion of either sign and any length is accepted, and scaled to length 1, unless it's too near zero or too large for floats to scale.
