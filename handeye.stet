@@ -12,6 +12,7 @@ must only panic explicitly
 import math { pi }
 import vectors { Vec3 }
 import extra/space { Pose, Quat }
+import ./src/agreement { agrees }
 import ./src/motion { normalized_or_nan }
 import ./src/offset { solve_offset }
 import ./src/refine { refine }
@@ -26,12 +27,16 @@ pub type MotionPair = motion.MotionPair
 pub type Reason = screening.Reason
 pub type Rejection = screening.Rejection
 pub type Residual = residual.Residual
+pub type AgreementLimits = agreement.AgreementLimits
 
 // The squares of a returned rotation's four parts add up to 1, to within this.
 pub const unit_tolerance = unit.unit_tolerance
 
-// No rotation turns by more than a half turn.
-pub type TurnAngle = F64 where 0.0 < it <= pi
+// An angle above zero, and at most a half turn.
+pub type TurnAngle = motion.TurnAngle
+
+// A finite length above zero.
+pub type Distance = agreement.Distance
 
 // No two lines are more than a right angle apart.
 pub type AxisAngle = F64 where 0.0 < it < pi / 2.0
@@ -44,6 +49,8 @@ pub data Settings {
   // A half turn looks the same in both directions, which can leave two possible mounts. Some pair
   // has to tell them apart by more than this, so keep it at several times the camera's noise.
   half_turn_margin: TurnAngle = 5.0.to_radians(),
+  // If these are given, every kept pair's residual is within them.
+  agreement_limits: AgreementLimits? = none,
 }
 
 // A point `p` in the camera's frame is at `rotation.rotate(p) + offset` in the flange's.
@@ -72,6 +79,7 @@ pub table Cause        | advice: Str {
   axes_too_close       | "the kept pairs turn about nearly the same axis, so add a turn about another"
   ambiguous_half_turns | "the half turns fit two different mounts, so add a shorter turn about another axis"
   ill_conditioned      | "the lengths are too large, or the turns too small or too alike, to compute with"
+  pairs_disagree       | "the pairs don't agree on a mount, so check the units, which way round the poses are, and the limits"
 }
 
 // Why there's no calibration. It has the same lists, so that a tool can still show them.
@@ -113,14 +121,14 @@ pub fn solve(pairs: [MotionPair], settings: Settings = Settings {}) -> Calibrati
 
   // The usable pairs, and nothing else, decide whether there's a mount and what it is.
   spec only_usable = screen(pairs, settings.min_angle).usable
-  claim if fit_mount(only_usable, settings) returns mount {
+  claim if choose_mount(only_usable, settings) returns mount {
     succeeds and identical(result.mount(), mount)
   } else {
     fails
   }
 
   claim if fails Refusal { cause, .. } {
-    fit_mount(only_usable, settings) fails fit_cause and fit_cause == cause
+    choose_mount(only_usable, settings) fails fit_cause and fit_cause == cause
   }
 
   claim if succeeds {
@@ -142,6 +150,10 @@ pub fn solve(pairs: [MotionPair], settings: Settings = Settings {}) -> Calibrati
       :ill_conditioned => is_spread
         and solve_rotation(only_usable, settings.half_turn_margin) is some(turn)
         and defeats_floats(only_usable, turn)
+        and settings.agreement_limits is none
+      :pairs_disagree => is_spread
+        and solve_rotation(only_usable, settings.half_turn_margin) is not none
+        and settings.agreement_limits is not none
     }
   }
 
@@ -151,7 +163,7 @@ pub fn solve(pairs: [MotionPair], settings: Settings = Settings {}) -> Calibrati
   }
 
   Screening { kept, rejected, usable } = screen(pairs, settings.min_angle)
-  mount = fit_mount(usable, settings) catch cause { fail Refusal { cause, kept, rejected } }
+  mount = choose_mount(usable, settings) catch cause { fail Refusal { cause, kept, rejected } }
   residuals = pairs.map(pair => pair.normalized().map(valid => residual_of(valid, mount)))
   Calibration { rotation: mount.turn, offset: mount.at, kept, rejected, residuals }
 }
@@ -174,6 +186,14 @@ spec fn defeats_floats(usable: [MotionPair], turn: Quat<F64>) -> Bool {
   at = solve_offset(usable, turn) else return true
   refined = refine(usable, Pose { turn, at })
   not refined.at.is_finite() or renormalized(refined.turn) is none
+}
+
+fn choose_mount(usable: [MotionPair], settings: Settings) -> Pose<F64> fails Cause {
+  limits = settings.agreement_limits else return fit_mount(usable, settings)
+
+  mount = fit_mount(usable, settings) catch :ill_conditioned { fail :pairs_disagree }
+  if not usable.all(pair => agrees(pair, mount, limits)) { fail :pairs_disagree }
+  mount
 }
 
 fn fit_mount(usable: [MotionPair], settings: Settings) -> Pose<F64> fails Cause {

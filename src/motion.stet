@@ -1,8 +1,12 @@
 // The measurements that a calibration starts from.
 
+import math { pi }
 import vectors { vec3 }
 import extra/space { Pose, Quat }
 import ./unit { is_unit, renormalized }
+
+// No rotation turns by more than a half turn.
+pub type TurnAngle = F64 where 0.0 < it <= pi
 
 // What was measured while the arm stood still.
 pub data Station {

@@ -1,6 +1,6 @@
 // Checks that each setting has the default and the range that README.md gives, and that it's used.
 
-import handeye { AxisAngle, MotionPair, Settings, TurnAngle, solve }
+import handeye { AxisAngle, Distance, MotionPair, Settings, TurnAngle, solve }
 import math { pi }
 import vectors { vec3 }
 import extra/space { Pose }
@@ -18,6 +18,7 @@ expect Settings {} == Settings {
   min_angle: 5.0.to_radians(),
   axis_separation: 10.0.to_radians(),
   half_turn_margin: 5.0.to_radians(),
+  agreement_limits: none,
 }
 
 test "a turn has to reach the caller's minimum angle" {
@@ -60,4 +61,9 @@ test "an angle that a user typed is checked against the setting's range" {
 test "no two axes can be asked to be more than a right angle apart" {
   expect AxisAngle.of(each(0.0, -0.1, pi / 2.0, F64.nan())) is none
   expect AxisAngle.of(each(1e-300, (pi / 2.0).nextafter(0.0))) is not none
+}
+
+test "a distance that a user typed has to be above zero and finite" {
+  expect Distance.of(each(0.0, -0.1, F64.infinity(), F64.nan())) is none
+  expect Distance.of(each(1e-300, F64.max_value())) is not none
 }
