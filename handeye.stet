@@ -13,12 +13,13 @@ import math { pi }
 import vectors { Vec3 }
 import extra/space { Pose, Quat }
 import ./src/agreement { agrees }
+import ./src/consensus { find_consensus }
 import ./src/motion { normalized_or_nan }
 import ./src/offset { solve_offset }
 import ./src/refine { refine }
 import ./src/residual { residual_of }
 import ./src/rotation { is_near_half_turn, solve_rotation }
-import ./src/screening { Screening, keeps_the_usable, lists_each_once, screen }
+import ./src/screening { Screening, Standard, keeps_what_belongs, lists_each_once, screen }
 import ./src/spread { has_separate_axes, turn_about_separate_axes }
 import ./src/unit { is_unit, renormalized }
 
@@ -49,7 +50,8 @@ pub data Settings {
   // A half turn looks the same in both directions, which can leave two possible mounts. Some pair
   // has to tell them apart by more than this, so keep it at several times the camera's noise.
   half_turn_margin: TurnAngle = 5.0.to_radians(),
-  // If these are given, every kept pair's residual is within them.
+  // If these are given, a pair is set aside unless its residual is within them, and more than half
+  // of the usable pairs have to be kept.
   agreement_limits: AgreementLimits? = none,
 }
 
@@ -98,7 +100,13 @@ pub fn solve(pairs: [MotionPair], settings: Settings = Settings {}) -> Calibrati
 
   claim if succeeds {
     lists_each_once(result.kept, result.rejected, pairs.size)
-      and keeps_the_usable(result.kept, result.rejected, pairs, settings.min_angle)
+      and keeps_what_belongs(
+        result.kept,
+        result.rejected,
+        pairs,
+        settings.min_angle,
+        settings.agreement_limits.map(limits => Standard { mount: result.mount(), limits }),
+      )
   }
 
   claim if succeeds { is_unit(result.rotation) and result.offset.is_finite() }
@@ -116,11 +124,11 @@ pub fn solve(pairs: [MotionPair], settings: Settings = Settings {}) -> Calibrati
 
   claim if fails Refusal { kept: refused_kept, rejected: refused_rejected, .. } {
     lists_each_once(refused_kept, refused_rejected, pairs.size)
-      and keeps_the_usable(refused_kept, refused_rejected, pairs, settings.min_angle)
+      and keeps_what_belongs(refused_kept, refused_rejected, pairs, settings.min_angle, none)
   }
 
   // The usable pairs, and nothing else, decide whether there's a mount and what it is.
-  spec only_usable = screen(pairs, settings.min_angle).usable
+  spec only_usable = screen(pairs, settings.min_angle).kept_pairs
   claim if choose_mount(only_usable, settings) returns mount {
     succeeds and identical(result.mount(), mount)
   } else {
@@ -162,8 +170,17 @@ pub fn solve(pairs: [MotionPair], settings: Settings = Settings {}) -> Calibrati
     any pair in only_usable { is_near_half_turn(pair.flange, settings.half_turn_margin) }
   }
 
-  Screening { kept, rejected, usable } = screen(pairs, settings.min_angle)
-  mount = choose_mount(usable, settings) catch cause { fail Refusal { cause, kept, rejected } }
+  usable = screen(pairs, settings.min_angle)
+  mount = choose_mount(usable.kept_pairs, settings) catch cause {
+    fail Refusal { cause, kept: usable.kept, rejected: usable.rejected }
+  }
+
+  Screening { kept, rejected, .. } = if settings.agreement_limits is some(limits) {
+    screen(pairs, settings.min_angle, Standard { mount, limits })
+  } else {
+    usable
+  }
+
   residuals = pairs.map(pair => pair.normalized().map(valid => residual_of(valid, mount)))
   Calibration { rotation: mount.turn, offset: mount.at, kept, rejected, residuals }
 }
@@ -191,9 +208,14 @@ spec fn defeats_floats(usable: [MotionPair], turn: Quat<F64>) -> Bool {
 fn choose_mount(usable: [MotionPair], settings: Settings) -> Pose<F64> fails Cause {
   limits = settings.agreement_limits else return fit_mount(usable, settings)
 
-  mount = fit_mount(usable, settings) catch :ill_conditioned { fail :pairs_disagree }
-  if not usable.all(pair => agrees(pair, mount, limits)) { fail :pairs_disagree }
-  mount
+  // One wild pair can defeat the floats, and the others may still agree.
+  {
+    mount = fit_mount(usable, settings)
+    if usable.all(pair => agrees(pair, mount, limits)) { return mount }
+  } catch :ill_conditioned {}
+
+  find_consensus(usable, limits, chosen => some(fit_mount(chosen, settings)) catch _ { none })
+    else fail :pairs_disagree
 }
 
 fn fit_mount(usable: [MotionPair], settings: Settings) -> Pose<F64> fails Cause {

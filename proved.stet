@@ -33,8 +33,8 @@ pub proof fn a_pair_set_aside_has_no_effect(
 
   prove identical(pairs, pairs[..index] + [pairs[index]] + pairs[index + 1..])
   prove identical(
-    screen(pairs, settings.min_angle).usable,
-    screen(others, settings.min_angle).usable,
+    screen(pairs, settings.min_angle).kept_pairs,
+    screen(others, settings.min_angle).kept_pairs,
   )
 }
 

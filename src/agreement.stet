@@ -2,7 +2,7 @@
 
 import extra/space { Pose }
 import ./motion { MotionPair, TurnAngle }
-import ./residual { residual_of }
+import ./residual { Residual, residual_of }
 
 // A length in the pairs' unit.
 pub type Distance = F64 where 0.0 < it <= F64.max_value()
@@ -12,6 +12,13 @@ pub data AgreementLimits { angle: TurnAngle, distance: Distance }
 
 // The pair is normalized. A tie agrees, and a residual that has overflowed to a NaN doesn't.
 pub fn agrees(pair: MotionPair, mount: Pose<F64>, limits: AgreementLimits) -> Bool {
+  claim result == is_within(residual_of(pair, mount), limits)
+
   residual = residual_of(pair, mount)
+  residual.angle <= limits.angle and residual.distance <= limits.distance
+}
+
+// The rule in the claims' terms. It's kept apart from `agrees`, so that one slip can't change both.
+pub spec fn is_within(residual: Residual, limits: AgreementLimits) -> Bool {
   residual.angle <= limits.angle and residual.distance <= limits.distance
 }

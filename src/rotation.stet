@@ -29,8 +29,12 @@ pub fn solve_rotation(pairs: [MotionPair], margin: F64) -> Quat<F64>? {
   }
 
   if allow_two_mounts(pairs.map(pair => pair.flange), margin) { return none }
+  best_rotation(pairs, longest_plain_turn(margin))
+}
 
-  candidates = candidate_rotations(pairs.map(turns_of), longest_plain_turn(margin))
+// Returns the rotation that fits the normalized pairs best, even if another fits about as well.
+pub fn best_rotation(pairs: [MotionPair], both_ways_above: F64 = near_half_turn) -> Quat<F64> {
+  candidates = candidate_rotations(pairs.map(turns_of), both_ways_above)
   if candidates is [only] { return only }
   candidates.min_by(each => misfit(pairs, each)) else panic("every turn has a reading")
 }

@@ -1,6 +1,9 @@
 // Decides which pairs a calibration may use.
 
+import extra/space { Pose }
+import ./agreement { AgreementLimits, agrees, is_within }
 import ./motion { MotionPair, normalized, turn_angle }
+import ./residual { Residual, residual_of }
 
 // Why a pair was set aside. If several reasons apply, it gets the first. The angles are the turns
 // that were measured, in radians.
@@ -9,6 +12,7 @@ pub type Reason =
   | invalid_camera_motion
   | flange_turn_too_small(F64)
   | camera_turn_too_small(F64)
+  | disagrees(Residual)
 
 pub Reason is Shown {
   fn text(self) -> Text {
@@ -17,19 +21,24 @@ pub Reason is Shown {
       :invalid_camera_motion => "the camera's motion isn't a finite rotation and translation"
       :flange_turn_too_small(angle) => "the flange turned only {angle.to_degrees().to_fixed(2)}°"
       :camera_turn_too_small(angle) => "the camera turned only {angle.to_degrees().to_fixed(2)}°"
+      :disagrees(Residual { angle, distance }) => "it disagrees with the mount by {angle.to_degrees().to_fixed(2)}° and a distance of {distance.round_to(4)}"
     }
   }
 }
 
 pub data Rejection { index: Int, reason: Reason }
 
-// `kept` holds the indexes of the usable pairs, and `usable` holds those pairs, normalized.
-pub data Screening { kept: List<Int>, rejected: List<Rejection>, usable: List<MotionPair> }
+// A mount that a pair has to agree with to be kept, and how closely.
+pub data Standard { mount: Pose<F64>, limits: AgreementLimits }
 
-// Returns none for a pair that can be used.
-pub fn reason_to_reject(pair: MotionPair, min_angle: F64) -> Reason? {
-  claim (result is none) == is_usable(pair, min_angle)
-  claim if result is some(reason) { is_first_reason(reason, pair, min_angle) }
+// `kept` holds the indexes of the pairs with no reason against them, and `kept_pairs` holds those
+// pairs, normalized.
+pub data Screening { kept: List<Int>, rejected: List<Rejection>, kept_pairs: List<MotionPair> }
+
+// Returns none for a pair that's kept.
+pub fn reason_to_reject(pair: MotionPair, min_angle: F64, standard: Standard? = none) -> Reason? {
+  claim (result is none) == belongs(pair, min_angle, standard)
+  claim if result is some(reason) { is_first_reason(reason, pair, min_angle, standard) }
 
   flange = normalized(pair.flange) else return :invalid_flange_motion
   camera = normalized(pair.camera) else return :invalid_camera_motion
@@ -37,38 +46,55 @@ pub fn reason_to_reject(pair: MotionPair, min_angle: F64) -> Reason? {
   camera_angle = turn_angle(camera)
   if not (flange_angle >= min_angle) { return :flange_turn_too_small(flange_angle) }
   if not (camera_angle >= min_angle) { return :camera_turn_too_small(camera_angle) }
-  none
+
+  Standard { mount, limits } = standard else return none
+  valid = MotionPair { flange, camera }
+  if agrees(valid, mount, limits) { none } else { :disagrees(residual_of(valid, mount)) }
 }
 
-pub fn screen(pairs: [MotionPair], min_angle: F64) -> Screening {
+pub fn screen(pairs: [MotionPair], min_angle: F64, standard: Standard? = none) -> Screening {
   claim lists_each_once(result.kept, result.rejected, pairs.size)
-  claim keeps_the_usable(result.kept, result.rejected, pairs, min_angle)
-  claim identical(result.usable, usable_among(pairs, min_angle))
-  claim result.usable.size == result.kept.size
+  claim keeps_what_belongs(result.kept, result.rejected, pairs, min_angle, standard)
+  claim identical(result.kept_pairs, belonging_among(pairs, min_angle, standard))
+  claim result.kept_pairs.size == result.kept.size
   claim every i, index in result.kept {
-    identical(pairs[index].normalized(), some(result.usable[i]))
+    identical(pairs[index].normalized(), some(result.kept_pairs[i]))
   }
 
-  var kept = List<Int>(), rejected = List<Rejection>(), usable = List<MotionPair>()
+  var kept = List<Int>(), rejected = List<Rejection>(), kept_pairs = List<MotionPair>()
   for index, pair in pairs {
-    if reason_to_reject(pair, min_angle) is some(reason) {
+    if reason_to_reject(pair, min_angle, standard) is some(reason) {
       rejected.push(Rejection { index, reason })
     } else {
       kept.push(index)
-      usable.push(pair.normalized() else panic("a pair with no reason against it is valid"))
+      kept_pairs.push(pair.normalized() else panic("a pair with no reason against it is valid"))
     }
   }
 
-  Screening { kept, rejected, usable }
+  Screening { kept, rejected, kept_pairs }
 }
 
-// The usable pairs, normalized and in their order.
-pub spec fn usable_among(pairs: [MotionPair], min_angle: F64) -> [MotionPair] {
-  pairs.flat_map(pair => if is_usable(pair, min_angle) and pair.normalized() is some(valid) {
-    [valid]
-  } else {
-    []
-  })
+// The pairs that belong, normalized and in their order.
+pub spec fn belonging_among(
+  pairs: [MotionPair],
+  min_angle: F64,
+  standard: Standard?,
+) -> [MotionPair] {
+  pairs.flat_map(
+    pair => if belongs(pair, min_angle, standard) and pair.normalized() is some(valid) {
+      [valid]
+    } else {
+      []
+    }
+  )
+}
+
+// The pair is usable, and meets the standard if there is one.
+pub spec fn belongs(pair: MotionPair, min_angle: F64, standard: Standard?) -> Bool {
+  is_usable(pair, min_angle)
+    and if standard is some(Standard { mount, limits }) {
+      pair.normalized() is some(valid) and is_within(residual_of(valid, mount), limits)
+    }
 }
 
 pub spec fn is_usable(pair: MotionPair, min_angle: F64) -> Bool {
@@ -78,8 +104,13 @@ pub spec fn is_usable(pair: MotionPair, min_angle: F64) -> Bool {
 }
 
 // The reason is true of the pair, and none that comes before it is. An invalid motion comes before
-// a small turn, and the flange before the camera.
-spec fn is_first_reason(reason: Reason, pair: MotionPair, min_angle: F64) -> Bool {
+// a small turn, and the flange before the camera. Only a usable pair can disagree.
+spec fn is_first_reason(
+  reason: Reason,
+  pair: MotionPair,
+  min_angle: F64,
+  standard: Standard?,
+) -> Bool {
   match reason {
     :invalid_flange_motion => normalized(pair.flange) is none
     :invalid_camera_motion =>
@@ -91,6 +122,11 @@ spec fn is_first_reason(reason: Reason, pair: MotionPair, min_angle: F64) -> Boo
       and identical(angle, turn_angle(valid.camera))
       and not (angle >= min_angle)
       and turn_angle(valid.flange) >= min_angle
+    :disagrees(residual) => is_usable(pair, min_angle)
+      and pair.normalized() is some(valid)
+      and standard is some(Standard { mount, limits })
+      and identical(residual, residual_of(valid, mount))
+      and not is_within(residual, limits)
   }
 }
 
@@ -104,19 +140,20 @@ pub spec fn lists_each_once(kept: [Int], rejected: [Rejection], count: Int) -> B
     and every index in 0..count { kept.has(index) != rejected.any(each => each.index == index) }
 }
 
-// Only usable pairs are kept, and only the others are rejected, each with its first reason.
-pub spec fn keeps_the_usable(
+// Only pairs that belong are kept, and only the others are rejected, each with its first reason.
+pub spec fn keeps_what_belongs(
   kept: [Int],
   rejected: [Rejection],
   pairs: [MotionPair],
   min_angle: F64,
+  standard: Standard?,
 ) -> Bool {
   every index in kept {
-    pairs.get(index) is some(pair) and is_usable(pair, min_angle)
+    pairs.get(index) is some(pair) and belongs(pair, min_angle, standard)
   }
     and every rejection in rejected {
       pairs.get(rejection.index) is some(pair)
-        and not is_usable(pair, min_angle)
-        and is_first_reason(rejection.reason, pair, min_angle)
+        and not belongs(pair, min_angle, standard)
+        and is_first_reason(rejection.reason, pair, min_angle, standard)
     }
 }

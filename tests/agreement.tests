@@ -1,9 +1,9 @@
 // Worked cases of the agreement limits. Lengths are in millimeters.
 
-import handeye { AgreementLimits, MotionPair, Refusal, Settings, solve }
+import handeye { AgreementLimits, Calibration, MotionPair, Refusal, Rejection, Settings, solve }
 import vectors { Vec3, vec3 }
 import extra/space { Pose }
-import ./rig { observe, turn, x_axis, y_axis, z_axis }
+import ./rig { is_close, observe, turn, x_axis, y_axis, z_axis }
 
 const bracket = Pose { ..turn(z_axis, 90.0), at: vec3(60.0, -25.0, 110.0) }
 
@@ -36,6 +36,102 @@ fn disagree(pairs: [MotionPair]) -> Bool {
   }
 
   false
+}
+
+fn reasons(calibration: Calibration) -> List<Text> {
+  calibration.rejected.map(each => "{each.index}: {each.reason}")
+}
+
+test "a pair that's 50 mm out is set aside, and no longer pulls the mount" {
+  var pairs = copy twelve
+  pairs[4].camera.at.z += 50.0
+  calibration = solve(pairs, limited)
+  expect is_close(calibration.mount(), bracket)
+  expect calibration.kept == [0, 1, 2, 3, 5, 6, 7, 8, 9, 10, 11]
+  expect calibration.rejected is [Rejection { index: 4, reason: :disagrees(residual) }]
+    and residual.angle < 1e-9
+    and residual.distance.is_near(50.0, 1e-9)
+    and calibration.residuals[4] == residual
+
+  unlimited = solve(pairs)
+  expect unlimited.kept == indexes(12)
+  expect (unlimited.offset - bracket.at).length().round_to(1) == 3.9
+}
+
+test "the other reasons come first, and all are listed in order" {
+  var pairs = copy twelve
+  pairs[0] = spun(pairs[0], 180.0)
+  pairs[2] = move(x_axis, 2.0)
+  pairs[2].camera.at.z += 50.0
+  pairs[7] = spun(pairs[7], 20.0)
+  pairs[9].camera.at.x = F64.nan()
+
+  calibration = solve(pairs, limited)
+  expect is_close(calibration.mount(), bracket)
+  expect calibration.kept == [1, 3, 4, 5, 6, 8, 10, 11]
+  expect reasons(calibration) == [
+    "0: it disagrees with the mount by 180.00° and a distance of 0",
+    "2: the flange turned only 2.00°",
+    "7: it disagrees with the mount by 20.00° and a distance of 0",
+    "9: the camera's motion isn't a finite rotation and translation",
+  ]
+
+  expect calibration.residuals.map(each => each is none) == indexes(12).map(index => index == 9)
+}
+
+// The twelve, with some of them measured by a camera on another mount.
+fn remounted(wrong: [Int]) -> List<MotionPair> {
+  other = Pose { ..turn(x_axis, 20.0), at: vec3(90.0, 5.0, 140.0) }
+  var pairs = copy twelve
+  for index in wrong { pairs[index] = observe(other, twelve[index].flange) }
+  pairs
+}
+
+test "seven pairs outvote five from another mount" {
+  calibration = solve(remounted([1, 3, 5, 7, 9]), limited)
+  expect is_close(calibration.mount(), bracket)
+  expect calibration.kept == [0, 2, 4, 6, 8, 10, 11]
+  expect calibration.rejected.all(each => each.reason is :disagrees(_))
+}
+
+test "half isn't enough, and small turns don't vote" {
+  pairs = remounted([1, 3, 5, 7, 9, 11])
+  expect disagree(pairs)
+  expect solve(pairs + List.filled(10, move(x_axis, 2.0)), limited) fails Refusal {
+    cause: :pairs_disagree,
+    kept,
+    rejected,
+  }
+    and kept == indexes(12)
+    and rejected.size == 10
+    and rejected.all(each => each.reason is :flange_turn_too_small(_))
+}
+
+test "small turns don't count against a majority either" {
+  pairs = remounted([1, 3, 5, 7, 9]) + List.filled(10, spun(move(x_axis, 2.0), 90.0))
+  expect solve(pairs, limited).kept == [0, 2, 4, 6, 8, 10, 11]
+}
+
+test "a pair that's too wild to compute with is set aside like any other" {
+  var pairs = copy twelve
+  pairs[0].camera.at = each(x_axis * 1e300, vec3(1.0, -1.0, 1.0) * F64.max_value())
+  calibration = solve(pairs, limited)
+  expect is_close(calibration.mount(), bracket)
+  expect calibration.rejected is [Rejection { index: 0, reason: :disagrees(residual) }]
+    and residual.distance > 9e299
+  expect not reasons(calibration)[0].contains("NaN")
+}
+
+test "two good pairs outvote a third" {
+  var pairs: List<MotionPair> = [move(x_axis, 30.0), move(y_axis, 45.0), move(z_axis, 60.0)]
+  wrong = each(0..3)
+  pairs[wrong] = spun(pairs[wrong], 20.0)
+  expect solve(pairs, limited).rejected.map(each => each.index) == [wrong]
+}
+
+test "strict rules on axes and half turns don't hold the search back" {
+  settings = Settings { ..limited, axis_separation: 89.0.to_radians(), half_turn_margin: 2.0 }
+  expect solve(remounted([1, 5, 9]), settings).rejected.map(each => each.index) == [1, 5, 9]
 }
 
 test "an error within the limits leaves the answer as it is without them" {

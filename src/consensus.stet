@@ -1,0 +1,130 @@
+// Searches for a mount that most of the pairs agree with, and that those pairs alone give. It
+// guesses mounts from small samples, and then refits to the pairs that agree until they stay the
+// same.
+
+import random
+import sorted { select_nth }
+import extra/space { Pose }
+import ./agreement { AgreementLimits, agrees }
+import ./motion { MotionPair }
+import ./offset { solve_offset }
+import ./refine { refine }
+import ./residual { residual_of }
+import ./rotation { best_rotation }
+
+// Two half turns always fit two mounts, so a sample takes three pairs.
+const sample_size = 3
+
+// Even if almost half of the pairs are wrong, one sample in eight has none of them.
+const sample_count = 200
+
+// The pairs that miss a mount by at most `reach` times the limits.
+data Majority { indexes: List<Int>, reach: F64 }
+
+// The pairs are normalized, and `fit` solves some of them, or returns none if it refuses them.
+pub fn find_consensus(
+  pairs: [MotionPair],
+  limits: AgreementLimits,
+  fit: pure fn([MotionPair]) -> Pose<F64>?,
+) -> Pose<F64>? {
+  require pairs.size >= 2
+
+  // The guess that most pairs agree with goes first, or else the one that a majority is nearest.
+  guesses = guess_mounts(pairs).sorted_by(guess => {
+    majority = nearest_majority(pairs, guess, limits)
+    (majority.reach, -majority.indexes.size)
+  })
+
+  var tried = List<List<Int>>()
+  for guess in guesses {
+    if settle(pairs, guess, limits, edit tried, fit) is some(mount) { return mount }
+  }
+
+  none
+}
+
+// The seed is fixed, so that the same input always gives the same answer. A sample can draw a pair
+// twice, which lets two good pairs out of three be found.
+fn guess_mounts(pairs: [MotionPair]) -> List<Pose<F64>> {
+  require pairs.size >= 2
+
+  var rng = random.new(0), guesses = List<Pose<F64>>()
+  for _ in 0..sample_count {
+    sample = List.filled_by(sample_size, _ => pairs[rng.below(pairs.size)])
+
+    // A sample needn't pass the caller's rules on axes and half turns. Only the kept pairs do.
+    turn = best_rotation(sample)
+    at = solve_offset(sample, turn) else continue
+    guesses.push(refine(sample, Pose { turn, at }))
+  }
+
+  guesses
+}
+
+// Refits until just the pairs that were fitted agree with their mount. It gives up at a set of
+// pairs that's in `tried`, as that would lead where it did before.
+fn settle(
+  pairs: [MotionPair],
+  guess: Pose<F64>,
+  limits: AgreementLimits,
+  edit tried: List<List<Int>>,
+  fit: pure fn([MotionPair]) -> Pose<F64>?,
+) -> Pose<F64>? {
+  require pairs.size >= 2
+
+  var mount = guess
+  for _ in tried.size..max_fits(pairs.size) {
+    chosen = nearest_majority(pairs, mount, limits).indexes
+    if tried.has(chosen) { return none }
+    tried.push(chosen)
+
+    mount = try fit(chosen.map(index => pairs[index]))
+    if 2 * chosen.size > pairs.size and agreeing_indexes(pairs, mount, limits) == chosen {
+      return mount
+    }
+  }
+
+  none
+}
+
+// The ordinary case takes one or two fits. But 10,000 pairs that contradict each other can take
+// almost half a second for each, so a long list gets fewer tries.
+fn max_fits(count: Int) -> Int {
+  require count >= 2
+
+  (80_000 / count).clamp(8, 100)
+}
+
+fn agreeing_indexes(pairs: [MotionPair], mount: Pose<F64>, limits: AgreementLimits) -> List<Int> {
+  var indexes = List<Int>()
+  for index, pair in pairs {
+    if agrees(pair, mount, limits) { indexes.push(index) }
+  }
+
+  indexes
+}
+
+// Returns the pairs within the limits. A rough guess may have too few of those, and then the limits
+// are stretched until they take in more than half.
+fn nearest_majority(pairs: [MotionPair], mount: Pose<F64>, limits: AgreementLimits) -> Majority {
+  require pairs.size >= 2
+
+  misses = pairs.map(pair => limits_missed_by(pair, mount, limits))
+  var ranked = copy misses
+  select_nth(edit ranked, pairs.size / 2, (a, b) => a < b)
+  reach = max(1.0, ranked[pairs.size / 2])
+
+  var indexes = List<Int>()
+  for index, miss in misses {
+    if miss <= reach { indexes.push(index) }
+  }
+
+  Majority { indexes, reach }
+}
+
+// The larger of the residual's two parts, as a multiple of its limit. An overflow ranks last.
+fn limits_missed_by(pair: MotionPair, mount: Pose<F64>, limits: AgreementLimits) -> F64 {
+  residual = residual_of(pair, mount)
+  if residual.angle.is_nan() or residual.distance.is_nan() { return F64.infinity() }
+  max(residual.angle / limits.angle, residual.distance / limits.distance)
+}
