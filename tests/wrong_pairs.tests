@@ -1,0 +1,129 @@
+// Checks the agreement limits on simulated measurements, some of which are wrong. Lengths are in
+// meters.
+
+import handeye { AgreementLimits, MotionPair, Settings, Station, solve }
+import random { Rng }
+import vectors { Vec3 }
+import extra/space { Pose }
+import ./rig { is_close, observe, random_pose, random_vector, turn, with_noise, z_axis }
+
+const limits = AgreementLimits { angle: 1.0.to_radians(), distance: 0.005 }
+const limited = Settings { agreement_limits: limits }
+
+type Fault = barely_turned | barely_shifted | upside_down | unrelated | far_out | remounted
+
+fn random_direction(edit rng: Rng) -> Vec3<F64> { random_vector(edit rng).normalize_or_zero() }
+
+// Moves that turn from `shortest` to `longest` degrees about any axis, with noise of this share of
+// the limits along each axis.
+fn measured(
+  edit rng: Rng,
+  mount: Pose<F64>,
+  count: Int,
+  noise: F64,
+  shortest: F64 = 30.0,
+  longest: F64 = 140.0,
+) -> List<MotionPair> {
+  exact = List.filled_by(count, _ => {
+    move = turn(random_vector(edit rng), shortest + (longest - shortest) * rng.float())
+    observe(mount, Pose { ..move, at: random_vector(edit rng) * 0.2 })
+  })
+
+  with_noise(edit rng, exact, noise, noise * limits.distance)
+}
+
+// What a camera reports for this move if it's wrong by five times a limit or more. Pairs that are
+// barely wrong are all wrong in the same direction, and remounted ones agree with each other.
+fn misread(edit rng: Rng, mount: Pose<F64>, flange: Pose<F64>, fault: Fault) -> Pose<F64> {
+  exact = observe(mount, flange).camera
+  match fault {
+    :barely_turned => exact.times(turn(z_axis, 5.0))
+    :barely_shifted => Pose { ..exact, at: exact.at + z_axis * 0.025 }
+    :upside_down => exact.times(turn(z_axis, 180.0))
+    :unrelated => exact
+      .times(turn(random_vector(edit rng), 5.0 + 175.0 * rng.float()))
+      .times(Pose { ..turn(z_axis, 0.0), at: random_vector(edit rng) })
+    :far_out => Pose {
+      ..exact,
+      at: random_direction(edit rng) * 10.0.pow(1.0 + 307.0 * rng.float()),
+    }
+    :remounted => {
+      other = observe(mount.times(turn(z_axis, 90.0)), flange).camera
+      if (other.at - exact.at).length() >= 0.025 { other } else { exact.times(turn(z_axis, 5.0)) }
+    }
+  }
+}
+
+test "exactly the wrong third is set aside, wherever it stands and however wrong" (seed: u32) {
+  set_time_limit(120s)
+  var rng = random.new(seed)
+  mount = random_pose(edit rng)
+  (shortest, longest) = [(30.0, 140.0), (30.0, 140.0), (30.0, 180.0), (180.0, 180.0)][rng.below(4)]
+  var pairs = measured(edit rng, mount, [12, 13, 30][rng.below(3)], 0.1, shortest, longest)
+
+  // They're all at the start, all at the end or anywhere, and have one fault or a mix.
+  var places = List.filled_by(pairs.size, index => index)
+  match rng.below(3) {
+    0 => {}
+    1 => places.reverse()
+    else => rng.shuffle(edit places)
+  }
+
+  wrong = places[..pairs.size / 3].sorted()
+  faults = rng.sample(Fault.all, if rng.chance(0.7) { 1 } else { Fault.all.size })
+  for index in wrong {
+    pairs[index].camera =
+      misread(edit rng, mount, pairs[index].flange, faults[rng.below(faults.size)])
+  }
+
+  calibration = solve(pairs, limited)
+  expect calibration.rejected.map(each => each.index) == wrong
+  expect is_close(calibration.mount(), mount, 0.005)
+}
+
+test "a misread station spoils the two pairs that are made from it" (seed: u32) {
+  set_time_limit(120s)
+  var rng = random.new(seed)
+  (mount, board) = (random_pose(edit rng), random_pose(edit rng))
+  var stations = List<Station>(), flange = random_pose(edit rng)
+  for move in measured(edit rng, mount, 15, 0.0) {
+    flange = flange.times(move.flange)
+    stations.push(Station { flange, board: flange.times(mount).inverse().times(board) })
+  }
+
+  wrong = rng.between(1, 13)
+  stations[wrong].board = stations[wrong].board.times(turn(z_axis, 180.0))
+  calibration =
+    solve(List.filled_by(14, i => MotionPair.between(stations[i], stations[i + 1])), limited)
+  expect calibration.rejected.map(each => each.index) == [wrong - 1, wrong]
+  expect is_close(calibration.mount(), mount)
+}
+
+// Many pairs here are near a limit, so the search has to refit, and often fails.
+test "any answer follows the rules on agreement, however hard the case" (seed: u32) {
+  set_time_limit(120s)
+  var rng = random.new(seed)
+  mount = random_pose(edit rng)
+  var pairs = measured(edit rng, mount, rng.between(2, 16), 0.6 * rng.float(), shortest: 0.0)
+  for edit pair in pairs {
+    if rng.chance(0.2) {
+      pair.camera = misread(edit rng, mount, pair.flange, Fault.all[rng.below(Fault.all.size)])
+    }
+  }
+
+  usable = solve(pairs).kept catch refusal { refusal.kept }
+  calibration = solve(pairs, limited) catch refusal {
+    expect refusal.kept == usable
+    return
+  }
+
+  expect 2 * calibration.kept.size > usable.size
+  expect calibration.kept == usable.filter(index => {
+    calibration.residuals[index] is some(residual)
+      and residual.angle <= limits.angle
+      and residual.distance <= limits.distance
+  })
+
+  expect solve(calibration.kept.map(index => pairs[index])).mount() == calibration.mount()
+  expect solve(pairs, limited) == calibration
+}
