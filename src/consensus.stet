@@ -18,6 +18,12 @@ const sample_size = 3
 // Even if almost half of the pairs are wrong, one sample in eight has none of them.
 const sample_count = 200
 
+// A good pair can look this many times the limits out, from a mount that was fitted without it.
+const near_miss = 3.0
+
+// A mount, and how many pairs agree with it.
+data Consensus { mount: Pose<F64>, count: Int }
+
 // The pairs that miss a mount by at most `reach` times the limits.
 data Majority { indexes: List<Int>, reach: F64 }
 
@@ -31,13 +37,17 @@ pub fn find_consensus(
 
   // The guess that most pairs agree with goes first, or else the one that a majority is nearest.
   guesses = guess_mounts(pairs).sorted_by(guess => {
-    majority = nearest_majority(pairs, guess, limits)
+    majority = nearest_majority(pairs, guess, limits, 1.0)
     (majority.reach, -majority.indexes.size)
   })
 
   var tried = List<List<Int>>()
   for guess in guesses {
-    if settle(pairs, guess, limits, edit tried, fit) is some(mount) { return mount }
+    found = settle(pairs, guess, limits, 1.0, edit tried, fit) else continue
+
+    // The pairs that were only just left out may agree once they're fitted too.
+    wider = settle(pairs, found.mount, limits, near_miss, edit tried, fit) else return found.mount
+    return if wider.count > found.count { wider.mount } else { found.mount }
   }
 
   none
@@ -67,21 +77,24 @@ fn settle(
   pairs: [MotionPair],
   guess: Pose<F64>,
   limits: AgreementLimits,
+  first_reach: F64,
   edit tried: List<List<Int>>,
   fit: pure fn([MotionPair]) -> Pose<F64>?,
-) -> Pose<F64>? {
+) -> Consensus? {
   require pairs.size >= 2
 
-  var mount = guess
+  var mount = guess, reach = first_reach
   for _ in tried.size..max_fits(pairs.size) {
-    chosen = nearest_majority(pairs, mount, limits).indexes
+    chosen = nearest_majority(pairs, mount, limits, reach).indexes
     if tried.has(chosen) { return none }
     tried.push(chosen)
 
     mount = try fit(chosen.map(index => pairs[index]))
     if 2 * chosen.size > pairs.size and agreeing_indexes(pairs, mount, limits) == chosen {
-      return mount
+      return Consensus { mount, count: chosen.size }
     }
+
+    reach = 1.0
   }
 
   none
@@ -104,15 +117,20 @@ fn agreeing_indexes(pairs: [MotionPair], mount: Pose<F64>, limits: AgreementLimi
   indexes
 }
 
-// Returns the pairs within the limits. A rough guess may have too few of those, and then the limits
-// are stretched until they take in more than half.
-fn nearest_majority(pairs: [MotionPair], mount: Pose<F64>, limits: AgreementLimits) -> Majority {
+// Returns the pairs within `least_reach` times the limits. A rough guess may have too few of those,
+// and then the reach grows until it takes in more than half.
+fn nearest_majority(
+  pairs: [MotionPair],
+  mount: Pose<F64>,
+  limits: AgreementLimits,
+  least_reach: F64,
+) -> Majority {
   require pairs.size >= 2
 
   misses = pairs.map(pair => limits_missed_by(pair, mount, limits))
   var ranked = copy misses
   select_nth(edit ranked, pairs.size / 2, (a, b) => a < b)
-  reach = max(1.0, ranked[pairs.size / 2])
+  reach = max(least_reach, ranked[pairs.size / 2])
 
   var indexes = List<Int>()
   for index, miss in misses {

@@ -127,3 +127,22 @@ test "any answer follows the rules on agreement, however hard the case" (seed: u
   expect solve(calibration.kept.map(index => pairs[index])).mount() == calibration.mount()
   expect solve(pairs, limited) == calibration
 }
+
+// The limits are the good pairs' own largest residuals. A mount that's fitted without the worst of
+// them misses it by more, so a search could settle for the others alone.
+test "a good pair isn't set aside just because it was left out of the fit" {
+  set_time_limit(120s)
+  var rng = random.new(each(0..20))
+  mount = random_pose(edit rng)
+  good = measured(edit rng, mount, 11, 0.1)
+  alone = solve(good)
+  residuals = alone.residuals.filter_map(each => each)
+  tight = AgreementLimits {
+    angle: residuals.map(each => each.angle).max() else panic("there are pairs"),
+    distance: residuals.map(each => each.distance).max() else panic("there are pairs"),
+  }
+
+  wrong = MotionPair { ..good[0], camera: misread(edit rng, mount, good[0].flange, :upside_down) }
+  calibration = solve(good + [wrong], Settings { agreement_limits: tight })
+  expect calibration.kept == alone.kept and calibration.mount() == alone.mount()
+}
