@@ -209,13 +209,12 @@ fn choose_mount(usable: [MotionPair], settings: Settings) -> Pose<F64> fails Cau
   limits = settings.agreement_limits else return fit_mount(usable, settings)
 
   // One wild pair can defeat the floats, and the others may still agree.
-  {
-    mount = fit_mount(usable, settings)
-    if usable.all(pair => agrees(pair, mount, limits)) { return mount }
-  } catch :ill_conditioned {}
+  overall = some(fit_mount(usable, settings)) catch :ill_conditioned { none }
+  if overall is some(mount) and usable.all(pair => agrees(pair, mount, limits)) { return mount }
 
-  find_consensus(usable, limits, chosen => some(fit_mount(chosen, settings)) catch _ { none })
-    else fail :pairs_disagree
+  find_consensus(usable, limits, overall, chosen => some(fit_mount(chosen, settings)) catch _ {
+    none
+  }) else fail :pairs_disagree
 }
 
 fn fit_mount(usable: [MotionPair], settings: Settings) -> Pose<F64> fails Cause {

@@ -28,15 +28,21 @@ data Consensus { mount: Pose<F64>, count: Int }
 data Majority { indexes: List<Int>, reach: F64 }
 
 // The pairs are normalized, and `fit` solves some of them, or returns none if it refuses them.
+// `overall` is what it gives for all of them.
 pub fn find_consensus(
   pairs: [MotionPair],
   limits: AgreementLimits,
+  overall: Pose<F64>?,
   fit: pure fn([MotionPair]) -> Pose<F64>?,
 ) -> Pose<F64>? {
   require pairs.size >= 2
 
+  // If nearly all of the pairs turn about one axis, every sample may miss the few that don't.
+  var guesses = guess_mounts(pairs)
+  if overall is some(mount) { guesses.push(mount) }
+
   // The guess that most pairs agree with goes first, or else the one that a majority is nearest.
-  guesses = guess_mounts(pairs).sorted_by(guess => {
+  guesses.sort_by(guess => {
     majority = nearest_majority(pairs, guess, limits, 1.0)
     (majority.reach, -majority.indexes.size)
   })
