@@ -1,6 +1,6 @@
 // Runs far more pairs than a calibration needs, and checks the mount and the time.
 
-import handeye { MotionPair }
+import handeye { AgreementLimits, MotionPair, Settings }
 import random { Rng }
 import vectors { Vec3, vec3 }
 import extra/space { Pose, Quat }
@@ -35,10 +35,10 @@ fn finds_the_mount(edit rng: Rng) -> Bool {
 }
 
 // Returns how many seconds it takes, and "solved" or the refusal's cause.
-fn timed(pairs: [MotionPair]) -> (F64, Str) {
+fn timed(pairs: [MotionPair], settings: Settings = Settings {}) -> (F64, Str) {
   started = Clock.monotonic()
   outcome = {
-    _ = handeye.solve(pairs)
+    _ = handeye.solve(pairs, settings)
     "solved"
   } catch refusal {
     refusal.cause.name
@@ -47,10 +47,7 @@ fn timed(pairs: [MotionPair]) -> (F64, Str) {
   ((Clock.monotonic() - started).float_seconds(), outcome)
 }
 
-// A time is judged against that of as many ordinary pairs, so that a slow machine passes too.
-fn no_order_is_slow(edit rng: Rng) -> Bool {
-  (usual, _) = timed(List.filled_by(count, _ => noisy_pair(edit rng, random_vector(edit rng))))
-
+fn no_order_is_slow(edit rng: Rng, usual: F64) -> Bool {
   // One joint turns both ways, and the controller's readings of it are a little rough.
   axis = random_vector(edit rng).normalize_or_zero()
   one_axis = List.filled_by(
@@ -74,7 +71,64 @@ fn no_order_is_slow(edit rng: Rng) -> Bool {
   is_sound
 }
 
+fn with_limits(degrees: F64, distance: F64) -> Settings {
+  Settings { agreement_limits: AgreementLimits { angle: degrees.to_radians(), distance } }
+}
+
+// The camera's motion has nothing to do with the flange's.
+fn unrelated_pair(edit rng: Rng, turn: Vec3<F64>) -> MotionPair {
+  other = noisy_pair(edit rng, random_vector(edit rng))
+  MotionPair { ..noisy_pair(edit rng, turn), camera: other.camera }
+}
+
+fn sets_aside_the_wrong_third(edit rng: Rng, usual: F64) -> Bool {
+  pairs = List.filled_by(10_000, index => {
+    turn = random_vector(edit rng).normalize_or_zero() * (0.5 + 2.6 * rng.float())
+    if index < 3_333 { unrelated_pair(edit rng, turn) } else { noisy_pair(edit rng, turn) }
+  })
+
+  started = Clock.monotonic()
+  kept = handeye.solve(pairs, with_limits(2.0, 10.0)).kept
+  seconds = (Clock.monotonic() - started).float_seconds()
+  Console.print("a third wrong: kept {kept.size} in {seconds.to_fixed(2)} s")
+  kept == List.filled_by(6_667, i => 3_333 + i) and seconds <= 10.0 * usual
+}
+
+// Pairs that contradict each other are the slowest to fit, and these use up all of the search's
+// fits.
+fn no_disagreement_is_slow(edit rng: Rng, usual: F64) -> Bool {
+  var in_meters = List.filled_by(10_000, _ => noisy_pair(edit rng, random_vector(edit rng)))
+  for edit pair in in_meters { pair.camera.at = pair.camera.at / 1000.0 }
+
+  unrelated = List.filled_by(10_000, _ => unrelated_pair(edit rng, random_vector(edit rng)))
+  close_axes = List.filled_by(
+    9_000,
+    _ => noisy_pair(edit rng, vec3(0.1 * rng.float(), 0.1 * rng.float(), 1.0)),
+  )
+
+  var is_sound = true
+  for (name, pairs, settings) in [
+    ("meters", in_meters, with_limits(2.0, 10.0)),
+    ("unrelated", unrelated, with_limits(2.0, 10.0)),
+    ("unrelated, with wide limits", unrelated, with_limits(120.0, 400.0)),
+    ("only close axes agree", close_axes + unrelated[..1_000], with_limits(2.0, 10.0)),
+  ] {
+    (seconds, outcome) = timed(pairs, settings)
+    Console.print("{name}: {outcome} in {seconds.to_fixed(2)} s")
+    if outcome != "pairs_disagree" or seconds > 20.0 * usual { is_sound = false }
+  }
+
+  is_sound
+}
+
 fn main() -> u8 {
   var rng = random.new(1)
-  if finds_the_mount(edit rng) and no_order_is_slow(edit rng) { 0 } else { 1 }
+  if not finds_the_mount(edit rng) { return 1 }
+
+  // A time is judged against that of ordinary pairs, so that a slow machine passes too.
+  (usual, _) = timed(List.filled_by(count, _ => noisy_pair(edit rng, random_vector(edit rng))))
+  is_sound = no_order_is_slow(edit rng, usual)
+    and sets_aside_the_wrong_third(edit rng, usual)
+    and no_disagreement_is_slow(edit rng, usual)
+  if is_sound { 0 } else { 1 }
 }
