@@ -12,15 +12,18 @@ must only panic explicitly
 import math { pi }
 import vectors { Vec3 }
 import extra/space { Pose, Quat }
-import ./src/agreement { agrees }
+import ./src/agreement { agreeing_among, agrees }
 import ./src/consensus { find_consensus }
 import ./src/motion { normalized_or_nan }
 import ./src/offset { solve_offset }
 import ./src/refine { refine }
 import ./src/residual { residual_of }
 import ./src/rotation { is_near_half_turn, solve_rotation }
-import ./src/screening { Screening, Standard, keeps_what_belongs, lists_each_once, screen }
-import ./src/spread { has_separate_axes, turn_about_separate_axes }
+import ./src/screening {
+  Screening, Standard, a_standard_keeps_the_agreeing, is_usable, keeps_what_belongs,
+  lists_each_once, screen,
+}
+import ./src/spread { has_separate_axes, is_new_axis, turn_about_separate_axes }
 import ./src/unit { is_unit, renormalized }
 
 pub type Station = motion.Station
@@ -93,7 +96,7 @@ Refusal is Shown {
   }
 }
 
-// Returns the mount that best fits the usable pairs.
+// Returns the mount that best fits the kept pairs.
 pub fn solve(pairs: [MotionPair], settings: Settings = Settings {}) -> Calibration fails Refusal {
   claim never panics
   claim terminates
@@ -105,7 +108,7 @@ pub fn solve(pairs: [MotionPair], settings: Settings = Settings {}) -> Calibrati
         result.rejected,
         pairs,
         settings.min_angle,
-        settings.agreement_limits.map(limits => Standard { mount: result.mount(), limits }),
+        standard_of(result.mount(), settings),
       )
   }
 
@@ -137,6 +140,20 @@ pub fn solve(pairs: [MotionPair], settings: Settings = Settings {}) -> Calibrati
 
   claim if fails Refusal { cause, .. } {
     choose_mount(only_usable, settings) fails fit_cause and fit_cause == cause
+  }
+
+  // The mount is the one that the kept pairs give, so they pass the rule on half turns by
+  // themselves.
+  claim if succeeds {
+    last = screen(pairs, settings.min_angle, standard_of(result.mount(), settings))
+    result.kept == last.kept
+      and fit_mount(last.kept_pairs, settings) returns mount
+      and identical(result.mount(), mount)
+      and solve_rotation(last.kept_pairs, settings.half_turn_margin) is not none
+  }
+
+  claim if succeeds {
+    2 * result.kept.size > pairs.count(pair => is_usable(pair, settings.min_angle))
   }
 
   claim if succeeds {
@@ -175,14 +192,23 @@ pub fn solve(pairs: [MotionPair], settings: Settings = Settings {}) -> Calibrati
     fail Refusal { cause, kept: usable.kept, rejected: usable.rejected }
   }
 
-  Screening { kept, rejected, .. } = if settings.agreement_limits is some(limits) {
+  Screening { kept, rejected, kept_pairs } = if settings.agreement_limits is some(limits) {
+    proof a_standard_keeps_the_agreeing(pairs, settings.min_angle, Standard { mount, limits })
     screen(pairs, settings.min_angle, Standard { mount, limits })
   } else {
     usable
   }
 
+  prove fit_mount(kept_pairs, settings) returns _
+  proof separate_axes_are_listed(pairs, kept, kept_pairs, settings.axis_separation)
+
   residuals = pairs.map(pair => pair.normalized().map(valid => residual_of(valid, mount)))
   Calibration { rotation: mount.turn, offset: mount.at, kept, rejected, residuals }
+}
+
+// What a usable pair has to agree with to be kept, if there are limits.
+spec fn standard_of(mount: Pose<F64>, settings: Settings) -> Standard? {
+  settings.agreement_limits.map(limits => Standard { mount, limits })
 }
 
 // Two of the caller's pairs that are listed as kept have axes more than `separation` apart.
@@ -198,6 +224,22 @@ spec fn keeps_separate_axes(kept: [Int], pairs: [MotionPair], separation: F64) -
   }
 }
 
+proof fn separate_axes_are_listed(
+  pairs: [MotionPair],
+  kept: [Int],
+  kept_pairs: [MotionPair],
+  separation: F64,
+) {
+  require kept_pairs.size == kept.size
+  require every i, index in kept {
+    0 <= index < pairs.size and identical(pairs[index].normalized(), some(kept_pairs[i]))
+  }
+
+  require any later in 0..kept_pairs.size { is_new_axis(kept_pairs, later, separation) }
+
+  claim keeps_separate_axes(kept, pairs, separation)
+}
+
 // The offset can't be solved, or the refined mount has lost its numbers.
 spec fn defeats_floats(usable: [MotionPair], turn: Quat<F64>) -> Bool {
   at = solve_offset(usable, turn) else return true
@@ -205,7 +247,18 @@ spec fn defeats_floats(usable: [MotionPair], turn: Quat<F64>) -> Bool {
   not refined.at.is_finite() or renormalized(refined.turn) is none
 }
 
+// Returns the mount of all the usable pairs, or with limits, of just those that agree with it.
 fn choose_mount(usable: [MotionPair], settings: Settings) -> Pose<F64> fails Cause {
+  claim never panics
+  claim terminates
+
+  claim if succeeds and settings.agreement_limits is some(given) {
+    agreeing = agreeing_among(usable, result, given)
+    2 * agreeing.size > usable.size
+      and fit_mount(agreeing, settings) returns again
+      and identical(again, result)
+  }
+
   limits = settings.agreement_limits else return fit_mount(usable, settings)
 
   // One wild pair can defeat the floats, and the others may still agree.

@@ -1,10 +1,11 @@
 // Rules that aren't about just one call. This file has no "pub module" line, so users can't import
 // it.
 
-import ./handeye { MotionPair, Refusal, Settings, solve }
+import ./handeye { Calibration, MotionPair, Refusal, Settings, solve }
+import ./src/agreement { is_within }
 import ./src/motion { normalized, turn_angle }
 import ./src/rotation { solve_rotation }
-import ./src/screening { screen }
+import ./src/screening { Standard, belonging_among, is_usable, screen }
 
 // The tolerance that callers are given is the one that `is_unit` holds the rotation to.
 pub proof fn the_stated_tolerance_is_the_proved_one() { claim handeye.unit_tolerance == 1e-12 }
@@ -41,6 +42,74 @@ pub proof fn a_pair_set_aside_has_no_effect(
 spec fn turns_less_than(pair: MotionPair, angle: F64) -> Bool {
   (normalized(pair.flange) is some(flange) and turn_angle(flange) < angle)
     or (normalized(pair.camera) is some(camera) and turn_angle(camera) < angle)
+}
+
+// No pair that was set aside pulls the mount, whatever its reason. The kept pairs give the very
+// same one by themselves, without limits.
+pub proof fn the_kept_pairs_alone_give_the_mount(
+  pairs: [MotionPair],
+  settings: Settings,
+  calibration: Calibration,
+  kept_pairs: [MotionPair],
+) {
+  require solve(pairs, settings) returns solved and identical(solved, calibration)
+  require kept_pairs.size == calibration.kept.size
+  require every i, index in calibration.kept { identical(pairs.get(index), some(kept_pairs[i])) }
+
+  claim solve(kept_pairs, without_limits(settings)) returns alone
+    and identical(alone.mount(), calibration.mount())
+    and alone.rejected.is_empty()
+
+  standard =
+    settings.agreement_limits.map(limits => Standard { mount: calibration.mount(), limits })
+  screening = screen(pairs, settings.min_angle, standard)
+  prove calibration.kept == screening.kept
+  prove every i, pair in kept_pairs {
+    is_usable(pair, settings.min_angle)
+      and identical(pair.normalized(), some(screening.kept_pairs[i]))
+  }
+
+  usable_pairs_all_belong(kept_pairs, screening.kept_pairs, settings.min_angle)
+  prove identical(screen(kept_pairs, settings.min_angle).kept_pairs, screening.kept_pairs)
+}
+
+proof fn usable_pairs_all_belong(pairs: [MotionPair], valid: [MotionPair], min_angle: F64) {
+  require valid.size == pairs.size
+  require every i, pair in pairs {
+    is_usable(pair, min_angle) and identical(pair.normalized(), some(valid[i]))
+  }
+
+  claim identical(belonging_among(pairs, min_angle, none), valid)
+
+  if pairs.size > 0 {
+    usable_pairs_all_belong(pairs[..pairs.size - 1], valid[..valid.size - 1], min_angle)
+  }
+}
+
+pub proof fn limits_that_every_usable_pair_meets_change_nothing(
+  pairs: [MotionPair],
+  settings: Settings,
+) {
+  claim if settings.agreement_limits is some(limits)
+      and solve(pairs, without_limits(settings)) returns plain
+      and every index in plain.kept {
+        plain.residuals[index] is some(residual) and is_within(residual, limits)
+      } {
+    solve(pairs, settings) returns limited
+      and identical(limited.mount(), plain.mount())
+      and every index in plain.kept { limited.kept.has(index) }
+  }
+}
+
+pub proof fn limits_only_lift_an_ill_conditioned_refusal(pairs: [MotionPair], settings: Settings) {
+  claim if solve(pairs, without_limits(settings)) fails Refusal { cause, .. }
+      and cause != :ill_conditioned {
+    solve(pairs, settings) fails Refusal { cause: limited_cause, .. } and limited_cause == cause
+  }
+}
+
+spec fn without_limits(settings: Settings) -> Settings {
+  Settings { ..settings, agreement_limits: none }
 }
 
 // Whether half turns leave two mounts follows from how the flange moved. Nothing that the camera

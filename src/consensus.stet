@@ -5,7 +5,7 @@
 import random
 import sorted { select_nth }
 import extra/space { Pose }
-import ./agreement { AgreementLimits, agrees }
+import ./agreement { AgreementLimits, agreeing_among, agrees }
 import ./motion { MotionPair }
 import ./offset { solve_offset }
 import ./refine { refine }
@@ -36,6 +36,11 @@ pub fn find_consensus(
   fit: pure fn([MotionPair]) -> Pose<F64>?,
 ) -> Pose<F64>? {
   require pairs.size >= 2
+
+  claim if result is some(mount) {
+    agreeing = agreeing_among(pairs, mount, limits)
+    2 * agreeing.size > pairs.size and identical(fit(agreeing), some(mount))
+  }
 
   // If nearly all of the pairs turn about one axis, every sample may miss the few that don't.
   var guesses = guess_mounts(pairs)
@@ -89,6 +94,11 @@ fn settle(
 ) -> Consensus? {
   require pairs.size >= 2
 
+  claim if result is some(found) {
+    agreeing = agreeing_among(pairs, found.mount, limits)
+    2 * agreeing.size > pairs.size and identical(fit(agreeing), some(found.mount))
+  }
+
   var mount = guess, reach = first_reach
   for _ in tried.size..max_fits(pairs.size) {
     chosen = nearest_majority(pairs, mount, limits, reach).indexes
@@ -115,6 +125,9 @@ fn max_fits(count: Int) -> Int {
 }
 
 fn agreeing_indexes(pairs: [MotionPair], mount: Pose<F64>, limits: AgreementLimits) -> List<Int> {
+  claim every index in result { 0 <= index < pairs.size }
+  claim identical(result.map(index => pairs[index]), agreeing_among(pairs, mount, limits))
+
   var indexes = List<Int>()
   for index, pair in pairs {
     if agrees(pair, mount, limits) { indexes.push(index) }
@@ -132,6 +145,8 @@ fn nearest_majority(
   least_reach: F64,
 ) -> Majority {
   require pairs.size >= 2
+
+  claim every index in result.indexes { 0 <= index < pairs.size }
 
   misses = pairs.map(pair => limits_missed_by(pair, mount, limits))
   var ranked = copy misses

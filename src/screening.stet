@@ -1,7 +1,7 @@
 // Decides which pairs a calibration may use.
 
 import extra/space { Pose }
-import ./agreement { AgreementLimits, agrees, is_within }
+import ./agreement { AgreementLimits, agreeing_among, agrees, is_within }
 import ./motion { MotionPair, normalized, turn_angle }
 import ./residual { Residual, residual_of }
 
@@ -56,6 +56,7 @@ pub fn screen(pairs: [MotionPair], min_angle: F64, standard: Standard? = none) -
   claim lists_each_once(result.kept, result.rejected, pairs.size)
   claim keeps_what_belongs(result.kept, result.rejected, pairs, min_angle, standard)
   claim identical(result.kept_pairs, belonging_among(pairs, min_angle, standard))
+  claim result.kept.size == pairs.count(pair => belongs(pair, min_angle, standard))
   claim result.kept_pairs.size == result.kept.size
   claim every i, index in result.kept {
     identical(pairs[index].normalized(), some(result.kept_pairs[i]))
@@ -87,6 +88,22 @@ pub spec fn belonging_among(
       []
     }
   )
+}
+
+// Screening by a standard keeps those of the usable pairs that agree with its mount.
+pub proof fn a_standard_keeps_the_agreeing(
+  pairs: [MotionPair],
+  min_angle: F64,
+  standard: Standard,
+) {
+  claim identical(
+    belonging_among(pairs, min_angle, standard),
+    agreeing_among(belonging_among(pairs, min_angle, none), standard.mount, standard.limits),
+  )
+
+  if pairs.size > 0 {
+    a_standard_keeps_the_agreeing(pairs[..pairs.size - 1], min_angle, standard)
+  }
 }
 
 // The pair is usable, and meets the standard if there is one.
