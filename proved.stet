@@ -32,7 +32,6 @@ pub proof fn a_pair_set_aside_has_no_effect(
     solve(others, settings) fails Refusal { cause: other_cause, .. } and other_cause == cause
   }
 
-  prove identical(pairs, pairs[..index] + [pairs[index]] + pairs[index + 1..])
   prove identical(
     screen(pairs, settings.min_angle).kept_pairs,
     screen(others, settings.min_angle).kept_pairs,
@@ -64,13 +63,8 @@ pub proof fn the_kept_pairs_alone_give_the_mount(
     settings.agreement_limits.map(limits => Standard { mount: calibration.mount(), limits })
   screening = screen(pairs, settings.min_angle, standard)
   prove calibration.kept == screening.kept
-  prove every i, pair in kept_pairs {
-    is_usable(pair, settings.min_angle)
-      and identical(pair.normalized(), some(screening.kept_pairs[i]))
-  }
 
   usable_pairs_all_belong(kept_pairs, screening.kept_pairs, settings.min_angle)
-  prove identical(screen(kept_pairs, settings.min_angle).kept_pairs, screening.kept_pairs)
 }
 
 proof fn usable_pairs_all_belong(pairs: [MotionPair], valid: [MotionPair], min_angle: F64) {
