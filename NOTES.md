@@ -1,7 +1,7 @@
 # Notes
 
 ## Open questions
-None.
+- With agreement limits, should two mounts that each have an equally large majority be refused? Some pairs can agree with both: turns about z fit any offset along z, and the other pairs may split evenly between two. The rule is to refuse only if no mount is found, so either one is returned.
 
 ## Rules that must always hold
 1. A pair in which the flange or the camera turned less than the minimum angle has no effect on the mount.
@@ -19,6 +19,9 @@ None.
 - The usable pairs are those that are valid and turn far enough. Only they can be rejected as disagreeing, and only they count toward the half.
 - A refusal of the usable pairs as too few, for close axes or for half turns stands with limits too. Any other is because the pairs don't agree on a mount, and lists all the usable pairs as kept.
 - If every usable pair agrees with the mount that they give together, limits change nothing.
+- Of several mounts that each have a majority, the search favors the one that more pairs agree with.
+- The search gives up after 100 fits, or fewer for a long list, down to 8 for 10,000 pairs or more.
+- A disagreement prints its angle in degrees to two places, and its distance to at most four.
 - The same input always gives the same answer.
 - A turn is measured the shorter way around, so 358° counts as 2°. A turn that measures exactly the minimum angle is kept, though rounding can put a programmed 5° on either side of 5°.
 - An axis is a line, so a turn back the other way isn't a second axis.
@@ -29,4 +32,4 @@ None.
 - Only the flange's turns decide whether half turns allow two mounts. They're refused even if the translations would favor one.
 - `half_turn_margin` is applied to the rotation that best fits the half turns read the other way. One near it may fit every pair to within the margin, or even half of it where a move is repeated many times, and isn't looked for.
 - Refining weighs angles against lengths by how large each kind of residual was before it began. It stops after 100 steps, with the best mount so far.
-- A setting that's out of range is the caller's mistake, and panics. `TurnAngle.of` and `AxisAngle.of` check one that a user typed.
+- A setting that's out of range is the caller's mistake, and panics. `TurnAngle.of`, `AxisAngle.of` and `Distance.of` check one that a user typed.

@@ -27,31 +27,66 @@ Poses are extra/space's `Pose<F64>`, whose quaternions have their real part last
 |-|-|
 | `rotation`, `offset` | The camera's pose in the flange's frame. `mount()` returns both as a pose, and `camera_pose(flange)` puts it in the base frame. |
 | `kept` | The indexes of the pairs that were used. |
-| `rejected` | The index of each other pair, with its reason: the flange or the camera turned too little, or its motion is invalid, as with a NaN or a zero quaternion. |
+| `rejected` | The index of each other pair, with its reason: the flange or the camera turned too little, its motion is invalid, as with a NaN or a zero quaternion, or the pair disagrees with the mount. |
 | `residuals` | For each input pair, the `angle` and `distance` by which its two motions disagree under this mount. An invalid pair has none. |
 
-Look at the residuals before you trust a mount. A pair that was measured wrongly is still used if it turns far enough, and its residual is how you find it. That takes enough good pairs to outweigh it, so give 20 or more. Small residuals only show that the pairs agree, so use large turns about very different axes too.
+Look at the residuals before you trust a mount. Without `agreement_limits`, a pair that was measured wrongly is still used if it turns far enough, and its residual is how you find it. That takes enough good pairs to outweigh it, so give 20 or more. Small residuals only show that the pairs agree, with or without limits, so use large turns about very different axes too. A weakly determined mount is returned like any other, with no error estimate.
 
 | Setting | Default | Meaning |
 |-|-|-|
 | `min_angle` | 5° | A pair that turns less is set aside. |
 | `axis_separation` | 10° | Two kept pairs have to turn about axes that are more than this far apart. |
 | `half_turn_margin` | 5° | A turn of 180° looks the same in both directions, which can leave two possible mounts. Some pair has to tell them apart by more than this. |
+| `agreement_limits` | none | An `angle` and a `distance`. A pair whose residual is over either is set aside, as described below. |
 
-When `solve` can't give a mount, it fails with a `Refusal`, which has the same two lists and a cause: `too_few_pairs`, `axes_too_close`, `ambiguous_half_turns`, or `ill_conditioned` for numbers that floats can't resolve.
+When `solve` can't give a mount, it fails with a `Refusal`, which has the same two lists and a cause: `too_few_pairs`, `axes_too_close`, `ambiguous_half_turns`, or `ill_conditioned` for numbers that floats can't resolve. With limits, `pairs_disagree` takes the place of the last.
 
 Keep `axis_separation` well above zero. Even with exact pairs, rounding costs the offset two more digits each time the axes are ten times closer. With turns of 40° it's good to about five digits at 0.001°, and axes under about 0.0001° apart are refused.
 
 Solving 100,000 pairs takes about 0.25 s, or twice that if some are near a half turn. Refusing them for `axes_too_close` is quicker, if the flange's axes are within about a degree of each other. If they're spread wider, but still too close, every two pairs are compared, which takes about 0.3 s for 10,000.
 
+## Setting aside pairs that disagree
+```stet
+import robots/handeye { AgreementLimits, Calibration, MotionPair, Settings }
+
+// The pairs are in millimeters.
+pub fn calibrate_without_misreads(pairs: [MotionPair]) -> Calibration {
+  limits = AgreementLimits { angle: 1.0.to_radians(), distance: 5.0 }
+  calibration = handeye.solve(pairs, Settings { agreement_limits: limits })
+
+  // This logs lines such as "pair 4: it disagrees with the mount by 0.03° and a distance of 50.1207".
+  for each in calibration.rejected { Log.line("pair {each.index}: {each.reason}") }
+  calibration
+}
+```
+
+A pair is *usable* if it's valid and turns far enough, and it *agrees* with a mount if its residual's angle and distance are both within the limits. The kept pairs are the usable ones that agree with the returned mount, and that mount is the one that they alone give. Each other usable pair's reason is `disagrees`, which holds its residual.
+
+More than half of the usable pairs have to be kept, and they have to pass the rules on axes and half turns by themselves. If no such mount is found, the cause is `pairs_disagree`, and all the usable pairs are listed as kept, since there's no mount to blame any by. Then check the units, which way round the poses are, and the limits.
+
+**Choosing the limits.** Solve a run that you trust without limits, and take about three times its largest angle and its largest distance. Go by those residuals and not by the camera's data sheet, since a small error in the mount's rotation adds to the distance on a long move. Limits near the noise set good pairs aside or bring a refusal, and wide ones let small errors pull the mount. The angle is above zero and at most a half turn, and the distance is above zero and finite. `TurnAngle.of` and `Distance.of` check what a user typed.
+
+**One misread station spoils each pair that's made from it.** With pairs between neighbors that's two, so two misread stations among 13 can spoil a third of the pairs. If every pair starts from one home station and that's misread, they're all spoiled. Look for the station that the rejected pairs share.
+
+**What the search can miss.** It's made for a dozen or more pairs with large turns about varied axes, and noise well inside the limits, of which up to a third are wrong by five times a limit or more. It then sets aside exactly the wrong ones. It starts from 200 samples of the pairs, which are the same each time, so the same input always gives the same answer.
+- An error that no other pair contradicts goes into the mount. If all of the turns but one are about z, that one alone says how far along z the camera sits.
+- An error that most pairs share looks like the truth, if some mount explains it.
+- Two mounts can each have a majority, since some pairs can agree with both. The search favors the one with more pairs. If they have as many, you get either one, and no warning.
+- A pair that's only a little over a limit may pull the mount until it agrees, and be kept.
+- It may refuse though a mount exists, when barely half of the pairs agree, the limits are near the noise, or very few pairs turn about a second axis.
+
+With limits, 10,000 pairs take under a second to solve when a third are wrong, and up to about 3 s to refuse.
+
 ## What's proved
-- A pair is kept exactly when it's valid and both of its turns reach the minimum angle. Any other gets the first reason that applies, with the angle that was measured if it turned too little.
+- A pair is usable exactly when it's valid and both of its turns reach the minimum angle. Any other gets the first reason that applies, with the angle that was measured if it turned too little. Without limits, and in every refusal, the kept pairs are exactly the usable ones.
+- With limits, a usable pair is kept exactly when its residual under the returned mount is within both, and a tie is within. Any other is rejected as disagreeing, with that residual.
+- If every usable pair agrees with the mount that you'd get without limits, you get that mount with them too, and all of those pairs are kept.
 - A motion with a finite translation is valid if its quaternion is at least 0.001 long and has no part over 1,000 in size. A valid motion's quaternion is scaled to length 1 before it's used.
 - `MotionPair.between` gives an invalid motion if either station's pose is invalid.
-- Taking out a pair that was set aside changes neither the mount, nor whether there is one, nor a refusal's cause.
+- Taking out a pair that's invalid or turns too little changes neither the mount, nor whether there is one, nor a refusal's cause.
 - There's no mount unless two kept pairs have axes more than `axis_separation` apart, for the flange and the camera both. A tie isn't enough.
 - The kept and rejected lists hold each input index exactly once, in ascending order, in a refusal too.
-- A refusal's cause is the first that applies. It's `too_few_pairs` exactly when fewer than two are kept, and otherwise `axes_too_close` exactly when no two of them are far enough apart. It's `ambiguous_half_turns` exactly when the search for a second mount then finds one, using your `half_turn_margin`. That search goes by the flange's moves alone, and takes a kept one of over 150°, or within half the margin of 180°. It's `ill_conditioned` only if solving the offset or refining broke down after that.
+- A refusal's cause is the first that applies. Limits don't change the first three. It's `too_few_pairs` exactly when fewer than two are kept, and otherwise `axes_too_close` exactly when no two of them are far enough apart. It's `ambiguous_half_turns` exactly when the search for a second mount then finds one, using your `half_turn_margin`. That search goes by the flange's moves alone, and takes a kept one of over 150°, or within half the margin of 180°. It's `ill_conditioned` only if solving the offset or refining broke down after that, and there are no limits. It's `pairs_disagree` only if there are.
 - The squares of the rotation's four parts add up to 1, to within 1e-12, which is `unit_tolerance`. Its real part is never negative.
 - Each residual is worked out from the pair at its index, and the mount that's returned.
 - Refining never makes the weighted sum of squared residuals larger, and takes at most 100 steps.
@@ -59,13 +94,15 @@ Solving 100,000 pairs takes about 0.25 s, or twice that if some are near a half 
 
 ## What's checked as it runs
 - The offset is checked to be finite on every call.
+- With limits, the search checks its answer before it returns it, and it's proved that no call skips that. So more than half of the usable pairs are kept, and no pair that was set aside pulls the mount: solving the kept pairs alone, without limits, gives the very same one.
 - A setting's range is checked where the `Settings` is built.
 
 ## What's only tested
 - Measuring a turn's angle, the angle between two axes and a residual. The proofs take those formulas as given, with their rounding, and tests compare them with matrix arithmetic.
 - That scaling a quaternion keeps its rotation, which other lengths are valid, and that a NaN or a zero quaternion isn't.
 - That the search for a second mount finds one when half turns allow it, and only then. Tests compare it with a rule from geometry.
-- That one wrong pair among thirty good ones has the largest residual, and leaves the rotation within 15°.
+- That the search for pairs that agree finds a mount when some are wrong, that it sets aside exactly those in the case that it's made for, and how long it takes.
+- That without limits, one wrong pair among thirty good ones has the largest residual, and leaves the rotation within 15°.
 - That good pairs are solved and not refused as `ill_conditioned`, and that the mount is the true one, from exact pairs, noisy pairs and half turns.
 - That refining reaches the best fit nearby, and that neither the unit of length nor the order of the pairs matters.
 - The settings' defaults, the poses that `MotionPair.between` and `camera_pose` work out, and the wording of reasons and refusals.

@@ -197,3 +197,20 @@ test "a wrong pair is found in a long run about one axis, with one turn about an
   expect calibration.rejected.map(each => each.index) == [7]
   expect is_close(calibration.mount(), bracket, 1e-6)
 }
+
+// README.md warns of these two. Turns about z can't show how far along z the camera sits.
+const raised = Pose { ..bracket, at: bracket.at + z_axis * 60.0 }
+
+test "an error that no other pair contradicts goes into the mount" {
+  calibration = solve(four_turns(z_axis) + [observe(raised, twelve[0].flange)], limited)
+  expect calibration.rejected.is_empty() and is_close(calibration.mount(), raised)
+}
+
+test "of two mounts that each have a majority, the one with more pairs wins" {
+  (more, fewer) = each((bracket, raised), (raised, bracket))
+  others = [fewer, more, fewer, more, more]
+  pairs = List.filled_by(5, i => observe(others[i], twelve[i].flange)) + four_turns(z_axis)
+  calibration = solve(pairs, limited)
+  expect calibration.rejected.map(each => each.index) == [0, 2]
+  expect is_close(calibration.mount(), more)
+}
