@@ -12,9 +12,9 @@ const mount = Pose {
   at: vec3(60.0, -25.0, 110.0),
 }
 
-fn random_vector(edit rng: Rng) -> Vec3<F64> { vec3(rng.normal(), rng.normal(), rng.normal()) }
+pub fn random_vector(edit rng: Rng) -> Vec3<F64> { vec3(rng.normal(), rng.normal(), rng.normal()) }
 
-fn noisy_pair(edit rng: Rng, turn: Vec3<F64>) -> MotionPair {
+pub fn noisy_pair(edit rng: Rng, turn: Vec3<F64>) -> MotionPair {
   flange = Pose { turn: Quat.from_rotation_vector(turn), at: random_vector(edit rng) * 200.0 }
   error = Pose {
     turn: Quat.from_rotation_vector(random_vector(edit rng) * 0.002),
@@ -35,7 +35,7 @@ fn finds_the_mount(edit rng: Rng) -> Bool {
 }
 
 // Returns how many seconds it takes, and "solved" or the refusal's cause.
-fn timed(pairs: [MotionPair], settings: Settings = Settings {}) -> (F64, Str) {
+pub fn timed(pairs: [MotionPair], settings: Settings = Settings {}) -> (F64, Str) {
   started = Clock.monotonic()
   outcome = {
     _ = handeye.solve(pairs, settings)
@@ -45,6 +45,11 @@ fn timed(pairs: [MotionPair], settings: Settings = Settings {}) -> (F64, Str) {
   }
 
   ((Clock.monotonic() - started).float_seconds(), outcome)
+}
+
+// A time is judged against that of ordinary pairs, so that a slow machine passes too.
+pub fn usual_seconds(edit rng: Rng) -> F64 {
+  timed(List.filled_by(count, _ => noisy_pair(edit rng, random_vector(edit rng)))).0
 }
 
 fn no_order_is_slow(edit rng: Rng, usual: F64) -> Bool {
@@ -71,12 +76,12 @@ fn no_order_is_slow(edit rng: Rng, usual: F64) -> Bool {
   is_sound
 }
 
-fn with_limits(degrees: F64, distance: F64) -> Settings {
+pub fn with_limits(degrees: F64, distance: F64) -> Settings {
   Settings { agreement_limits: AgreementLimits { angle: degrees.to_radians(), distance } }
 }
 
 // The camera's motion has nothing to do with the flange's.
-fn unrelated_pair(edit rng: Rng, turn: Vec3<F64>) -> MotionPair {
+pub fn unrelated_pair(edit rng: Rng, turn: Vec3<F64>) -> MotionPair {
   other = noisy_pair(edit rng, random_vector(edit rng))
   MotionPair { ..noisy_pair(edit rng, turn), camera: other.camera }
 }
@@ -94,13 +99,11 @@ fn sets_aside_the_wrong_third(edit rng: Rng, usual: F64) -> Bool {
   kept == List.filled_by(6_667, i => 3_333 + i) and seconds <= 10.0 * usual
 }
 
-// Pairs that contradict each other are the slowest to fit, and these use up all of the search's
-// fits.
 fn no_disagreement_is_slow(edit rng: Rng, usual: F64) -> Bool {
   var in_meters = List.filled_by(10_000, _ => noisy_pair(edit rng, random_vector(edit rng)))
   for edit pair in in_meters { pair.camera.at = pair.camera.at / 1000.0 }
 
-  unrelated = List.filled_by(10_000, _ => unrelated_pair(edit rng, random_vector(edit rng)))
+  unrelated = List.filled_by(1_000, _ => unrelated_pair(edit rng, random_vector(edit rng)))
   close_axes = List.filled_by(
     9_000,
     _ => noisy_pair(edit rng, vec3(0.1 * rng.float(), 0.1 * rng.float(), 1.0)),
@@ -109,9 +112,7 @@ fn no_disagreement_is_slow(edit rng: Rng, usual: F64) -> Bool {
   var is_sound = true
   for (name, pairs, settings) in [
     ("meters", in_meters, with_limits(2.0, 10.0)),
-    ("unrelated", unrelated, with_limits(2.0, 10.0)),
-    ("unrelated, with wide limits", unrelated, with_limits(120.0, 400.0)),
-    ("only close axes agree", close_axes + unrelated[..1_000], with_limits(2.0, 10.0)),
+    ("only close axes agree", close_axes + unrelated, with_limits(2.0, 10.0)),
   ] {
     (seconds, outcome) = timed(pairs, settings)
     Console.print("{name}: {outcome} in {seconds.to_fixed(2)} s")
@@ -125,8 +126,7 @@ fn main() -> u8 {
   var rng = random.new(1)
   if not finds_the_mount(edit rng) { return 1 }
 
-  // A time is judged against that of ordinary pairs, so that a slow machine passes too.
-  (usual, _) = timed(List.filled_by(count, _ => noisy_pair(edit rng, random_vector(edit rng))))
+  usual = usual_seconds(edit rng)
   is_sound = no_order_is_slow(edit rng, usual)
     and sets_aside_the_wrong_third(edit rng, usual)
     and no_disagreement_is_slow(edit rng, usual)

@@ -1,0 +1,18 @@
+// Times the slowest refusal. Pairs that contradict each other are the slowest to fit, and these use
+// up all of the search's fits.
+
+import random
+import ./large { random_vector, timed, unrelated_pair, usual_seconds, with_limits }
+
+fn main() -> u8 {
+  var rng = random.new(1), is_sound = true
+  usual = usual_seconds(edit rng)
+  pairs = List.filled_by(10_000, _ => unrelated_pair(edit rng, random_vector(edit rng)))
+  for (degrees, distance) in [(2.0, 10.0), (120.0, 400.0)] {
+    (seconds, outcome) = timed(pairs, with_limits(degrees, distance))
+    Console.print("limits of {degrees}° and {distance}: {outcome} in {seconds.to_fixed(2)} s")
+    if outcome != "pairs_disagree" or seconds > 20.0 * usual { is_sound = false }
+  }
+
+  if is_sound { 0 } else { 1 }
+}
