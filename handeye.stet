@@ -14,7 +14,7 @@ import vectors { Vec3 }
 import extra/space { Pose, Quat }
 import ./src/agreement { agreeing_among, agrees }
 import ./src/consensus { find_consensus }
-import ./src/motion { normalized_or_nan }
+import ./src/motion { normalized_or_nan, unmarked }
 import ./src/offset { solve_offset }
 import ./src/refine { refine }
 import ./src/residual { residual_of }
@@ -54,7 +54,7 @@ pub data Settings {
   // has to tell them apart by more than this, so keep it at several times the camera's noise.
   half_turn_margin: TurnAngle = 5.0.to_radians(),
   // If these are given, a pair is set aside unless its residual is within them, and more than half
-  // of the usable pairs have to be kept.
+  // of the usable pairs have to be kept, including each one that's trusted.
   agreement_limits: AgreementLimits? = none,
 }
 
@@ -132,14 +132,15 @@ pub fn solve(pairs: [MotionPair], settings: Settings = Settings {}) -> Calibrati
 
   // The usable pairs, and nothing else, decide whether there's a mount and what it is.
   spec only_usable = screen(pairs, settings.min_angle).kept_pairs
-  claim if choose_mount(only_usable, settings) returns mount {
+  spec only_trusted = trusted_among(pairs, settings.min_angle)
+  claim if choose_trusted_mount(only_usable, only_trusted, settings) returns mount {
     succeeds and identical(result.mount(), mount)
   } else {
     fails
   }
 
   claim if fails Refusal { cause, .. } {
-    choose_mount(only_usable, settings) fails fit_cause and fit_cause == cause
+    choose_trusted_mount(only_usable, only_trusted, settings) fails fit_cause and fit_cause == cause
   }
 
   // The mount is the one that the kept pairs give, so they pass the rule on half turns by
@@ -188,7 +189,8 @@ pub fn solve(pairs: [MotionPair], settings: Settings = Settings {}) -> Calibrati
   }
 
   usable = screen(pairs, settings.min_angle)
-  mount = choose_mount(usable.kept_pairs, settings) catch cause {
+  trusted = trusted_among(pairs, settings.min_angle)
+  mount = choose_trusted_mount(usable.kept_pairs, trusted, settings) catch cause {
     fail Refusal { cause, kept: usable.kept, rejected: usable.rejected }
   }
 
@@ -232,7 +234,8 @@ proof fn separate_axes_are_listed(
 ) {
   require kept_pairs.size == kept.size
   require every i, index in kept {
-    0 <= index < pairs.size and identical(pairs[index].normalized(), some(kept_pairs[i]))
+    0 <= index < pairs.size
+      and identical(pairs[index].normalized().map(unmarked), some(kept_pairs[i]))
   }
 
   require any later in 0..kept_pairs.size { is_new_axis(kept_pairs, later, separation) }
@@ -245,6 +248,23 @@ spec fn defeats_floats(usable: [MotionPair], turn: Quat<F64>) -> Bool {
   at = solve_offset(usable, turn) else return true
   refined = refine(usable, Pose { turn, at })
   not refined.at.is_finite() or renormalized(refined.turn) is none
+}
+
+// A mark on a pair that's invalid or turns too little is ignored, as that pair has to have no
+// effect.
+fn trusted_among(pairs: [MotionPair], min_angle: F64) -> List<MotionPair> {
+  screen(pairs.filter(pair => pair.trusted), min_angle).kept_pairs
+}
+
+// `trusted` holds those of the usable pairs that were marked.
+fn choose_trusted_mount(
+  usable: [MotionPair],
+  trusted: [MotionPair],
+  settings: Settings,
+) -> Pose<F64> fails Cause {
+  mount = choose_mount(usable, settings)
+  limits = settings.agreement_limits else return mount
+  if trusted.all(pair => agrees(pair, mount, limits)) { mount } else { fail :pairs_disagree }
 }
 
 // Returns the mount of all the usable pairs, or with limits, of just those that agree with it.

@@ -18,7 +18,13 @@ pub data Station {
 
 // One move of the arm, measured twice. Each pose is where that part ended up, in the frame that it
 // had before the move. Both use the same unit of length.
-pub data MotionPair { flange: Pose<F64>, camera: Pose<F64> }
+pub data MotionPair {
+  flange: Pose<F64>,
+  camera: Pose<F64>,
+  // The caller knows that this pair is sound, so with agreement limits the mount has to agree with
+  // it. It gets no extra weight, and is still set aside if it's invalid or turns too little.
+  trusted: Bool = false,
+}
 
 // Returns the move from one station to another. The board has to be in the same place for both.
 pub fn MotionPair.between(from: Station, to: Station) -> MotionPair {
@@ -39,8 +45,10 @@ pub fn MotionPair.between(from: Station, to: Station) -> MotionPair {
 
 // Returns the pair with unit quaternions, or none if either motion is invalid.
 pub fn MotionPair.normalized(self) -> MotionPair? {
-  MotionPair { flange: try normalized(@flange), camera: try normalized(@camera) }
+  MotionPair { ..self, flange: try normalized(@flange), camera: try normalized(@camera) }
 }
+
+pub fn unmarked(pair: MotionPair) -> MotionPair { MotionPair { ..pair, trusted: false } }
 
 // Controllers print quaternions to a few digits, so their length is seldom exactly 1. Returns none
 // if a number isn't finite, or the quaternion can't be scaled to that length.

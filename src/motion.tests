@@ -19,6 +19,14 @@ test "two stations give the motions of the flange and of the camera on it" (seed
   expect is_close(pair.camera, observe(mount, move).camera)
 }
 
+test "a pair isn't trusted until it's marked, and normalizing keeps the mark" {
+  pose = turn(z_axis, 30.0)
+  station = Station { flange: pose, board: pose }
+  pair = each(MotionPair { flange: pose, camera: pose }, MotionPair.between(station, station))
+  expect not pair.trusted and pair.normalized()?.trusted == false
+  expect MotionPair { ..pair, trusted: true }.normalized()?.trusted == true
+}
+
 test "an invalid pose makes an invalid motion at either end of a move" {
   good = turn(z_axis, 30.0)
   bad = each(

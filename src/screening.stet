@@ -2,7 +2,7 @@
 
 import extra/space { Pose }
 import ./agreement { AgreementLimits, agreeing_among, agrees, is_within }
-import ./motion { MotionPair, normalized, turn_angle }
+import ./motion { MotionPair, normalized, turn_angle, unmarked }
 import ./residual { Residual, residual_of }
 
 // Why a pair was set aside. If several reasons apply, it gets the first. The angles are the turns
@@ -32,7 +32,7 @@ pub data Rejection { index: Int, reason: Reason }
 pub data Standard { mount: Pose<F64>, limits: AgreementLimits }
 
 // `kept` holds the indexes of the pairs with no reason against them, and `kept_pairs` holds those
-// pairs, normalized.
+// pairs, normalized. They've lost their marks, so that no fit can give a trusted pair extra weight.
 pub data Screening { kept: List<Int>, rejected: List<Rejection>, kept_pairs: List<MotionPair> }
 
 // Returns none for a pair that's kept.
@@ -59,7 +59,7 @@ pub fn screen(pairs: [MotionPair], min_angle: F64, standard: Standard? = none) -
   claim result.kept.size == pairs.count(pair => belongs(pair, min_angle, standard))
   claim result.kept_pairs.size == result.kept.size
   claim every i, index in result.kept {
-    identical(pairs[index].normalized(), some(result.kept_pairs[i]))
+    identical(pairs[index].normalized().map(unmarked), some(result.kept_pairs[i]))
   }
 
   var kept = List<Int>(), rejected = List<Rejection>(), kept_pairs = List<MotionPair>()
@@ -68,14 +68,15 @@ pub fn screen(pairs: [MotionPair], min_angle: F64, standard: Standard? = none) -
       rejected.push(Rejection { index, reason })
     } else {
       kept.push(index)
-      kept_pairs.push(pair.normalized() else panic("a pair with no reason against it is valid"))
+      valid = pair.normalized() else panic("a pair with no reason against it is valid")
+      kept_pairs.push(unmarked(valid))
     }
   }
 
   Screening { kept, rejected, kept_pairs }
 }
 
-// The pairs that belong, normalized and in their order.
+// The pairs that belong, normalized, unmarked and in their order.
 pub spec fn belonging_among(
   pairs: [MotionPair],
   min_angle: F64,
@@ -83,7 +84,7 @@ pub spec fn belonging_among(
 ) -> [MotionPair] {
   pairs.flat_map(
     pair => if belongs(pair, min_angle, standard) and pair.normalized() is some(valid) {
-      [valid]
+      [unmarked(valid)]
     } else {
       []
     }

@@ -27,6 +27,12 @@ pub fn observe(mount: Pose<F64>, flange: Pose<F64>) -> MotionPair {
   MotionPair { flange, camera: mount.inverse().times(flange).times(mount) }
 }
 
+pub fn trusting(pairs: [MotionPair], indexes: [Int]) -> List<MotionPair> {
+  var marked = copy pairs
+  for index in indexes { marked[index].trusted = true }
+  marked
+}
+
 pub fn with_scaled_quaternion(pose: Pose<F64>, factor: F64) -> Pose<F64> {
   [x, y, z, w] = pose.turn.parts
   Pose { ..pose, turn: Quat { parts: [x * factor, y * factor, z * factor, w * factor] } }

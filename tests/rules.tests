@@ -84,7 +84,7 @@ test "the camera is found where it is, whatever length each quaternion has" (see
   })
 
   calibration = solve(List.filled_by(9, i => {
-    MotionPair { flange, camera } = MotionPair.between(stations[i], stations[i + 1])
+    MotionPair { flange, camera, .. } = MotionPair.between(stations[i], stations[i + 1])
     MotionPair { flange: rescaled(edit rng, flange), camera: rescaled(edit rng, camera) }
   }))
 

@@ -1,0 +1,111 @@
+// Worked cases of trusted pairs. Lengths are in millimeters.
+
+import handeye { AgreementLimits, Calibration, MotionPair, Refusal, Rejection, Settings, solve }
+import vectors { Vec3, vec3 }
+import extra/space { Pose }
+import ./rig { is_close, observe, trusting, turn, x_axis, y_axis, z_axis }
+
+const limited = Settings {
+  agreement_limits: AgreementLimits { angle: 1.0.to_radians(), distance: 5.0 },
+}
+
+// Turns about z can't tell these two mounts apart.
+const bracket = Pose { ..turn(z_axis, 90.0), at: vec3(60.0, -25.0, 110.0) }
+const raised = Pose { ..bracket, at: vec3(60.0, -25.0, 190.0) }
+
+fn move(axis: Vec3<F64>, degrees: F64) -> MotionPair {
+  observe(bracket, Pose { ..turn(axis, degrees), at: vec3(100.0, 50.0, -20.0) })
+}
+
+const twelve = List.filled_by(8, i => move(z_axis, 20.0 + 10.0 * F64(i)))
+  + [move(x_axis, 30.0), move(x_axis, 60.0), move(y_axis, 30.0), move(y_axis, 60.0)]
+
+// The twelve, with some of them measured by a camera on another mount.
+fn remounted(other: Pose<F64>, wrong: [Int]) -> List<MotionPair> {
+  var pairs = copy twelve
+  for index in wrong { pairs[index] = observe(other, twelve[index].flange) }
+  pairs
+}
+
+fn indexes(count: Int) -> List<Int> { List.filled_by(count, index => index) }
+
+// The refusal is because the pairs disagree, and it blames none of them.
+fn disagree(pairs: [MotionPair]) -> Bool {
+  _ = solve(pairs, limited) catch refusal {
+    return refusal == Refusal { cause: :pairs_disagree, kept: indexes(pairs.size), rejected: [] }
+  }
+
+  false
+}
+
+// Each rejected pair's index, with the degrees and the distance by which it disagrees.
+fn disagreements(calibration: Calibration) -> List<(Int, F64, F64)> {
+  calibration.rejected.map(each => {
+    :disagrees(residual) = each.reason else panic("pair {each.index}: {each.reason}")
+    (each.index, residual.angle.to_degrees().round_to(4), residual.distance.round_to(4))
+  })
+}
+
+test "trusted pairs that contradict each other are refused" {
+  expect disagree(trusting(remounted(raised, [9, 11]), [8, 9]))
+}
+
+test "trusting a pair that's kept anyway changes nothing" {
+  pairs = remounted(raised, [9, 10, 11])
+  calibration = solve(pairs, limited)
+  expect is_close(calibration.mount(), raised)
+  expect disagreements(calibration) == [(8, 0.0, 41.411)]
+  expect solve(trusting(pairs, [10]), limited) == calibration
+}
+
+test "a pair that no mount explains is set aside, or brings a refusal if it's trusted" {
+  var pairs = copy twelve
+  pairs[9].camera = pairs[9].camera.times(turn(z_axis, 20.0))
+  calibration = solve(trusting(pairs, [0, 8]), limited)
+  expect calibration == solve(pairs, limited)
+  expect is_close(calibration.mount(), bracket)
+  expect disagreements(calibration) == [(9, 20.0, 0.0)]
+  expect disagree(trusting(pairs, [9]))
+}
+
+test "trusted pairs still need a majority" {
+  other = Pose { ..turn(x_axis, 20.0), at: vec3(90.0, 5.0, 140.0) }
+  expect disagree(trusting(remounted(other, indexes(7)), [7, 8, 9, 10, 11]))
+}
+
+test "without limits, a mark changes nothing" {
+  pairs = remounted(raised, [9, 11])
+  calibration = solve(trusting(pairs, [8]))
+  expect calibration == solve(pairs) and calibration.kept == indexes(12)
+  expect (calibration.offset - vec3(60.0, -25.0, 173.094)).length() < 1e-4
+}
+
+test "a trusted pair with an invalid motion is rejected" {
+  var pairs = trusting(twelve, [9])
+  pairs[9].camera.at.x = F64.nan()
+  calibration = solve(pairs, limited)
+  expect calibration.rejected == [Rejection { index: 9, reason: :invalid_camera_motion }]
+  expect calibration.kept == [0, 1, 2, 3, 4, 5, 6, 7, 8, 10, 11]
+  expect is_close(calibration.mount(), bracket)
+}
+
+// This pair misses the other mount by over the limit, so it would overrule that if it counted.
+test "a trusted pair that turns too little is rejected, and has no say" {
+  pairs = remounted(raised, [9, 10, 11]) + [move(x_axis, 4.9)]
+  settings = each(limited, Settings {})
+  calibration = solve(trusting(pairs, [12]), settings)
+  expect calibration == solve(pairs, settings)
+  expect calibration.rejected.last()
+    is some(Rejection { index: 12, reason: :flange_turn_too_small(_) })
+  expect calibration.residuals[12] is some(residual) and residual.distance > 5.0
+}
+
+test "marks don't lift a refusal as too few, for close axes or for half turns" {
+  (pairs, expected): (List<MotionPair>, handeye.Cause) = each(
+    ([move(x_axis, 30.0), move(y_axis, 2.0)], :too_few_pairs),
+    ([move(z_axis, 30.0), move(z_axis, 60.0)], :axes_too_close),
+    ([move(z_axis, 90.0), move(x_axis, 180.0)], :ambiguous_half_turns),
+  )
+
+  expect solve(trusting(pairs, [0, 1]), limited) fails Refusal { cause, .. } and cause == expected
+}
