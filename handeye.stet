@@ -262,9 +262,14 @@ fn choose_trusted_mount(
   trusted: [MotionPair],
   settings: Settings,
 ) -> Pose<F64> fails Cause {
-  mount = choose_mount(usable, settings)
-  limits = settings.agreement_limits else return mount
-  if trusted.all(pair => agrees(pair, mount, limits)) { mount } else { fail :pairs_disagree }
+  limits = settings.agreement_limits else return choose_mount(usable, settings)
+  if trusted.is_empty() { return choose_mount(usable, settings) }
+
+  // The search without marks goes first, so that marks which its mount meets change nothing.
+  plain = some(choose_mount(usable, settings)) catch :pairs_disagree { none }
+  if plain is some(mount) and trusted.all(pair => agrees(pair, mount, limits)) { return mount }
+
+  search(usable, trusted, limits, plain, settings)
 }
 
 // Returns the mount of all the usable pairs, or with limits, of just those that agree with it.
@@ -285,9 +290,25 @@ fn choose_mount(usable: [MotionPair], settings: Settings) -> Pose<F64> fails Cau
   overall = some(fit_mount(usable, settings)) catch :ill_conditioned { none }
   if overall is some(mount) and usable.all(pair => agrees(pair, mount, limits)) { return mount }
 
-  find_consensus(usable, limits, overall, chosen => some(fit_mount(chosen, settings)) catch _ {
-    none
-  }) else fail :pairs_disagree
+  search(usable, [], limits, overall, settings)
+}
+
+fn search(
+  usable: [MotionPair],
+  trusted: [MotionPair],
+  limits: AgreementLimits,
+  start: Pose<F64>?,
+  settings: Settings,
+) -> Pose<F64> fails Cause {
+  require usable.size >= 2
+
+  find_consensus(
+    usable,
+    trusted,
+    limits,
+    start,
+    chosen => some(fit_mount(chosen, settings)) catch _ { none },
+  ) else fail :pairs_disagree
 }
 
 fn fit_mount(usable: [MotionPair], settings: Settings) -> Pose<F64> fails Cause {

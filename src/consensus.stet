@@ -5,7 +5,7 @@
 import random
 import sorted { select_nth }
 import extra/space { Pose }
-import ./agreement { AgreementLimits, agreeing_among, agrees }
+import ./agreement { AgreementLimits, agreeing_among, agrees, all_agree }
 import ./motion { MotionPair }
 import ./offset { solve_offset }
 import ./refine { refine }
@@ -28,36 +28,40 @@ data Consensus { mount: Pose<F64>, count: Int }
 data Majority { indexes: List<Int>, reach: F64 }
 
 // The pairs are normalized, and `fit` solves some of them, or returns none if it refuses them.
-// `overall` is what it gives for all of them.
+// `trusted` holds those of them that have to agree, and `start` is a mount to try with the guesses.
 pub fn find_consensus(
   pairs: [MotionPair],
+  trusted: [MotionPair],
   limits: AgreementLimits,
-  overall: Pose<F64>?,
+  start: Pose<F64>?,
   fit: pure fn([MotionPair]) -> Pose<F64>?,
 ) -> Pose<F64>? {
   require pairs.size >= 2
 
   claim if result is some(mount) {
     agreeing = agreeing_among(pairs, mount, limits)
-    2 * agreeing.size > pairs.size and identical(fit(agreeing), some(mount))
+    2 * agreeing.size > pairs.size
+      and identical(fit(agreeing), some(mount))
+      and all_agree(trusted, mount, limits)
   }
 
   // If nearly all of the pairs turn about one axis, every sample may miss the few that don't.
-  var guesses = guess_mounts(pairs)
-  if overall is some(mount) { guesses.push(mount) }
+  var guesses = guess_mounts(pairs, trusted)
+  if start is some(mount) { guesses.push(mount) }
 
   // The guess that most pairs agree with goes first, or else the one that a majority is nearest.
   guesses.sort_by(guess => {
-    majority = nearest_majority(pairs, guess, limits, 1.0)
+    majority = nearest_majority(pairs, trusted, guess, limits, 1.0)
     (majority.reach, -majority.indexes.size)
   })
 
   var tried = List<List<Int>>()
   for guess in guesses {
-    found = settle(pairs, guess, limits, 1.0, edit tried, fit) else continue
+    found = settle(pairs, trusted, guess, limits, 1.0, edit tried, fit) else continue
 
     // The pairs that were only just left out may agree once they're fitted too.
-    wider = settle(pairs, found.mount, limits, near_miss, edit tried, fit) else return found.mount
+    wider = settle(pairs, trusted, found.mount, limits, near_miss, edit tried, fit)
+      else return found.mount
     return if wider.count > found.count { wider.mount } else { found.mount }
   }
 
@@ -66,12 +70,15 @@ pub fn find_consensus(
 
 // The seed is fixed, so that the same input always gives the same answer. A sample can draw a pair
 // twice, which lets two good pairs out of three be found.
-fn guess_mounts(pairs: [MotionPair]) -> List<Pose<F64>> {
+fn guess_mounts(pairs: [MotionPair], trusted: [MotionPair]) -> List<Pose<F64>> {
   require pairs.size >= 2
 
   var rng = random.new(0), guesses = List<Pose<F64>>()
   for _ in 0..sample_count {
-    sample = List.filled_by(sample_size, _ => pairs[rng.below(pairs.size)])
+    var sample = List.filled_by(sample_size, _ => pairs[rng.below(pairs.size)])
+
+    // In a long list, chance would seldom draw the one pair that tells two mounts apart.
+    if not trusted.is_empty() { sample[0] = trusted[rng.below(trusted.size)] }
 
     // A sample needn't pass the caller's rules on axes and half turns. Only the kept pairs do.
     turn = best_rotation(sample)
@@ -86,6 +93,7 @@ fn guess_mounts(pairs: [MotionPair]) -> List<Pose<F64>> {
 // pairs that's in `tried`, as that would lead where it did before.
 fn settle(
   pairs: [MotionPair],
+  trusted: [MotionPair],
   guess: Pose<F64>,
   limits: AgreementLimits,
   first_reach: F64,
@@ -96,17 +104,21 @@ fn settle(
 
   claim if result is some(found) {
     agreeing = agreeing_among(pairs, found.mount, limits)
-    2 * agreeing.size > pairs.size and identical(fit(agreeing), some(found.mount))
+    2 * agreeing.size > pairs.size
+      and identical(fit(agreeing), some(found.mount))
+      and all_agree(trusted, found.mount, limits)
   }
 
   var mount = guess, reach = first_reach
   for _ in tried.size..max_fits(pairs.size) {
-    chosen = nearest_majority(pairs, mount, limits, reach).indexes
+    chosen = nearest_majority(pairs, trusted, mount, limits, reach).indexes
     if tried.has(chosen) { return none }
     tried.push(chosen)
 
     mount = try fit(chosen.map(index => pairs[index]))
-    if 2 * chosen.size > pairs.size and agreeing_indexes(pairs, mount, limits) == chosen {
+    if 2 * chosen.size > pairs.size
+        and agreeing_indexes(pairs, mount, limits) == chosen
+        and trusted.all(pair => agrees(pair, mount, limits)) {
       return Consensus { mount, count: chosen.size }
     }
 
@@ -137,9 +149,10 @@ fn agreeing_indexes(pairs: [MotionPair], mount: Pose<F64>, limits: AgreementLimi
 }
 
 // Returns the pairs within `least_reach` times the limits. A rough guess may have too few of those,
-// and then the reach grows until it takes in more than half.
+// and then the reach grows until it takes in more than half, and all of the trusted ones.
 fn nearest_majority(
   pairs: [MotionPair],
+  trusted: [MotionPair],
   mount: Pose<F64>,
   limits: AgreementLimits,
   least_reach: F64,
@@ -151,7 +164,8 @@ fn nearest_majority(
   misses = pairs.map(pair => limits_missed_by(pair, mount, limits))
   var ranked = copy misses
   select_nth(edit ranked, pairs.size / 2, (a, b) => a < b)
-  reach = max(least_reach, ranked[pairs.size / 2])
+  var reach = max(least_reach, ranked[pairs.size / 2])
+  for pair in trusted { reach = max(reach, limits_missed_by(pair, mount, limits)) }
 
   var indexes = List<Int>()
   for index, miss in misses {

@@ -46,6 +46,46 @@ fn disagreements(calibration: Calibration) -> List<(Int, F64, F64)> {
   })
 }
 
+test "a trusted pair settles a tie between two mounts" {
+  pairs = remounted(raised, [9, 11])
+  first = solve(trusting(pairs, [8]), limited)
+  expect is_close(first.mount(), bracket)
+  expect disagreements(first) == [(9, 0.0, 80.0), (11, 0.0, 80.0)]
+
+  second = solve(trusting(pairs, [9]), limited)
+  expect is_close(second.mount(), raised)
+  expect disagreements(second) == [(8, 0.0, 41.411), (10, 0.0, 41.411)]
+}
+
+test "a trusted pair overrules a larger majority" {
+  calibration = solve(trusting(remounted(raised, [9, 10, 11]), [8]), limited)
+  expect is_close(calibration.mount(), bracket)
+  expect calibration.kept == indexes(9)
+  expect disagreements(calibration) == [(9, 0.0, 80.0), (10, 0.0, 41.411), (11, 0.0, 80.0)]
+}
+
+test "one trusted pair tells two mounts apart in a long list" {
+  pairs = List.filled(1_000, move(z_axis, 40.0)) + remounted(raised, [9, 10, 11])[8..]
+  calibration = solve(trusting(pairs, [1_000]), limited)
+  expect is_close(calibration.mount(), bracket, 1e-6)
+  expect calibration.rejected.map(each => each.index) == [1_001, 1_002, 1_003]
+}
+
+test "a trusted pair pulls the mount no more than any other" {
+  var pairs = remounted(raised, [9, 10, 11]) + [twelve[8]]
+  pairs[8].camera.at.z += 2.0
+  calibration = solve(trusting(pairs, [8]), limited)
+  expect calibration.kept == indexes(9) + [12]
+  expect calibration.mount() == solve(pairs[..9] + [pairs[12]]).mount()
+}
+
+// README.md warns of this.
+test "trusting a wrong pair can give a wrong mount" {
+  pairs = remounted(raised, [9])
+  expect is_close(solve(pairs, limited).mount(), bracket)
+  expect is_close(solve(trusting(pairs, [9]), limited).mount(), raised)
+}
+
 test "trusted pairs that contradict each other are refused" {
   expect disagree(trusting(remounted(raised, [9, 11]), [8, 9]))
 }
