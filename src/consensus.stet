@@ -2,7 +2,7 @@
 // guesses mounts from small samples, and then refits to the pairs that agree until they stay the
 // same.
 
-import random
+import random { Rng }
 import sorted { select_nth }
 import extra/space { Pose }
 import ./agreement { AgreementLimits, agreeing_among, agrees, all_agree }
@@ -11,6 +11,7 @@ import ./offset { solve_offset }
 import ./refine { refine }
 import ./residual { residual_of }
 import ./rotation { best_rotation }
+import ./spread { axis_of }
 
 // Two half turns always fit two mounts, so a sample takes three pairs.
 const sample_size = 3
@@ -68,25 +69,49 @@ pub fn find_consensus(
   none
 }
 
-// The seed is fixed, so that the same input always gives the same answer. A sample can draw a pair
-// twice, which lets two good pairs out of three be found.
+// The seed is fixed, so that the same input always gives the same answer.
 fn guess_mounts(pairs: [MotionPair], trusted: [MotionPair]) -> List<Pose<F64>> {
   require pairs.size >= 2
 
   var rng = random.new(0), guesses = List<Pose<F64>>()
   for _ in 0..sample_count {
-    var sample = List.filled_by(sample_size, _ => pairs[rng.below(pairs.size)])
-
-    // In a long list, chance would seldom draw the one pair that tells two mounts apart.
-    if not trusted.is_empty() { sample[0] = trusted[rng.below(trusted.size)] }
-
-    // A sample needn't pass the caller's rules on axes and half turns. Only the kept pairs do.
-    turn = best_rotation(sample)
-    at = solve_offset(sample, turn) else continue
-    guesses.push(refine(sample, Pose { turn, at }))
+    if guess_from(draw_sample(edit rng, pairs, trusted)) is some(guess) { guesses.push(guess) }
   }
 
+  // If many are trusted, every sample may miss the one that tells two mounts apart.
+  if trusted.size >= 2 and guess_from(trusted) is some(guess) { guesses.push(guess) }
+
   guesses
+}
+
+// A sample can draw a pair twice, which lets two good pairs out of three be found.
+fn draw_sample(edit rng: Rng, pairs: [MotionPair], trusted: [MotionPair]) -> List<MotionPair> {
+  require pairs.size >= 2
+
+  var sample = List.filled_by(sample_size, _ => pairs[rng.below(pairs.size)])
+  if trusted.is_empty() { return sample }
+
+  // In a long list, chance would seldom draw a trusted pair, or one of the few about another axis.
+  // Those aren't always favored, since most of them may be wrong.
+  sample[0] = trusted[rng.below(trusted.size)]
+  for i in 1..sample.size {
+    if rng.chance(0.5) { sample[i] = draw_across(edit rng, pairs, sample[i - 1]) }
+  }
+
+  sample
+}
+
+// A pair is the likelier, the farther its axis is from `other`'s. If none is apart, it's `other`.
+fn draw_across(edit rng: Rng, pairs: [MotionPair], other: MotionPair) -> MotionPair {
+  axis = axis_of(other.flange)
+  weights = pairs.map(pair => axis_of(pair.flange).cross(axis).length_squared())
+  if rng.weighted(weights) is some(index) { pairs[index] } else { other }
+}
+
+// A sample needn't pass the caller's rules on axes and half turns. Only the kept pairs do.
+fn guess_from(sample: [MotionPair]) -> Pose<F64>? {
+  turn = best_rotation(sample)
+  refine(sample, Pose { turn, at: try solve_offset(sample, turn) })
 }
 
 // Refits until just the pairs that were fitted agree with their mount. It gives up at a set of
