@@ -5,7 +5,7 @@ import handeye { AgreementLimits, MotionPair, Settings, Station, solve }
 import random { Rng }
 import vectors { Vec3 }
 import extra/space { Pose }
-import ./rig { is_close, observe, random_pose, random_vector, turn, with_noise, z_axis }
+import ./rig { is_close, observe, random_pose, random_vector, trusting, turn, with_noise, z_axis }
 
 const limits = AgreementLimits { angle: 1.0.to_radians(), distance: 0.005 }
 const limited = Settings { agreement_limits: limits }
@@ -145,4 +145,78 @@ test "a good pair isn't set aside just because it was left out of the fit" {
   wrong = MotionPair { ..good[0], camera: misread(edit rng, mount, good[0].flange, :upside_down) }
   calibration = solve(good + [wrong], Settings { agreement_limits: tight })
   expect calibration.kept == alone.kept and calibration.mount() == alone.mount()
+}
+
+// Turns about z, and then tilts. Only the first `sound_tilts` of those were measured with `mount`,
+// and the others with one that sits 50 to 100 mm farther along z.
+fn outvoted_cell(
+  edit rng: Rng,
+  mount: Pose<F64>,
+  z_turns: Int,
+  sound_tilts: Int,
+  wrong_tilts: Int,
+) -> List<MotionPair> {
+  raised = Pose { ..mount, at: mount.at + z_axis * (0.05 + 0.05 * rng.float()) }
+  exact = List.filled_by(z_turns + sound_tilts + wrong_tilts, index => {
+    axis = if index < z_turns { z_axis } else { random_vector(edit rng).cross(z_axis) }
+    move = Pose { ..turn(axis, 30.0 + 60.0 * rng.float()), at: random_vector(edit rng) * 0.1 }
+    observe(if index < z_turns + sound_tilts { mount } else { raised }, move)
+  })
+
+  with_noise(edit rng, exact, 0.1, 0.1 * limits.distance)
+}
+
+test "one trusted tilt sets aside the wrong ones that tie with it or outvote it" (seed: u32) {
+  set_time_limit(120s)
+  var rng = random.new(seed)
+  mount = random_pose(edit rng)
+  sound_tilts = rng.between(1, 2)
+  cell = outvoted_cell(edit rng, mount, 8, sound_tilts, 4 - sound_tilts)
+
+  // Any of the turns about z may be trusted too, and the pairs come in any order.
+  share = [0.0, 0.5, 1.0][rng.below(3)]
+  marked = trusting(cell, List.filled_by(8, index => index).filter(_ => rng.chance(share)) + [8])
+  var order = List.filled_by(cell.size, index => index)
+  rng.shuffle(edit order)
+
+  calibration = solve(order.map(index => marked[index]), limited)
+  expect calibration.kept.map(index => order[index]).sorted()
+    == List.filled_by(8 + sound_tilts, index => index)
+  expect is_close(calibration.mount(), mount, 0.01)
+}
+
+test "one trusted tilt is enough in a long and noisy list" {
+  set_time_limit(120s)
+  var rng = random.new(each(0..2))
+  mount = random_pose(edit rng)
+  cell = outvoted_cell(edit rng, mount, 1_000, 1, each(3, 900))
+  sound = List.filled_by(1_001, index => index)
+  calibration = solve(trusting(cell, sound[each(0, 1_000)..]), limited)
+  expect calibration.kept == sound and is_close(calibration.mount(), mount, 0.01)
+}
+
+test "any answer follows the rules on marks, whichever pairs have them" (seed: u32) {
+  set_time_limit(120s)
+  var rng = random.new(seed)
+  mount = random_pose(edit rng)
+  pairs = outvoted_cell(edit rng, mount, rng.below(9), rng.below(3), rng.below(3))
+    + measured(edit rng, mount, rng.below(3), 0.6 * rng.float(), shortest: 0.0, longest: 20.0)
+  marks = List.filled_by(pairs.size, index => index).filter(_ => rng.chance(0.25))
+  usable = solve(pairs).kept catch refusal { refusal.kept }
+  trusted = marks.filter(index => usable.has(index))
+
+  plain = some(solve(pairs, limited)) catch _ { none }
+  marked = some(solve(trusting(pairs, marks), limited)) catch refusal {
+    expect refusal.kept == usable
+    none
+  }
+
+  if plain is some(before) and trusted.all(index => before.kept.has(index)) {
+    expect marked == plain
+  }
+
+  calibration = marked else return
+  expect trusted.all(index => calibration.kept.has(index))
+  expect 2 * calibration.kept.size > usable.size
+  expect solve(calibration.kept.map(index => pairs[index])).mount() == calibration.mount()
 }

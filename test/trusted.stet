@@ -1,0 +1,53 @@
+// Times the search from trusted pairs in a long list, where it follows the search without marks.
+
+import handeye { MotionPair }
+import random { Rng }
+import vectors { vec3 }
+import ./large { noisy_pair, random_vector, timed, unrelated_pair, usual_seconds, with_limits }
+
+const z_turns = 9_996
+
+// A tilt, as it's measured by a camera that sits 80 farther along the flange's z.
+fn raised_tilt(edit rng: Rng) -> MotionPair {
+  var pair = noisy_pair(edit rng, vec3(0.7, 0.7 * rng.float(), 0.0))
+  shift = vec3(0.0, 0.0, 80.0)
+  pair.flange.at += shift - pair.flange.turn.rotate(shift)
+  pair
+}
+
+// The sound tilt is trusted, along with the turns about z from `first_trusted` on.
+fn one_tilt_overrules_three(edit rng: Rng, first_trusted: Int, usual: F64) -> Bool {
+  var pairs = List.filled_by(z_turns, _ => noisy_pair(edit rng, vec3(0.0, 0.0, 0.5 + rng.float())))
+  pairs.push(noisy_pair(edit rng, vec3(0.0, 0.7, 0.0)))
+  for edit pair in pairs[first_trusted..] { pair.trusted = true }
+  for _ in 0..3 { pairs.push(raised_tilt(edit rng)) }
+
+  started = Clock.monotonic()
+  kept = handeye.solve(pairs, with_limits(2.0, 10.0)).kept
+  seconds = (Clock.monotonic() - started).float_seconds()
+  Console.print(
+    "{z_turns + 1 - first_trusted} trusted: kept {kept.size} in {seconds.to_fixed(2)} s"
+  )
+  kept == List.filled_by(z_turns + 1, index => index) and seconds <= 20.0 * usual
+}
+
+// Both searches run in vain, on pairs that are the slowest to fit.
+fn no_refusal_is_slow(edit rng: Rng, usual: F64) -> Bool {
+  pairs = List.filled_by(10_000, index => MotionPair {
+    ..unrelated_pair(edit rng, random_vector(edit rng)),
+    trusted: index < 3,
+  })
+
+  (seconds, outcome) = timed(pairs, with_limits(2.0, 10.0))
+  Console.print("unrelated: {outcome} in {seconds.to_fixed(2)} s")
+  outcome == "pairs_disagree" and seconds <= 40.0 * usual
+}
+
+fn main() -> u8 {
+  var rng = random.new(1)
+  usual = usual_seconds(edit rng)
+  is_sound = one_tilt_overrules_three(edit rng, z_turns, usual)
+    and one_tilt_overrules_three(edit rng, 0, usual)
+    and no_refusal_is_slow(edit rng, usual)
+  if is_sound { 0 } else { 1 }
+}
