@@ -12,7 +12,7 @@ must only panic explicitly
 import math { pi }
 import vectors { Vec3 }
 import extra/space { Pose, Quat }
-import ./src/agreement { agreeing_among, agrees }
+import ./src/agreement { agreeing_among, agrees, all_agree }
 import ./src/consensus { find_consensus }
 import ./src/motion { normalized_or_nan, unmarked }
 import ./src/offset { solve_offset }
@@ -21,7 +21,7 @@ import ./src/residual { residual_of }
 import ./src/rotation { is_near_half_turn, solve_rotation }
 import ./src/screening {
   Screening, Standard, a_standard_keeps_the_agreeing, is_usable, keeps_what_belongs,
-  lists_each_once, screen,
+  lists_each_once, screen, screen_trusted, the_trusted_belong, trusted_among,
 }
 import ./src/spread { has_separate_axes, is_new_axis, turn_about_separate_axes }
 import ./src/unit { is_unit, renormalized }
@@ -112,6 +112,19 @@ pub fn solve(pairs: [MotionPair], settings: Settings = Settings {}) -> Calibrati
       )
   }
 
+  // A trusted pair is kept if it's usable, and is never blamed for disagreeing.
+  claim if succeeds {
+    every index, pair in pairs {
+      if pair.trusted and is_usable(pair, settings.min_angle) { result.kept.has(index) }
+    }
+  }
+
+  claim if succeeds {
+    every rejection in result.rejected {
+      if rejection.reason is :disagrees(_) { not pairs[rejection.index].trusted }
+    }
+  }
+
   claim if succeeds { is_unit(result.rotation) and result.offset.is_finite() }
   claim if succeeds { result.rotation.parts[3] >= 0.0 }
 
@@ -130,7 +143,8 @@ pub fn solve(pairs: [MotionPair], settings: Settings = Settings {}) -> Calibrati
       and keeps_what_belongs(refused_kept, refused_rejected, pairs, settings.min_angle, none)
   }
 
-  // The usable pairs, and nothing else, decide whether there's a mount and what it is.
+  // The usable pairs and their marks, and nothing else, decide whether there's a mount and what it
+  // is.
   spec only_usable = screen(pairs, settings.min_angle).kept_pairs
   spec only_trusted = trusted_among(pairs, settings.min_angle)
   claim if choose_trusted_mount(only_usable, only_trusted, settings) returns mount {
@@ -148,6 +162,7 @@ pub fn solve(pairs: [MotionPair], settings: Settings = Settings {}) -> Calibrati
   claim if succeeds {
     last = screen(pairs, settings.min_angle, standard_of(result.mount(), settings))
     result.kept == last.kept
+      and identical(result.rejected, last.rejected)
       and fit_mount(last.kept_pairs, settings) returns mount
       and identical(result.mount(), mount)
       and solve_rotation(last.kept_pairs, settings.half_turn_margin) is not none
@@ -189,12 +204,14 @@ pub fn solve(pairs: [MotionPair], settings: Settings = Settings {}) -> Calibrati
   }
 
   usable = screen(pairs, settings.min_angle)
-  trusted = trusted_among(pairs, settings.min_angle)
+  trusted = screen_trusted(pairs, settings.min_angle)
   mount = choose_trusted_mount(usable.kept_pairs, trusted, settings) catch cause {
+    proof separate_axes_are_listed(pairs, usable.kept, usable.kept_pairs, settings.axis_separation)
     fail Refusal { cause, kept: usable.kept, rejected: usable.rejected }
   }
 
   Screening { kept, rejected, kept_pairs } = if settings.agreement_limits is some(limits) {
+    proof the_trusted_belong(pairs, settings.min_angle, Standard { mount, limits })
     proof a_standard_keeps_the_agreeing(pairs, settings.min_angle, Standard { mount, limits })
     screen(pairs, settings.min_angle, Standard { mount, limits })
   } else {
@@ -238,9 +255,8 @@ proof fn separate_axes_are_listed(
       and identical(pairs[index].normalized().map(unmarked), some(kept_pairs[i]))
   }
 
-  require any later in 0..kept_pairs.size { is_new_axis(kept_pairs, later, separation) }
-
   claim keeps_separate_axes(kept, pairs, separation)
+    == any later in 0..kept_pairs.size { is_new_axis(kept_pairs, later, separation) }
 }
 
 // The offset can't be solved, or the refined mount has lost its numbers.
@@ -250,18 +266,55 @@ spec fn defeats_floats(usable: [MotionPair], turn: Quat<F64>) -> Bool {
   not refined.at.is_finite() or renormalized(refined.turn) is none
 }
 
-// A mark on a pair that's invalid or turns too little is ignored, as that pair has to have no
-// effect.
-fn trusted_among(pairs: [MotionPair], min_angle: F64) -> List<MotionPair> {
-  screen(pairs.filter(pair => pair.trusted), min_angle).kept_pairs
-}
-
 // `trusted` holds those of the usable pairs that were marked.
 fn choose_trusted_mount(
   usable: [MotionPair],
   trusted: [MotionPair],
   settings: Settings,
 ) -> Pose<F64> fails Cause {
+  claim never panics
+  claim terminates
+
+  claim if succeeds and settings.agreement_limits is some(given) {
+    agreeing = agreeing_among(usable, result, given)
+    2 * agreeing.size > usable.size
+      and fit_mount(agreeing, settings) returns again
+      and identical(again, result)
+      and all_agree(trusted, result, given)
+  }
+
+  claim if succeeds {
+    is_unit(result.turn) and result.turn.parts[3] >= 0.0 and result.at.is_finite()
+  }
+
+  claim if succeeds {
+    solve_rotation(usable, settings.half_turn_margin) is not none
+  }
+
+  // Marks only matter if the search without them fails, or its mount doesn't meet them.
+  claim if choose_mount(usable, settings) returns mount {
+    if settings.agreement_limits is some(given) and not all_agree(trusted, mount, given) {
+      succeeds or fails :pairs_disagree
+    } else {
+      succeeds and identical(result, mount)
+    }
+  }
+
+  claim if choose_mount(usable, settings) fails plain_cause {
+    (fails cause and cause == plain_cause) or (succeeds and plain_cause == :pairs_disagree)
+  }
+
+  claim if fails :pairs_disagree {
+    settings.agreement_limits is not none
+      and if fit_mount(usable, settings) fails cause { cause == :ill_conditioned }
+  }
+
+  claim if fails cause and cause != :pairs_disagree {
+    fit_mount(usable, settings) fails fit_cause
+      and fit_cause == cause
+      and (cause != :ill_conditioned or settings.agreement_limits is none)
+  }
+
   limits = settings.agreement_limits else return choose_mount(usable, settings)
   if trusted.is_empty() { return choose_mount(usable, settings) }
 

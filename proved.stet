@@ -1,11 +1,14 @@
 // Rules that aren't about just one call. This file has no "pub module" line, so users can't import
 // it.
 
-import ./handeye { Calibration, MotionPair, Refusal, Settings, solve }
-import ./src/agreement { is_within }
-import ./src/motion { normalized, turn_angle }
+import ./handeye { Calibration, MotionPair, Refusal, Rejection, Settings, solve }
+import ./src/agreement { all_agree, is_within }
+import ./src/motion { normalized, turn_angle, unmarked }
 import ./src/rotation { solve_rotation }
-import ./src/screening { Standard, belonging_among, is_usable, screen }
+import ./src/screening {
+  Standard, belonging_among, belongs, is_usable, kept_among, rejected_among, screen,
+  the_trusted_belong, trusted_among,
+}
 
 // The tolerance that callers are given is the one that `is_unit` holds the rotation to.
 pub proof fn the_stated_tolerance_is_the_proved_one() { claim handeye.unit_tolerance == 1e-12 }
@@ -35,6 +38,11 @@ pub proof fn a_pair_set_aside_has_no_effect(
   prove identical(
     screen(pairs, settings.min_angle).kept_pairs,
     screen(others, settings.min_angle).kept_pairs,
+  )
+
+  prove identical(
+    trusted_among(pairs, settings.min_angle),
+    trusted_among(others, settings.min_angle),
   )
 }
 
@@ -70,7 +78,7 @@ pub proof fn the_kept_pairs_alone_give_the_mount(
 proof fn usable_pairs_all_belong(pairs: [MotionPair], valid: [MotionPair], min_angle: F64) {
   require valid.size == pairs.size
   require every i, pair in pairs {
-    is_usable(pair, min_angle) and identical(pair.normalized(), some(valid[i]))
+    is_usable(pair, min_angle) and identical(pair.normalized().map(unmarked), some(valid[i]))
   }
 
   claim identical(belonging_among(pairs, min_angle, none), valid)
@@ -93,12 +101,144 @@ pub proof fn limits_that_every_usable_pair_meets_change_nothing(
       and identical(limited.mount(), plain.mount())
       and every index in plain.kept { limited.kept.has(index) }
   }
+
+  if settings.agreement_limits is some(limits)
+      and solve(pairs, without_limits(settings)) returns plain {
+    standard = Standard { mount: plain.mount(), limits }
+    the_trusted_belong(pairs, settings.min_angle, standard)
+    if plain.kept.all(
+      index => plain.residuals[index] is some(residual) and is_within(residual, limits)
+    ) {
+      prove every index, pair in pairs {
+        if is_usable(pair, settings.min_angle) { belongs(pair, settings.min_angle, standard) }
+      } by {
+        prove if is_usable(pair, settings.min_angle) { plain.kept.has(index) }
+      }
+
+      usable = screen(pairs, settings.min_angle)
+      prove plain.kept == usable.kept
+      prove all_agree(usable.kept_pairs, plain.mount(), limits)
+      prove all_agree(trusted_among(pairs, settings.min_angle), plain.mount(), limits)
+      prove solve(pairs, settings) returns limited and identical(limited.mount(), plain.mount())
+      if solve(pairs, settings) returns limited {
+        prove every rejection in limited.rejected {
+          not is_usable(pairs[rejection.index], settings.min_angle)
+        }
+
+        prove every index in plain.kept { is_usable(pairs[index], settings.min_angle) }
+      }
+    }
+  }
 }
 
 pub proof fn limits_only_lift_an_ill_conditioned_refusal(pairs: [MotionPair], settings: Settings) {
   claim if solve(pairs, without_limits(settings)) fails Refusal { cause, .. }
       and cause != :ill_conditioned {
     solve(pairs, settings) fails Refusal { cause: limited_cause, .. } and limited_cause == cause
+  }
+}
+
+// `plain` is the answer with no marks. If it keeps each usable pair that's trusted, as it always
+// does without limits, the marks change nothing.
+pub proof fn marks_on_pairs_that_are_kept_anyway_change_nothing(
+  pairs: [MotionPair],
+  bare: [MotionPair],
+  settings: Settings,
+  plain: Calibration,
+) {
+  require differ_only_in_marks(pairs, bare), every pair in bare { not pair.trusted }
+  require solve(bare, settings) returns solved and identical(solved, plain)
+  require every index, pair in pairs {
+    if pair.trusted and is_usable(pair, settings.min_angle) { plain.kept.has(index) }
+  }
+
+  claim solve(pairs, settings) returns marked and identical(marked, plain)
+
+  screening_ignores_marks(pairs, bare, settings.min_angle, none)
+  if settings.agreement_limits is some(limits) {
+    standard = Standard { mount: plain.mount(), limits }
+    screening_ignores_marks(pairs, bare, settings.min_angle, standard)
+    the_trusted_belong(pairs, settings.min_angle, standard)
+    prove every index, pair in pairs {
+      if plain.kept.has(index) { belongs(pair, settings.min_angle, standard) }
+    } by {
+      prove if plain.kept.has(index) { belongs(bare[index], settings.min_angle, standard) }
+      prove identical(unmarked(pair), bare[index])
+    }
+
+    prove all_agree(trusted_among(pairs, settings.min_angle), plain.mount(), limits)
+  }
+
+  the_unmarked_have_no_trusted(bare, settings.min_angle)
+  prove solve(pairs, settings) returns marked and identical(marked.mount(), plain.mount())
+  if solve(pairs, settings) returns marked {
+    prove identical(marked.kept, plain.kept)
+    same_rejections(marked.rejected, plain.rejected)
+    prove identical(marked.residuals, plain.residuals)
+  }
+}
+
+proof fn same_rejections(a: [Rejection], b: [Rejection]) {
+  require identical(
+    a.map(each => (each.index, each.reason)),
+    b.map(each => (each.index, each.reason)),
+  )
+
+  claim identical(a, b)
+
+  prove every i in 0..a.size { identical(a[i], b[i]) } by {
+    prove identical(
+      a.map(each => (each.index, each.reason))[i],
+      b.map(each => (each.index, each.reason))[i],
+    )
+  }
+}
+
+proof fn the_unmarked_have_no_trusted(pairs: [MotionPair], min_angle: F64) {
+  require every pair in pairs { not pair.trusted }
+
+  claim trusted_among(pairs, min_angle).is_empty()
+
+  if pairs.size > 0 {
+    the_unmarked_have_no_trusted(pairs[..pairs.size - 1], min_angle)
+  }
+}
+
+// The only refusal that marks can lift is that the pairs disagree.
+pub proof fn marks_leave_the_other_refusals(
+  pairs: [MotionPair],
+  remarked: [MotionPair],
+  settings: Settings,
+) {
+  require differ_only_in_marks(pairs, remarked)
+
+  claim if solve(pairs, settings) fails Refusal { cause, .. } and cause != :pairs_disagree {
+    solve(remarked, settings) fails Refusal { cause: other_cause, .. } and other_cause == cause
+  }
+
+  screening_ignores_marks(pairs, remarked, settings.min_angle, none)
+}
+
+spec fn differ_only_in_marks(a: [MotionPair], b: [MotionPair]) -> Bool {
+  a.size == b.size and every index, pair in a {
+    identical(pair.flange, b[index].flange) and identical(pair.camera, b[index].camera)
+  }
+}
+
+proof fn screening_ignores_marks(
+  a: [MotionPair],
+  b: [MotionPair],
+  min_angle: F64,
+  standard: Standard?,
+) {
+  require differ_only_in_marks(a, b)
+
+  claim identical(belonging_among(a, min_angle, standard), belonging_among(b, min_angle, standard))
+  claim identical(kept_among(a, min_angle, standard), kept_among(b, min_angle, standard))
+  claim identical(rejected_among(a, min_angle, standard), rejected_among(b, min_angle, standard))
+
+  if a.size > 0 {
+    screening_ignores_marks(a[..a.size - 1], b[..b.size - 1], min_angle, standard)
   }
 }
 

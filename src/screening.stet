@@ -1,7 +1,7 @@
 // Decides which pairs a calibration may use.
 
 import extra/space { Pose }
-import ./agreement { AgreementLimits, agreeing_among, agrees, is_within }
+import ./agreement { AgreementLimits, agreeing_among, agrees, all_agree, is_within }
 import ./motion { MotionPair, normalized, turn_angle, unmarked }
 import ./residual { Residual, residual_of }
 
@@ -56,6 +56,11 @@ pub fn screen(pairs: [MotionPair], min_angle: F64, standard: Standard? = none) -
   claim lists_each_once(result.kept, result.rejected, pairs.size)
   claim keeps_what_belongs(result.kept, result.rejected, pairs, min_angle, standard)
   claim identical(result.kept_pairs, belonging_among(pairs, min_angle, standard))
+  claim identical(result.kept, kept_among(pairs, min_angle, standard))
+  claim identical(
+    result.rejected.map(each => (each.index, each.reason)),
+    rejected_among(pairs, min_angle, standard),
+  )
   claim result.kept.size == pairs.count(pair => belongs(pair, min_angle, standard))
   claim result.kept_pairs.size == result.kept.size
   claim every i, index in result.kept {
@@ -74,6 +79,53 @@ pub fn screen(pairs: [MotionPair], min_angle: F64, standard: Standard? = none) -
   }
 
   Screening { kept, rejected, kept_pairs }
+}
+
+// Returns the usable pairs that are trusted. Any other's mark is ignored, since a pair that's set
+// aside has to have no effect.
+pub fn screen_trusted(pairs: [MotionPair], min_angle: F64) -> List<MotionPair> {
+  claim identical(result, trusted_among(pairs, min_angle))
+
+  proof filtering_leaves_the_trusted(pairs, min_angle)
+  screen(pairs.filter(pair => pair.trusted), min_angle).kept_pairs
+}
+
+pub spec fn trusted_among(pairs: [MotionPair], min_angle: F64) -> [MotionPair] {
+  pairs.flat_map(
+    pair => if pair.trusted and is_usable(pair, min_angle) and pair.normalized() is some(valid) {
+      [unmarked(valid)]
+    } else {
+      []
+    }
+  )
+}
+
+proof fn filtering_leaves_the_trusted(pairs: [MotionPair], min_angle: F64) {
+  claim identical(
+    belonging_among(pairs.filter(pair => pair.trusted), min_angle, none),
+    trusted_among(pairs, min_angle),
+  )
+
+  if pairs.size > 0 {
+    filtering_leaves_the_trusted(pairs[..pairs.size - 1], min_angle)
+  }
+}
+
+pub spec fn kept_among(pairs: [MotionPair], min_angle: F64, standard: Standard?) -> [Int] {
+  last = pairs.last() else return []
+  earlier = kept_among(pairs[..pairs.size - 1], min_angle, standard)
+  if belongs(last, min_angle, standard) { earlier + [pairs.size - 1] } else { earlier }
+}
+
+pub spec fn rejected_among(
+  pairs: [MotionPair],
+  min_angle: F64,
+  standard: Standard?,
+) -> [(Int, Reason)] {
+  last = pairs.last() else return []
+  earlier = rejected_among(pairs[..pairs.size - 1], min_angle, standard)
+  reason = reason_to_reject(last, min_angle, standard) else return earlier
+  earlier + [(pairs.size - 1, reason)]
 }
 
 // The pairs that belong, normalized, unmarked and in their order.
@@ -104,6 +156,18 @@ pub proof fn a_standard_keeps_the_agreeing(
 
   if pairs.size > 0 {
     a_standard_keeps_the_agreeing(pairs[..pairs.size - 1], min_angle, standard)
+  }
+}
+
+// The trusted pairs that are usable all agree with a standard exactly when it keeps them.
+pub proof fn the_trusted_belong(pairs: [MotionPair], min_angle: F64, standard: Standard) {
+  claim all_agree(trusted_among(pairs, min_angle), standard.mount, standard.limits)
+    == every pair in pairs {
+      if pair.trusted and is_usable(pair, min_angle) { belongs(pair, min_angle, standard) }
+    }
+
+  if pairs.size > 0 {
+    the_trusted_belong(pairs[..pairs.size - 1], min_angle, standard)
   }
 }
 
