@@ -185,13 +185,6 @@ proof fn same_rejections(a: [Rejection], b: [Rejection]) {
   )
 
   claim identical(a, b)
-
-  prove every i in 0..a.size { identical(a[i], b[i]) } by {
-    prove identical(
-      a.map(each => (each.index, each.reason))[i],
-      b.map(each => (each.index, each.reason))[i],
-    )
-  }
 }
 
 proof fn the_unmarked_have_no_trusted(pairs: [MotionPair], min_angle: F64) {
