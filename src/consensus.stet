@@ -136,6 +136,9 @@ fn settle(
 
   var mount = guess, reach = first_reach
   for _ in tried.size..max_fits(pairs.size) {
+    // Reaching that far would take in the wrong pairs too, and those are the slowest to fit.
+    if trusted.any(pair => limits_missed_by(pair, mount, limits) > near_miss) { return none }
+
     chosen = nearest_majority(pairs, trusted, mount, limits, reach).indexes
     if tried.has(chosen) { return none }
     tried.push(chosen)

@@ -32,15 +32,15 @@ fn one_tilt_overrules_three(edit rng: Rng, first_trusted: Int, usual: F64) -> Bo
 }
 
 // Both searches run in vain, on pairs that are the slowest to fit.
-fn no_refusal_is_slow(edit rng: Rng, usual: F64) -> Bool {
+fn refusing_is_quick(edit rng: Rng, trusted_count: Int, usual: F64) -> Bool {
   pairs = List.filled_by(10_000, index => MotionPair {
     ..unrelated_pair(edit rng, random_vector(edit rng)),
-    trusted: index < 3,
+    trusted: index < trusted_count,
   })
 
   (seconds, outcome) = timed(pairs, with_limits(2.0, 10.0))
-  Console.print("unrelated: {outcome} in {seconds.to_fixed(2)} s")
-  outcome == "pairs_disagree" and seconds <= 40.0 * usual
+  Console.print("unrelated, {trusted_count} trusted: {outcome} in {seconds.to_fixed(2)} s")
+  outcome == "pairs_disagree" and seconds <= 20.0 * usual
 }
 
 fn main() -> u8 {
@@ -48,6 +48,7 @@ fn main() -> u8 {
   usual = usual_seconds(edit rng)
   is_sound = one_tilt_overrules_three(edit rng, z_turns, usual)
     and one_tilt_overrules_three(edit rng, 0, usual)
-    and no_refusal_is_slow(edit rng, usual)
+    and refusing_is_quick(edit rng, 3, usual)
+    and refusing_is_quick(edit rng, 5_000, usual)
   if is_sound { 0 } else { 1 }
 }
