@@ -71,19 +71,43 @@ More than half of the usable pairs have to be kept, and they have to pass the ru
 **What the search can miss.** It's made for a dozen or more pairs with large turns about varied axes, and noise well inside the limits, of which up to a third are wrong by five times a limit or more. It then sets aside exactly the wrong ones. It starts from 200 samples of the pairs, which are the same each time, so the same input always gives the same answer.
 - An error that no other pair contradicts goes into the mount. If all of the turns but one are about z, that one alone says how far along z the camera sits.
 - An error that most pairs share looks like the truth, if some mount explains it.
-- Two mounts can each have a majority, since some pairs can agree with both. The search favors the one with more pairs. If they have as many, you get either one, and no warning.
+- Two mounts can each have a majority, since some pairs can agree with both. The search favors the one with more pairs. If they have as many, you get either one, and no warning, unless a trusted pair tells them apart.
 - A pair that's only a little over a limit may pull the mount until it agrees, and be kept.
 - It may refuse though a mount exists, when barely half of the pairs agree, the limits are near the noise, or very few pairs turn about a second axis.
 
 With limits, 10,000 pairs take under a second to solve when a third are wrong, and up to about 3 s to refuse.
 
+## Marking the pairs that you trust
+Turns about z fit any offset along z, so a few tilts decide it, and wrong tilts can tie with the good ones or outvote them. If you know that a pair is sound, set its `trusted`.
+
+```stet
+import robots/handeye { AgreementLimits, Calibration, MotionPair, Settings, Station }
+
+// `from` and `to` are the two ends of a tilt that was measured again with care.
+pub fn calibrate_with_a_sound_tilt(pairs: [MotionPair], from: Station, to: Station) -> Calibration {
+  sound = MotionPair { ..MotionPair.between(from, to), trusted: true }
+  limits = AgreementLimits { angle: 1.0.to_radians(), distance: 5.0 }
+  handeye.solve(pairs + [sound], Settings { agreement_limits: limits })
+}
+```
+
+With limits, you then get only a mount that the trusted pairs agree with, even if more pairs agree with another. More than half of the usable pairs still have to be kept, and if no such mount is found, the cause is `pairs_disagree`. You may mark any number of pairs, and they get no extra weight. A pair that's invalid or turns too little is still set aside, and its mark is ignored. Without limits, marks change nothing.
+
+**Trusting a wrong pair can give a wrong mount,** with no warning. One wrong tilt that's trusted overrules all the good ones, and they're rejected as disagreeing. So mark only what you've checked, and look at which pairs were set aside.
+
+One trusted tilt is enough, even in a long list. Mark one that's well short of a half turn if you can. If you trust only half turns, or turns about the axis that most pairs share, the search has to come upon a good tilt by chance, and may refuse when there are only a few among hundreds of wrong ones.
+
+Marks that the usual mount doesn't meet cost a second search. 10,000 pairs still take under a second to solve and about 3 s to refuse, or up to 8 s with limits as wide as 120°.
+
 ## What's proved
 - A pair is usable exactly when it's valid and both of its turns reach the minimum angle. Any other gets the first reason that applies, with the angle that was measured if it turned too little. Without limits, and in every refusal, the kept pairs are exactly the usable ones.
 - With limits, a usable pair is kept exactly when its residual under the returned mount is within both, and a tie is within. Any other is rejected as disagreeing, with that residual.
 - If every usable pair agrees with the mount that you'd get without limits, you get that mount with them too, and all of those pairs are kept.
+- Whenever there's a mount, every usable pair that's trusted is kept, so with limits it agrees with that mount. A trusted pair is never rejected as disagreeing.
+- If the answer that you'd get with no marks keeps every usable pair that's trusted, you get that very answer with the marks too. A refusal for any cause but `pairs_disagree` has that cause however the pairs are marked.
 - A motion with a finite translation is valid if its quaternion is at least 0.001 long and has no part over 1,000 in size. A valid motion's quaternion is scaled to length 1 before it's used.
 - `MotionPair.between` gives an invalid motion if either station's pose is invalid.
-- Taking out a pair that's invalid or turns too little changes neither the mount, nor whether there is one, nor a refusal's cause.
+- Taking out a pair that's invalid or turns too little, trusted or not, changes neither the mount, nor whether there is one, nor a refusal's cause.
 - There's no mount unless two kept pairs have axes more than `axis_separation` apart, for the flange and the camera both. A tie isn't enough.
 - The kept and rejected lists hold each input index exactly once, in ascending order, in a refusal too.
 - A refusal's cause is the first that applies. Limits don't change the first three. It's `too_few_pairs` exactly when fewer than two are kept, and otherwise `axes_too_close` exactly when no two of them are far enough apart. It's `ambiguous_half_turns` exactly when the search for a second mount then finds one, using your `half_turn_margin`. That search goes by the flange's moves alone, and takes a kept one of over 150°, or within half the margin of 180°. It's `ill_conditioned` only if solving the offset or refining broke down after that, and there are no limits. It's `pairs_disagree` only if there are.
@@ -94,7 +118,7 @@ With limits, 10,000 pairs take under a second to solve when a third are wrong, a
 
 ## What's checked as it runs
 - The offset is checked to be finite on every call.
-- With limits, the search checks its answer before it returns it, and it's proved that no call skips that. So more than half of the usable pairs are kept, and no pair that was set aside pulls the mount: solving the kept pairs alone, without limits, gives the very same one.
+- With limits, the search checks its answer before it returns it, and it's proved that no call skips that. So more than half of the usable pairs are kept, and no pair that was set aside pulls the mount: solving the kept pairs alone, without limits, gives the very same one, marked or not. That check is also what keeps each trusted pair in agreement.
 - A setting's range is checked where the `Settings` is built.
 
 ## What's only tested
@@ -102,9 +126,10 @@ With limits, 10,000 pairs take under a second to solve when a third are wrong, a
 - That scaling a quaternion keeps its rotation, which other lengths are valid, and that a NaN or a zero quaternion isn't.
 - That the search for a second mount finds one when half turns allow it, and only then. Tests compare it with a rule from geometry.
 - That the search for pairs that agree finds a mount when some are wrong, that it sets aside exactly those in the case that it's made for, and how long it takes.
+- That the search finds the mount that the trusted pairs agree with, when the usual one doesn't keep them, in a long list too.
 - That without limits, one wrong pair among thirty good ones has the largest residual, and leaves the rotation within 15°.
 - That good pairs are solved and not refused as `ill_conditioned`, and that the mount is the true one, from exact pairs, noisy pairs and half turns.
 - That refining reaches the best fit nearby, and that neither the unit of length nor the order of the pairs matters.
-- The settings' defaults, the poses that `MotionPair.between` and `camera_pose` work out, and the wording of reasons and refusals.
+- The settings' defaults, that a pair isn't trusted by default, the poses that `MotionPair.between` and `camera_pose` work out, and the wording of reasons and refusals.
 
 All of the tests use simulated measurements.
