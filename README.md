@@ -100,33 +100,50 @@ One trusted tilt is enough, even in a long list. Mark one that's well short of a
 Marks that the usual mount doesn't meet cost a second search. 10,000 pairs still take under a second to solve and about 3 s to refuse, or up to 8 s with limits as wide as 120°.
 
 ## What's proved
-- A pair is usable exactly when it's valid and both of its turns reach the minimum angle. Any other gets the first reason that applies, with the angle that was measured if it turned too little. Without limits, and in every refusal, the kept pairs are exactly the usable ones.
+The proofs cover which pairs are used, and what you're told about them. That the mount is the true one, and that the search finds a mount whenever there is one, are only tested.
+
+**Which pairs are kept**
+- The kept and rejected lists hold each input index exactly once, in ascending order, in a refusal too.
+- A pair is usable exactly when it's valid and both of its turns reach the minimum angle. Any other gets the first reason that applies, with the angle that was measured if it turned too little.
+- Without limits, and in every refusal, the kept pairs are exactly the usable ones.
 - With limits, a usable pair is kept exactly when its residual under the returned mount is within both, and a tie is within. Any other is rejected as disagreeing, with that residual.
-- If every usable pair agrees with the mount that you'd get without limits, you get that mount with them too, and all of those pairs are kept.
-- Whenever there's a mount, every usable pair that's trusted is kept, so with limits it agrees with that mount. A trusted pair is never rejected as disagreeing.
-- If the answer that you'd get with no marks keeps every usable pair that's trusted, you get that very answer with the marks too. A refusal for any cause but `pairs_disagree` has that cause however the pairs are marked.
+- Taking out a pair that's invalid or turns too little, trusted or not, changes neither the mount, nor whether there is one, nor a refusal's cause.
 - A motion with a finite translation is valid if its quaternion is at least 0.001 long and has no part over 1,000 in size. A valid motion's quaternion is scaled to length 1 before it's used.
 - `MotionPair.between` gives an invalid motion if either station's pose is invalid.
-- Taking out a pair that's invalid or turns too little, trusted or not, changes neither the mount, nor whether there is one, nor a refusal's cause.
+
+**What limits and marks leave alone**
+- If every usable pair agrees with the mount that you'd get without limits, you get that mount with them too, and all of those pairs are kept.
+- If you'd get a mount with no marks, and it keeps every usable pair that you trust, the marks leave the whole answer as it is.
+- The only refusal that marks can cause or lift is `pairs_disagree`.
+
+**The answer**
 - There's no mount unless two kept pairs have axes more than `axis_separation` apart, for the flange and the camera both. A tie isn't enough.
-- The kept and rejected lists hold each input index exactly once, in ascending order, in a refusal too.
-- A refusal's cause is the first that applies. Limits don't change the first three. It's `too_few_pairs` exactly when fewer than two are kept, and otherwise `axes_too_close` exactly when no two of them are far enough apart. It's `ambiguous_half_turns` exactly when the search for a second mount then finds one, using your `half_turn_margin`. That search goes by the flange's moves alone, and takes a kept one of over 150°, or within half the margin of 180°. It's `ill_conditioned` only if solving the offset or refining broke down after that, and there are no limits. It's `pairs_disagree` only if there are.
 - The squares of the rotation's four parts add up to 1, to within 1e-12, which is `unit_tolerance`. Its real part is never negative.
 - Each residual is worked out from the pair at its index, and the mount that's returned.
 - Refining never makes the weighted sum of squared residuals larger, and takes at most 100 steps.
 - `solve` always ends and never panics, whatever the pairs hold, unless memory runs out.
 
+**A refusal's cause** is the first of these that applies. Limits don't change the first three.
+1. `too_few_pairs`: fewer than two pairs are usable.
+2. `axes_too_close`: no two usable pairs have axes far enough apart.
+3. `ambiguous_half_turns`: the search for a second mount found one, going by the flange's moves alone and your `half_turn_margin`. That can only happen if a usable move turns over 150°, or is within half the margin of 180°.
+4. `ill_conditioned`, only without limits: solving the offset or refining broke down.
+5. `pairs_disagree`, only with limits. It isn't proof that no mount exists.
+
 ## What's checked as it runs
-- The offset is checked to be finite on every call.
-- With limits, the search checks its answer before it returns it, and it's proved that no call skips that. So more than half of the usable pairs are kept, and no pair that was set aside pulls the mount: solving the kept pairs alone, without limits, gives the very same one, marked or not. That check is also what keeps each trusted pair in agreement.
-- A setting's range is checked where the `Settings` is built.
+With limits, the search checks its answer before it returns it, and refuses if it finds none that passes. It's proved that no call skips that check, so whenever you get a mount:
+- Every usable pair that's trusted agrees with it, and is kept. A trusted pair is never rejected as disagreeing.
+- More than half of the usable pairs are kept.
+- No pair that was set aside pulls the mount. Solving the kept pairs alone, without limits, gives the very same one, marked or not.
+
+The offset is checked to be finite on every call, and a setting's range is checked where the `Settings` is built.
 
 ## What's only tested
 - Measuring a turn's angle, the angle between two axes and a residual. The proofs take those formulas as given, with their rounding, and tests compare them with matrix arithmetic.
 - That scaling a quaternion keeps its rotation, which other lengths are valid, and that a NaN or a zero quaternion isn't.
 - That the search for a second mount finds one when half turns allow it, and only then. Tests compare it with a rule from geometry.
 - That the search for pairs that agree finds a mount when some are wrong, that it sets aside exactly those in the case that it's made for, and how long it takes.
-- That the search finds the mount that the trusted pairs agree with, when the usual one doesn't keep them, in a long list too.
+- That the search favors the mount that more pairs agree with, and that it finds the one that the trusted pairs agree with. Both can fail in a long list where nearly all of the turns share an axis, giving a wrong mount or a refusal. REVIEWS.md has the cases.
 - That without limits, one wrong pair among thirty good ones has the largest residual, and leaves the rotation within 15°.
 - That good pairs are solved and not refused as `ill_conditioned`, and that the mount is the true one, from exact pairs, noisy pairs and half turns.
 - That refining reaches the best fit nearby, and that neither the unit of length nor the order of the pairs matters.
