@@ -1,21 +1,10 @@
 // Worked cases of the agreement limits. Lengths are in millimeters.
 
-import handeye { AgreementLimits, Calibration, MotionPair, Refusal, Rejection, Settings, solve }
+import handeye { Calibration, MotionPair, Refusal, Rejection, Settings, solve }
 import vectors { Vec3, vec3 }
 import extra/space { Pose }
+import ./cell { bracket, disagree, indexes, limited, move, with_limits }
 import ./rig { is_close, observe, turn, x_axis, y_axis, z_axis }
-
-const bracket = Pose { ..turn(z_axis, 90.0), at: vec3(60.0, -25.0, 110.0) }
-
-const limited = with_limits(1.0.to_radians(), 5.0)
-
-fn with_limits(angle: F64, distance: F64) -> Settings {
-  Settings { agreement_limits: AgreementLimits { angle, distance } }
-}
-
-fn move(axis: Vec3<F64>, degrees: F64) -> MotionPair {
-  observe(bracket, Pose { ..turn(axis, degrees), at: vec3(100.0, 50.0, -20.0) })
-}
 
 fn four_turns(axis: Vec3<F64>) -> List<MotionPair> {
   [30.0, 45.0, 60.0, 75.0].map(degrees => move(axis, degrees))
@@ -25,17 +14,6 @@ const twelve = four_turns(x_axis) + four_turns(y_axis) + four_turns(z_axis)
 
 fn spun(pair: MotionPair, degrees: F64) -> MotionPair {
   MotionPair { ..pair, camera: pair.camera.times(turn(z_axis, degrees)) }
-}
-
-fn indexes(count: Int) -> List<Int> { List.filled_by(count, index => index) }
-
-// The refusal is because the pairs disagree, and it blames none of them.
-fn disagree(pairs: [MotionPair]) -> Bool {
-  _ = solve(pairs, limited) catch refusal {
-    return refusal == Refusal { cause: :pairs_disagree, kept: indexes(pairs.size), rejected: [] }
-  }
-
-  false
 }
 
 fn reasons(calibration: Calibration) -> List<Text> {

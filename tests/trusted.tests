@@ -1,21 +1,13 @@
 // Worked cases of trusted pairs. Lengths are in millimeters.
 
-import handeye { AgreementLimits, Calibration, MotionPair, Refusal, Rejection, Settings, solve }
-import vectors { Vec3, vec3 }
+import handeye { MotionPair, Refusal, Rejection, Settings, solve }
+import vectors { vec3 }
 import extra/space { Pose }
+import ./cell { bracket, disagree, disagreements, indexes, limited, move }
 import ./rig { is_close, observe, trusting, turn, x_axis, y_axis, z_axis }
 
-const limited = Settings {
-  agreement_limits: AgreementLimits { angle: 1.0.to_radians(), distance: 5.0 },
-}
-
-// Turns about z can't tell these two mounts apart.
-const bracket = Pose { ..turn(z_axis, 90.0), at: vec3(60.0, -25.0, 110.0) }
+// Turns about z can't tell this mount from the bracket.
 const raised = Pose { ..bracket, at: vec3(60.0, -25.0, 190.0) }
-
-fn move(axis: Vec3<F64>, degrees: F64) -> MotionPair {
-  observe(bracket, Pose { ..turn(axis, degrees), at: vec3(100.0, 50.0, -20.0) })
-}
 
 const twelve = List.filled_by(8, i => move(z_axis, 20.0 + 10.0 * F64(i)))
   + [move(x_axis, 30.0), move(x_axis, 60.0), move(y_axis, 30.0), move(y_axis, 60.0)]
@@ -25,25 +17,6 @@ fn remounted(other: Pose<F64>, wrong: [Int]) -> List<MotionPair> {
   var pairs = copy twelve
   for index in wrong { pairs[index] = observe(other, twelve[index].flange) }
   pairs
-}
-
-fn indexes(count: Int) -> List<Int> { List.filled_by(count, index => index) }
-
-// The refusal is because the pairs disagree, and it blames none of them.
-fn disagree(pairs: [MotionPair]) -> Bool {
-  _ = solve(pairs, limited) catch refusal {
-    return refusal == Refusal { cause: :pairs_disagree, kept: indexes(pairs.size), rejected: [] }
-  }
-
-  false
-}
-
-// Each rejected pair's index, with the degrees and the distance by which it disagrees.
-fn disagreements(calibration: Calibration) -> List<(Int, F64, F64)> {
-  calibration.rejected.map(each => {
-    :disagrees(residual) = each.reason else panic("pair {each.index}: {each.reason}")
-    (each.index, residual.angle.to_degrees().round_to(4), residual.distance.round_to(4))
-  })
 }
 
 test "a trusted pair settles a tie between two mounts" {
