@@ -16,6 +16,7 @@ import ./src/agreement { agreeing_among, agrees, all_agree }
 import ./src/consensus { find_consensus }
 import ./src/motion { normalized_or_nan, unmarked }
 import ./src/offset { solve_offset }
+import ./src/problem { Problem }
 import ./src/refine { refine }
 import ./src/residual { residual_of }
 import ./src/rotation { is_near_half_turn, solve_rotation }
@@ -356,9 +357,7 @@ fn search(
   require usable.size >= 2
 
   find_consensus(
-    usable,
-    trusted,
-    limits,
+    Problem { pairs: usable, trusted, limits },
     start,
     chosen => some(fit_mount(chosen, settings)) catch _ { none },
   ) else fail :pairs_disagree

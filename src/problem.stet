@@ -1,0 +1,49 @@
+// Measures how near a mount is to the pairs, to steer the search. No answer rests on these
+// measures.
+
+import sorted { select_nth }
+import extra/space { Pose }
+import ./agreement { AgreementLimits }
+import ./motion { MotionPair }
+import ./residual { residual_of }
+
+// A good pair can look this many times the limits out, from a mount that was fitted without it.
+pub const near_miss = 3.0
+
+// The pairs are normalized, and `trusted` holds those of them that have to agree.
+pub data Problem { pairs: [MotionPair], trusted: [MotionPair], limits: AgreementLimits }
+  where pairs.size >= 2
+
+// The pairs that miss a mount by at most `reach` times the limits.
+pub data Majority { indexes: List<Int>, reach: F64 }
+
+// Returns the pairs within `least_reach` times the limits. A rough guess may have too few of those,
+// and then the reach grows until it takes in more than half, and all of the trusted ones.
+pub fn Problem.nearest_majority(self, mount: Pose<F64>, least_reach: F64 = 1.0) -> Majority {
+  claim every index in result.indexes { 0 <= index < @pairs.size }
+
+  misses = @pairs.map(pair => @miss(pair, mount))
+  var ranked = copy misses
+  select_nth(edit ranked, @pairs.size / 2, (a, b) => a < b)
+  var reach = max(least_reach, ranked[@pairs.size / 2])
+  for pair in @trusted { reach = max(reach, @miss(pair, mount)) }
+
+  var indexes = List<Int>()
+  for index, miss in misses {
+    if miss <= reach { indexes.push(index) }
+  }
+
+  Majority { indexes, reach }
+}
+
+// If it isn't, reaching them would take in the wrong pairs too, and those are the slowest to fit.
+pub fn Problem.is_near_the_trusted(self, mount: Pose<F64>) -> Bool {
+  @trusted.all(pair => @miss(pair, mount) <= near_miss)
+}
+
+// The larger of the residual's two parts, as a multiple of its limit. An overflow ranks last.
+pub fn Problem.miss(self, pair: MotionPair, mount: Pose<F64>) -> F64 {
+  residual = residual_of(pair, mount)
+  if residual.angle.is_nan() or residual.distance.is_nan() { return F64.infinity() }
+  max(residual.angle / @limits.angle, residual.distance / @limits.distance)
+}
