@@ -1,13 +1,27 @@
-// Searches for a mount that most of the pairs agree with, and that those pairs alone give.
+// Searches for the mount that keeps the most pairs, and that those pairs alone give. It refits each
+// promising guess until the pairs that agree stay the same, and then varies the sets that it
+// fitted.
 
 import extra/space { Pose }
 import ./agreement { AgreementLimits, agreeing_among, agrees, all_agree }
 import ./guesses { ranked_guesses }
 import ./motion { MotionPair }
-import ./problem { Problem, near_miss }
+import ./problem { Problem }
+import ./residual { residual_of }
+
+// Pairs that contradict each other by this much are slow to fit, and close axes are slow to refuse.
+// Such a fit is counted as several.
+const slow_angle = 20.0.to_radians()
+const slow_fit_cost = 6
 
 // A mount, and how many pairs agree with it.
 data Consensus { mount: Pose<F64>, count: Int }
+
+// A set of pairs that was fitted. `support` is how many of them agree with their mount.
+data Lead { chosen: List<Int>, mount: Pose<F64>, support: Int }
+
+// `tried` holds every set that was settled from, and `leads` those that are yet to be varied.
+type Progress { fits_left: Int, tried: Set<List<Int>> = Set(), leads: List<Lead> = [] }
 
 // `fit` solves some of the pairs, or returns none if it refuses them. `start` is a mount to try
 // with the guesses.
@@ -23,25 +37,57 @@ pub fn find_consensus(
       and all_agree(problem.trusted, mount, problem.limits)
   }
 
-  var tried = List<List<Int>>()
+  // The first mount to settle needn't be the best, however good its guess looked.
+  var best: Consensus? = none
+  var progress = Progress { fits_left: fits_for_guesses(problem.pairs.size) }
   for guess in ranked_guesses(problem, start) {
-    found = settle(problem, guess.mount, 1.0, edit tried, fit) else continue
+    if progress.fits_left <= 0 { break }
+    if guess.near_count <= count_of(best) { continue }
 
-    // The pairs that were only just left out may agree once they're fitted too.
-    wider = settle(problem, found.mount, near_miss, edit tried, fit) else return found.mount
-    return if wider.count > found.count { wider.mount } else { found.mount }
+    chosen = problem.nearest_majority(guess.mount).indexes
+    best = better(best, settle(problem, chosen, edit progress, fit))
   }
 
-  none
+  progress.fits_left = fits_for_variations(problem.pairs.size)
+  for _ in 0..progress.fits_left {
+    if progress.fits_left <= 0 { break }
+
+    lead = progress.take_best_lead() else break
+    for chosen in problem.variations(lead.chosen, lead.mount) {
+      if chosen.size <= count_of(best) { continue }
+      best = better(best, settle(problem, chosen, edit progress, fit))
+    }
+  }
+
+  best?.mount
+}
+
+// The ordinary case takes one or two fits. But a hard one takes all that it's given, so a long list
+// gets fewer, which keeps 10,000 pairs to a few seconds.
+fn fits_for_guesses(count: Int) -> Int {
+  require count >= 2
+
+  (320_000 / count).clamp(32, 100)
+}
+
+fn fits_for_variations(count: Int) -> Int {
+  require count >= 2
+
+  (16_000 / count).clamp(16, 200)
+}
+
+fn count_of(found: Consensus?) -> Int { found?.count else 0 }
+
+fn better(best: Consensus?, found: Consensus?) -> Consensus? {
+  if count_of(found) > count_of(best) { found } else { best }
 }
 
 // Refits until just the pairs that were fitted agree with their mount. It gives up at a set of
-// pairs that's in `tried`, as that would lead where it did before.
+// pairs that was tried before, as that would lead where it did then.
 fn settle(
   problem: Problem,
-  guess: Pose<F64>,
-  first_reach: F64,
-  edit tried: List<List<Int>>,
+  first: [Int],
+  edit progress: Progress,
   fit: pure fn([MotionPair]) -> Pose<F64>?,
 ) -> Consensus? {
   claim if result is some(found) {
@@ -52,33 +98,44 @@ fn settle(
   }
 
   Problem { pairs, trusted, limits } = problem
-  var mount = guess, reach = first_reach
-  for _ in tried.size..max_fits(pairs.size) {
+  var chosen = copy first
+  for _ in 0..progress.fits_left {
+    if progress.fits_left <= 0 or not progress.tried.add(chosen) { return none }
+
+    members = chosen.map(index => pairs[index])
+    mount = try progress.pay_for_fit(members, fit)
     if not problem.is_near_the_trusted(mount) { return none }
 
-    chosen = problem.nearest_majority(mount, reach).indexes
-    if tried.has(chosen) { return none }
-    tried.push(chosen)
-
-    mount = try fit(chosen.map(index => pairs[index]))
+    support = members.count(pair => agrees(pair, mount, limits))
+    progress.leads.push(Lead { chosen, mount, support })
     if 2 * chosen.size > pairs.size
         and agreeing_indexes(pairs, mount, limits) == chosen
         and trusted.all(pair => agrees(pair, mount, limits)) {
       return Consensus { mount, count: chosen.size }
     }
 
-    reach = 1.0
+    chosen = problem.nearest_majority(mount).indexes
   }
 
   none
 }
 
-// The ordinary case takes one or two fits. But 10,000 pairs that contradict each other can take
-// almost half a second for each, so a long list gets fewer tries.
-fn max_fits(count: Int) -> Int {
-  require count >= 2
+fn Progress.pay_for_fit(
+  edit self,
+  pairs: [MotionPair],
+  fit: pure fn([MotionPair]) -> Pose<F64>?,
+) -> Pose<F64>? {
+  claim identical(result, fit(pairs))
 
-  (80_000 / count).clamp(8, 100)
+  fitted = fit(pairs)
+  is_quick =
+    fitted is some(mount) and pairs.all(pair => residual_of(pair, mount).angle <= slow_angle)
+  @fits_left -= if is_quick { 1 } else { slow_fit_cost }
+  fitted
+}
+
+fn Progress.take_best_lead(edit self) -> Lead? {
+  @leads.remove(try @leads.find_max_by(lead => lead.support))
 }
 
 fn agreeing_indexes(pairs: [MotionPair], mount: Pose<F64>, limits: AgreementLimits) -> List<Int> {

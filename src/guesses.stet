@@ -15,8 +15,8 @@ const sample_size = 3
 // Even if almost half of the pairs are wrong, one sample in eight has none of them.
 const sample_count = 200
 
-// A mount, with the reach and the size of its nearest majority.
-pub data Guess { mount: Pose<F64>, reach: F64, count: Int }
+// A mount, with its nearest majority's reach and counts.
+pub data Guess { mount: Pose<F64>, reach: F64, count: Int, near_count: Int }
 
 // The guess that most pairs agree with goes first, or else the one that a majority is nearest.
 // `start` is a mount to rank with the others.
@@ -26,8 +26,8 @@ pub fn ranked_guesses(problem: Problem, start: Pose<F64>?) -> List<Guess> {
   if start is some(mount) { mounts.push(mount) }
 
   var guesses = mounts.filter(mount => problem.is_near_the_trusted(mount)).map(mount => {
-    Majority { indexes, reach } = problem.nearest_majority(mount)
-    Guess { mount, reach, count: indexes.size }
+    Majority { indexes, reach, near_count } = problem.nearest_majority(mount)
+    Guess { mount, reach, count: indexes.size, near_count }
   })
 
   guesses.sort_by(guess => (guess.reach, -guess.count))

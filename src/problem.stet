@@ -8,14 +8,18 @@ import ./motion { MotionPair }
 import ./residual { residual_of }
 
 // A good pair can look this many times the limits out, from a mount that was fitted without it.
-pub const near_miss = 3.0
+const near_miss = 3.0
+
+// How many pairs are put in or taken out, one at a time, to vary a set that was fitted.
+const changes_per_set = 6
 
 // The pairs are normalized, and `trusted` holds those of them that have to agree.
 pub data Problem { pairs: [MotionPair], trusted: [MotionPair], limits: AgreementLimits }
   where pairs.size >= 2
 
-// The pairs that miss a mount by at most `reach` times the limits.
-pub data Majority { indexes: List<Int>, reach: F64 }
+// The pairs that miss a mount by at most `reach` times the limits. `near_count` is how many of all
+// the pairs agree with the mount or nearly do, which is the most that refitting is likely to keep.
+pub data Majority { indexes: List<Int>, reach: F64, near_count: Int }
 
 // Returns the pairs within `least_reach` times the limits. A rough guess may have too few of those,
 // and then the reach grows until it takes in more than half, and all of the trusted ones.
@@ -33,7 +37,42 @@ pub fn Problem.nearest_majority(self, mount: Pose<F64>, least_reach: F64 = 1.0) 
     if miss <= reach { indexes.push(index) }
   }
 
-  Majority { indexes, reach }
+  Majority { indexes, reach, near_count: misses.count(miss => miss <= near_miss) }
+}
+
+// Returns sets that are worth fitting after `chosen` gave this mount. A pair that was only just
+// left out may agree once it's fitted too, and dropping one that barely agrees may make room for
+// two.
+pub fn Problem.variations(self, chosen: [Int], mount: Pose<F64>) -> List<List<Int>> {
+  require every index in chosen { 0 <= index < @pairs.size }
+
+  claim every set in result {
+    every index in set { 0 <= index < @pairs.size }
+  }
+
+  // A pair's margin is the factor by which it would have to change to cross the limits.
+  var margins = @pairs.map(pair => @miss(pair, mount))
+  for index in chosen { margins[index] = 1.0 / margins[index] }
+  doubtful = List
+    .filled_by(margins.size, index => index)
+    .filter(index => margins[index] <= near_miss)
+    .sorted_by(index => margins[index])
+
+  var sets: List<List<Int>> = [@nearest_majority(mount, near_miss).indexes]
+  for index in doubtful.first_items(changes_per_set) {
+    sets.push(
+      if chosen.has(index) { chosen.filter(each => each != index) } else { inserted(chosen, index) }
+    )
+  }
+
+  sets
+}
+
+// The indexes are in ascending order, and stay so.
+pub fn inserted(indexes: [Int], index: Int) -> List<Int> {
+  var all = copy indexes
+  all.insert(indexes.partition_point(each => each < index), index)
+  all
 }
 
 // If it isn't, reaching them would take in the wrong pairs too, and those are the slowest to fit.
