@@ -53,3 +53,19 @@ test "the bumped pairs are set aside in any order" (seed: u32) {
     expect calibration.rejected.map(each => order[each.index]).sorted() == wrong
   }
 }
+
+// A thousand turns about z, with three good tilts and then a wrong one at `place`.
+fn four_tilts_at(place: Int) -> List<MotionPair> {
+  common = List.filled(1_000, move(z_axis, 40.0))
+  tilts = moves(x_axis, [30.0, 60.0])
+    + [move(y_axis, 30.0), move(y_axis, 60.0, bumped(60.0, -25.0, 190.0))]
+  common[..place] + tilts + common[place..]
+}
+
+test "three good tilts beat a wrong one, wherever they stand in a long list" {
+  set_time_limit(120s)
+  place = each(0, 12, 44, 500, 1_000)
+  calibration = solve(four_tilts_at(place), limited)
+  expect is_close(calibration.mount(), bracket, 1e-6)
+  expect disagreements(calibration) == [(place + 3, 0.0, 80.0)]
+}
