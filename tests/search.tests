@@ -6,7 +6,7 @@ import random
 import vectors { Vec3, vec3 }
 import extra/space { Pose }
 import ./cell { bracket, disagreements, indexes, limited, move }
-import ./rig { is_close, x_axis, y_axis, z_axis }
+import ./rig { is_close, trusting, x_axis, y_axis, z_axis }
 
 fn bumped(x: F64, y: F64, z: F64) -> Pose<F64> { Pose { ..bracket, at: vec3(x, y, z) } }
 
@@ -68,4 +68,28 @@ test "three good tilts beat a wrong one, wherever they stand in a long list" {
   calibration = solve(four_tilts_at(place), limited)
   expect is_close(calibration.mount(), bracket, 1e-6)
   expect disagreements(calibration) == [(place + 3, 0.0, 80.0)]
+}
+
+test "one trusted tilt overrules 71 that nearly agree with it, however long the list" {
+  set_time_limit(120s)
+  common = each(7_000, 10_000)
+  pairs = List.filled(common, move(z_axis, 40.0))
+    + [move(x_axis, 20.0)]
+    + List.filled_by(71, i => move(y_axis, 20.0 + F64(i), bumped(60.0, -25.0, 130.0)))
+  calibration = solve(trusting(pairs, [common]), limited)
+  expect is_close(calibration.mount(), bracket, 1e-6)
+  expect calibration.kept == indexes(common + 1)
+  expect disagreements(calibration).size == 71
+}
+
+test "a trusted turn about z leads to the one good tilt among hundreds" {
+  set_time_limit(120s)
+  (common, wrong) = each((200, 180), (1_000, 900))
+  pairs = [move(z_axis, 120.0)]
+    + List.filled(common, move(z_axis, 10.0))
+    + [move(x_axis, 30.0)]
+    + List.filled(wrong, move(y_axis, 60.0, bumped(80.0, -25.0, 190.0)))
+  calibration = solve(trusting(pairs, [0]), limited)
+  expect is_close(calibration.mount(), bracket, 1e-6)
+  expect disagreements(calibration) == List.filled_by(wrong, i => (common + 2 + i, 0.0, 82.4621))
 }
