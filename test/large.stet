@@ -86,6 +86,13 @@ pub fn unrelated_pair(edit rng: Rng, turn: Vec3<F64>) -> MotionPair {
   MotionPair { ..noisy_pair(edit rng, turn), camera: other.camera }
 }
 
+// The pair as it's measured by a camera that has moved this far on the flange.
+pub fn bumped(pair: MotionPair, shift: Vec3<F64>) -> MotionPair {
+  var moved = copy pair
+  moved.flange.at += shift - pair.flange.turn.rotate(shift)
+  moved
+}
+
 fn sets_aside_the_wrong_third(edit rng: Rng, usual: F64) -> Bool {
   pairs = List.filled_by(10_000, index => {
     turn = random_vector(edit rng).normalize_or_zero() * (0.5 + 2.6 * rng.float())

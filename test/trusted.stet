@@ -3,16 +3,15 @@
 import handeye { MotionPair }
 import random { Rng }
 import vectors { vec3 }
-import ./large { noisy_pair, random_vector, timed, unrelated_pair, usual_seconds, with_limits }
+import ./large {
+  bumped, noisy_pair, random_vector, timed, unrelated_pair, usual_seconds, with_limits,
+}
 
 const z_turns = 9_996
 
 // A tilt, as it's measured by a camera that sits 80 farther along the flange's z.
 fn raised_tilt(edit rng: Rng) -> MotionPair {
-  var pair = noisy_pair(edit rng, vec3(0.7, 0.7 * rng.float(), 0.0))
-  shift = vec3(0.0, 0.0, 80.0)
-  pair.flange.at += shift - pair.flange.turn.rotate(shift)
-  pair
+  bumped(noisy_pair(edit rng, vec3(0.7, 0.7 * rng.float(), 0.0)), vec3(0.0, 0.0, 80.0))
 }
 
 // The sound tilt is trusted, along with the turns about z from `first_trusted` on.
