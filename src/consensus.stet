@@ -4,7 +4,7 @@
 
 import extra/space { Pose }
 import ./agreement { AgreementLimits, agreeing_among, agrees, all_agree }
-import ./guesses { ranked_guesses }
+import ./guesses { Guess, guess_mounts }
 import ./motion { MotionPair }
 import ./problem { Problem }
 import ./residual { residual_of }
@@ -14,14 +14,23 @@ import ./residual { residual_of }
 const slow_angle = 20.0.to_radians()
 const slow_fit_cost = 6
 
+// A pair within this share of the limits is clear of them.
+const well_inside = 0.5
+
 // A mount, and how many pairs agree with it.
 data Consensus { mount: Pose<F64>, count: Int }
 
 // A set of pairs that was fitted. `support` is how many of them agree with their mount.
 data Lead { chosen: List<Int>, mount: Pose<F64>, support: Int }
 
-// `tried` holds every set that was settled from, and `leads` those that are yet to be varied.
-type Progress { fits_left: Int, tried: Set<List<Int>> = Set(), leads: List<Lead> = [] }
+type Progress {
+  fits_left: Int,
+  // Every set that was settled from, and every pair that was in one.
+  tried_sets: Set<List<Int>> = Set(),
+  tried_pairs: Set<Int> = Set(),
+  // The sets that are yet to be varied.
+  leads: List<Lead> = [],
+}
 
 // `fit` solves some of the pairs, or returns none if it refuses them. `start` is a mount to try
 // with the guesses.
@@ -40,12 +49,20 @@ pub fn find_consensus(
   // The first mount to settle needn't be the best, however good its guess looked.
   var best: Consensus? = none
   var progress = Progress { fits_left: fits_for_guesses(problem.pairs.size) }
-  for guess in ranked_guesses(problem, start) {
+  var guesses = guess_mounts(problem, start)
+  for _ in 0..guesses.size {
     if progress.fits_left <= 0 { break }
+
+    guess = progress.take_best_guess(edit guesses) else break
     if guess.near_count <= count_of(best) { continue }
 
-    chosen = problem.nearest_majority(guess.mount).indexes
-    best = better(best, settle(problem, chosen, edit progress, fit))
+    // A few wrong pairs that barely agree can drag a good guess away, so it gets a second try.
+    for reach in [1.0, well_inside] {
+      chosen = problem.nearest_majority(guess.mount, reach).indexes
+      found = settle(problem, chosen, edit progress, fit) else continue
+      best = better(best, found)
+      break
+    }
   }
 
   progress.fits_left = fits_for_variations(problem.pairs.size)
@@ -100,7 +117,8 @@ fn settle(
   Problem { pairs, trusted, limits } = problem
   var chosen = copy first
   for _ in 0..progress.fits_left {
-    if progress.fits_left <= 0 or not progress.tried.add(chosen) { return none }
+    if progress.fits_left <= 0 or not progress.tried_sets.add(chosen) { return none }
+    progress.tried_pairs.extend(chosen)
 
     members = chosen.map(index => pairs[index])
     mount = try progress.pay_for_fit(members, fit)
@@ -132,6 +150,17 @@ fn Progress.pay_for_fit(
     fitted is some(mount) and pairs.all(pair => residual_of(pair, mount).angle <= slow_angle)
   @fits_left -= if is_quick { 1 } else { slow_fit_cost }
   fitted
+}
+
+// The best guess is the one that a majority is nearest, and then the one that most pairs agree
+// with. But many guesses may split the difference between two mounts, have the most pairs and lead
+// nowhere. So that they don't use up the fits, a guess with a witness goes first, and above all a
+// new witness.
+fn Progress.take_best_guess(self, edit guesses: List<Guess>) -> Guess? {
+  guesses.remove(try guesses.find_min_by(guess => {
+    was_heard = guess.witness is some(index) and @tried_pairs.has(index)
+    (guess.reach, guess.witness is none, was_heard, -guess.count)
+  }))
 }
 
 fn Progress.take_best_lead(edit self) -> Lead? {

@@ -1,4 +1,4 @@
-// Guesses mounts from small samples of the pairs, for the search to start from.
+// Guesses mounts from a few pairs at a time, for the search to start from.
 
 import random { Rng }
 import extra/space { Pose }
@@ -6,8 +6,7 @@ import ./motion { MotionPair }
 import ./offset { solve_offset }
 import ./problem { Majority, Problem }
 import ./refine { refine }
-import ./rotation { best_rotation }
-import ./spread { axis_of }
+import ./rotation { best_rotation, rough_rotation }
 
 // Two half turns always fit two mounts, so a sample takes three pairs.
 const sample_size = 3
@@ -15,66 +14,94 @@ const sample_size = 3
 // Even if almost half of the pairs are wrong, one sample in eight has none of them.
 const sample_count = 200
 
-// A mount, with its nearest majority's reach and counts.
-pub data Guess { mount: Pose<F64>, reach: F64, count: Int, near_count: Int }
+// Even if almost half of the pairs are wrong, only one list in 65,000 gets no good anchor.
+const anchor_count = 16
+const trusted_anchor_count = 2
 
-// The guess that most pairs agree with goes first, or else the one that a majority is nearest.
-// `start` is a mount to rank with the others.
-pub fn ranked_guesses(problem: Problem, start: Pose<F64>?) -> List<Guess> {
-  // If nearly all of the pairs turn about one axis, every sample may miss the few that don't.
-  var mounts = guess_mounts(problem.pairs, problem.trusted)
+// A mount, with its nearest majority's reach and counts. If it's what one pair says, together with
+// an anchor, then `witness` is that pair's index.
+pub data Guess { mount: Pose<F64>, witness: Int?, reach: F64, count: Int, near_count: Int }
+
+// `start` is a mount to add to them. Those that are far from a trusted pair are left out.
+pub fn guess_mounts(problem: Problem, start: Pose<F64>?) -> List<Guess> {
+  // The seed is fixed, so that the same input always gives the same answer.
+  var rng = random.new(0), mounts = sampled_mounts(edit rng, problem.pairs)
   if start is some(mount) { mounts.push(mount) }
 
-  var guesses = mounts.filter(mount => problem.is_near_the_trusted(mount)).map(mount => {
-    Majority { indexes, reach, near_count } = problem.nearest_majority(mount)
-    Guess { mount, reach, count: indexes.size, near_count }
-  })
-
-  guesses.sort_by(guess => (guess.reach, -guess.count))
-  guesses
+  anchored_mounts(edit rng, problem)
+      .filter_map(((mount, witness)) => rated(problem, mount, witness))
+    + mounts.filter_map(mount => rated(problem, mount, none))
 }
 
-// The seed is fixed, so that the same input always gives the same answer.
-fn guess_mounts(pairs: [MotionPair], trusted: [MotionPair]) -> List<Pose<F64>> {
+fn rated(problem: Problem, mount: Pose<F64>, witness: Int?) -> Guess? {
+  if not problem.is_near_the_trusted(mount) { return none }
+
+  Majority { indexes, reach, near_count } = problem.nearest_majority(mount)
+  Guess { mount, witness, reach, count: indexes.size, near_count }
+}
+
+// A sample can draw a pair twice, which lets two good pairs out of three be found. It needn't pass
+// the caller's rules on axes and half turns. Only the kept pairs do.
+fn sampled_mounts(edit rng: Rng, pairs: [MotionPair]) -> List<Pose<F64>> {
   require pairs.size >= 2
 
-  var rng = random.new(0), guesses = List<Pose<F64>>()
+  var mounts = List<Pose<F64>>()
   for _ in 0..sample_count {
-    if guess_from(draw_sample(edit rng, pairs, trusted)) is some(guess) { guesses.push(guess) }
+    sample = List.filled_by(sample_size, _ => pairs[rng.below(pairs.size)])
+    turn = best_rotation(sample)
+    if solve_offset(sample, turn) is some(at) { mounts.push(refine(sample, Pose { turn, at })) }
   }
 
-  // If many are trusted, every sample may miss the one that tells two mounts apart.
-  if trusted.size >= 2 and guess_from(trusted) is some(guess) { guesses.push(guess) }
-
-  guesses
+  mounts
 }
 
-// A sample can draw a pair twice, which lets two good pairs out of three be found.
-fn draw_sample(edit rng: Rng, pairs: [MotionPair], trusted: [MotionPair]) -> List<MotionPair> {
-  require pairs.size >= 2
+// If nearly all of the good pairs turn about one axis, every sample may miss the few that don't. So
+// each pair gets its say, together with each of a few anchors, unless an earlier guess from that
+// anchor already explains it. Returns each mount with that pair's index.
+fn anchored_mounts(edit rng: Rng, problem: Problem) -> List<(Pose<F64>, Int)> {
+  Problem { pairs, trusted, .. } = problem
+  anchors = rng.sample(trusted, trusted_anchor_count) + rng.sample(pairs, anchor_count)
+  var mounts = List<(Pose<F64>, Int)>()
+  for anchor in anchors {
+    var is_explained = List.filled(pairs.size, false)
+    for index in widest_first(pairs, anchor) {
+      if is_explained[index] { continue }
+      if mounts.size >= max_anchored(pairs.size) { return mounts }
 
-  var sample = List.filled_by(sample_size, _ => pairs[rng.below(pairs.size)])
-  if trusted.is_empty() { return sample }
-
-  // In a long list, chance would seldom draw a trusted pair, or one of the few about another axis.
-  // Those aren't always favored, since most of them may be wrong.
-  sample[0] = trusted[rng.below(trusted.size)]
-  for i in 1..sample.size {
-    if rng.chance(0.5) { sample[i] = draw_across(edit rng, pairs, sample[i - 1]) }
+      mount = mount_of_two(problem, anchor, pairs[index]) else continue
+      mounts.push((mount, index))
+      for other, pair in pairs {
+        if not is_explained[other] and problem.miss(pair, mount) <= 1.0 {
+          is_explained[other] = true
+        }
+      }
+    }
   }
 
-  sample
+  mounts
 }
 
-// A pair is the likelier, the farther its axis is from `other`'s. If none is apart, it's `other`.
-fn draw_across(edit rng: Rng, pairs: [MotionPair], other: MotionPair) -> MotionPair {
-  axis = axis_of(other.flange)
-  weights = pairs.map(pair => axis_of(pair.flange).cross(axis).length_squared())
-  if rng.weighted(weights) is some(index) { pairs[index] } else { other }
+// Each guess is measured against every pair, so a long list gets fewer.
+fn max_anchored(count: Int) -> Int {
+  require count >= 2
+
+  max(6_000_000 / count, sample_count)
 }
 
-// A sample needn't pass the caller's rules on axes and half turns. Only the kept pairs do.
-fn guess_from(sample: [MotionPair]) -> Pose<F64>? {
-  turn = best_rotation(sample)
-  refine(sample, Pose { turn, at: try solve_offset(sample, turn) })
+// Orders the pairs by how far they turn across the anchor's axis. The farthest give the best
+// guesses.
+fn widest_first(pairs: [MotionPair], anchor: MotionPair) -> List<Int> {
+  claim every index in result { 0 <= index < pairs.size }
+
+  axis = anchor.flange.turn.to_rotation_vector()
+  widths = pairs.map(pair => pair.flange.turn.to_rotation_vector().cross(axis).length())
+  List.filled_by(pairs.size, index => index).sorted_by(index => -widths[index])
+}
+
+// Returns none unless both agree with it. That's settled before refining, which takes far longer.
+fn mount_of_two(problem: Problem, first: MotionPair, second: MotionPair) -> Pose<F64>? {
+  both = [first, second]
+  turn = try rough_rotation(first, second)
+  rough = Pose { turn, at: try solve_offset(both, turn) }
+  if both.all(pair => problem.miss(pair, rough) <= 1.0) { refine(both, rough) } else { none }
 }

@@ -44,7 +44,7 @@ pub fn Problem.nearest_majority(self, mount: Pose<F64>, least_reach: F64 = 1.0) 
 // left out may agree once it's fitted too, and dropping one that barely agrees may make room for
 // two.
 pub fn Problem.variations(self, chosen: [Int], mount: Pose<F64>) -> List<List<Int>> {
-  require every index in chosen { 0 <= index < @pairs.size }
+  proved require every index in chosen { 0 <= index < @pairs.size }
 
   claim every set in result {
     every index in set { 0 <= index < @pairs.size }

@@ -39,6 +39,27 @@ pub fn best_rotation(pairs: [MotionPair], both_ways_above: F64 = near_half_turn)
   candidates.min_by(each => misfit(pairs, each)) else panic("every turn has a reading")
 }
 
+// Returns a rotation that fits two normalized pairs, in a small part of `best_rotation`'s time. It
+// leaves all of the error between their axes to the second. Returns none if the first doesn't turn.
+pub fn rough_rotation(first: MotionPair, second: MotionPair) -> Quat<F64>? {
+  var candidates = List<Quat<F64>>()
+  for a in turns_of(first).readings() {
+    for b in turns_of(second).readings() { candidates.push(try aligning(a, b)) }
+  }
+
+  if candidates is [only] { return only }
+  candidates.min_by(each => misfit([first, second], each))
+}
+
+// Lines up the first pair's axes, and then twists about them to bring the second's closest.
+fn aligning(first: Turns, second: Turns) -> Quat<F64>? {
+  swing = try Quat.rotation_between(first.camera, first.flange)
+  axis = first.flange.normalize_or_zero()
+  (from, to) = (axis.cross(swing.rotate(second.camera)), axis.cross(second.flange))
+  twist = from.cross(to).dot(axis).atan2(from.dot(to))
+  Quat.from_rotation_vector(axis * twist).times(swing)
+}
+
 // This is a matter of the flange's moves alone, and errors in the camera's could only hide it. So
 // it solves for a perfect camera that's mounted square, where any other answer is a second mount.
 fn allow_two_mounts(flanges: [Pose<F64>], margin: F64) -> Bool {
@@ -91,7 +112,14 @@ fn quarter_turns(count: Vec3<F64>) -> Quat<F64> { Quat.from_rotation_vector(coun
 // A camera turn of 179° is also one of 181° about the opposite axis. This takes the reading that
 // `rotation` points the same way as the flange's turn.
 fn Turns.as_read_by(self, rotation: Quat<F64>, both_ways_above: F64) -> Turns {
-  if not @is_reversed_by(rotation, both_ways_above) { return self }
+  if @is_reversed_by(rotation, both_ways_above) { @reversed() } else { self }
+}
+
+fn Turns.readings(self) -> List<Turns> {
+  if @camera.length() > near_half_turn { [self, @reversed()] } else { [self] }
+}
+
+fn Turns.reversed(self) -> Turns {
   angle = @camera.length()
   Turns { ..self, camera: @camera * ((angle - tau) / angle) }
 }

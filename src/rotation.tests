@@ -20,6 +20,15 @@ test "exact pairs give the true rotation" (seed: u32) {
   expect is_solved(pairs, mount, 1e-12)
 }
 
+test "two exact pairs give the true rotation roughly too, even past a half turn" (seed: u32) {
+  var rng = random.new(seed)
+  mount = each(random_pose(edit rng), turn(x_axis, 0.0), turn(y_axis, 180.0))
+  (plain, half) = (observe(mount, turn(x_axis, 30.0)), half_turn(mount, vec3(1.0, 0.0, 1.0), 180.1))
+  [first, second] =
+    each(random_pairs(edit rng, mount, 2), [plain, half], [half, plain]) else panic("there are two")
+  expect rough_rotation(first, second) is some(found) and angle_apart(found, mount.turn) < 1e-9
+}
+
 test "a camera that's mounted square or upside down is no special case" {
   mount = turn(each(x_axis, y_axis, z_axis, vec3(1.0, 1.0, 0.0)), each(0.0, 90.0, 180.0))
   pairs = [observe(mount, turn(x_axis, 30.0)), observe(mount, turn(z_axis, 30.0))]

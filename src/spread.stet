@@ -88,7 +88,7 @@ fn axes_of(pair: MotionPair) -> Axes {
 }
 
 // A pose that doesn't turn gets the zero vector, which is apart from nothing.
-pub fn axis_of(pose: Pose<F64>) -> Vec3<F64> { pose.turn.to_rotation_vector().normalize_or_zero() }
+fn axis_of(pose: Pose<F64>) -> Vec3<F64> { pose.turn.to_rotation_vector().normalize_or_zero() }
 
 // An axis is a line, so turning back the other way isn't a new one. The length of a cross product
 // is the sine of the angle between the lines, whichever way they point.

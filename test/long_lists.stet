@@ -5,7 +5,7 @@ import handeye { MotionPair }
 import math { tau }
 import random { Rng }
 import vectors { vec3 }
-import ./large { bumped, noisy_pair, unrelated_pair, usual_seconds, with_limits }
+import ./large { bumped, noisy_pair, unrelated_pair, with_limits }
 
 table Trap       | description: Str {
   few_tilts      | "three sound tilts and two wrong ones"
@@ -80,25 +80,23 @@ fn keeps_the_sound_pairs(edit rng: Rng, cell: Cell) -> Bool {
   kept.map(index => order[index]).sorted() == List.filled_by(cell.sound.size, index => index)
 }
 
-fn main() -> u8 {
+pub fn escapes_every_trap(size: Size, runs: Size) -> Bool {
   var rng = random.new(1), is_sound = true
-  usual = usual_seconds(edit rng)
   for trap in Trap.all {
-    for (size, runs) in [(1_000, 10), (10_000, 2)] {
-      var right = 0
-      started = Clock.monotonic()
-      for _ in 0..runs {
-        cell = draw_cell(edit rng, trap, size)
-        if keeps_the_sound_pairs(edit rng, cell) { right += 1 }
-      }
-
-      seconds = (Clock.monotonic() - started).float_seconds() / F64(runs)
-      Console.print(
-        "{trap.description}, in {size}: {right} of {runs} right, {seconds.to_fixed(2)} s each"
-      )
-      if right < runs or seconds > 20.0 * usual { is_sound = false }
+    var right = 0
+    for _ in 0..runs {
+      cell = draw_cell(edit rng, trap, size)
+      if keeps_the_sound_pairs(edit rng, cell) { right += 1 }
     }
+
+    Console.print("{trap.description}, in {size}: {right} of {runs} right")
+    if right < runs { is_sound = false }
   }
 
-  if is_sound { 0 } else { 1 }
+  is_sound
+}
+
+// slow/long_lists.stet has more lists, and longer ones.
+fn main() -> u8 {
+  if escapes_every_trap(1_000, 3) { 0 } else { 1 }
 }
