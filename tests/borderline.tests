@@ -1,0 +1,62 @@
+// Worked cases of a pair that's just inside the limits. Lengths are in millimeters.
+
+import handeye { Calibration, MotionPair, solve }
+import vectors { vec3 }
+import extra/space { Pose }
+import ./cell { bracket, disagree, disagreements, indexes, limited, move }
+import ./rig { is_close, observe, trusting, turn, x_axis, y_axis, z_axis }
+
+// Twelve pairs, of which pair 7 misses the bracket by 0.5° and this distance.
+fn off_by(distance: F64) -> List<MotionPair> {
+  var pairs = List.filled_by(8, i => move(z_axis, 20.0 + 10.0 * F64(i)))
+    + [move(x_axis, 30.0), move(x_axis, 60.0), move(y_axis, 30.0), move(y_axis, 60.0)]
+  pairs[7].camera = pairs[7].camera.times(turn(y_axis, 0.5))
+  pairs[7].camera.at.z -= distance
+  pairs
+}
+
+fn reasons(calibration: Calibration) -> List<Text> {
+  calibration.rejected.map(each => "{each.index}: {each.reason}")
+}
+
+const too_near =
+  "7: it's too near the limits to keep, and misses the mount by 0.50° and a distance of 4.9"
+
+test "a pair that agrees only while it's left out is set aside as borderline" {
+  marks = each([], indexes(12).filter(index => index != 7))
+  calibration = solve(trusting(off_by(4.9), marks), limited)
+  expect is_close(calibration.mount(), bracket)
+  expect reasons(calibration) == [too_near]
+}
+
+test "a trusted pair is never set aside as borderline" {
+  expect disagree(trusting(off_by(4.9), [7]))
+}
+
+test "a pair that's a little closer is kept, and one that's a little farther disagrees" {
+  closer = solve(off_by(4.8), limited)
+  expect closer.kept == indexes(12)
+  expect (closer.offset - vec3(60.0358, -24.985, 110.0418)).max_abs_component() < 1e-4
+
+  farther = solve(off_by(5.1), limited)
+  expect is_close(farther.mount(), bracket)
+  expect disagreements(farther) == [(7, 0.5, 5.1)]
+}
+
+// The first `count` pairs were measured by a camera on another mount.
+fn remounted(count: Int) -> List<MotionPair> {
+  other = Pose { ..turn(x_axis, 20.0), at: vec3(90.0, 5.0, 140.0) }
+  var pairs = off_by(4.9)
+  for edit pair in pairs[..count] { pair = observe(other, pair.flange) }
+  pairs
+}
+
+test "a borderline pair counts toward the half as usable, and not as kept" {
+  calibration = solve(remounted(4), limited)
+  expect is_close(calibration.mount(), bracket)
+  expect calibration.kept == [4, 5, 6, 8, 9, 10, 11]
+  expect calibration.rejected[..4].all(each => each.reason is :disagrees(_))
+  expect reasons(calibration)[4] == too_near
+
+  expect disagree(remounted(5))
+}
