@@ -6,7 +6,7 @@ import random { Rng }
 import extra/space { Pose }
 import /src/residual { residual_of }
 import ./cell { bracket, indexes, limited, move }
-import ./rig { x_axis, y_axis, z_axis }
+import ./rig { random_vector, turn, x_axis, y_axis, z_axis }
 
 fn agrees(pair: MotionPair, mount: Pose<F64>) -> Bool {
   residual = residual_of(pair, mount)
@@ -24,7 +24,14 @@ fn may_keep(pairs: [MotionPair], kept: [Int]) -> Bool {
 
   mount = mount_of(pairs, kept) else return false
   kept.all(index => agrees(pairs[index], mount))
-    and left_out.all(index => not agrees(pairs[index], mount))
+    and left_out.all(
+      index => not agrees(pairs[index], mount) or spoils_its_own_fit(pairs, kept, index)
+    )
+}
+
+fn spoils_its_own_fit(pairs: [MotionPair], kept: [Int], index: Int) -> Bool {
+  mount_of(pairs, (kept + [index]).sorted()) is some(together)
+    and not agrees(pairs[index], together)
 }
 
 fn may_keep_more(pairs: [MotionPair], count: Int) -> Bool {
@@ -62,4 +69,33 @@ test "with a bumped camera, no mount keeps more pairs than the one that's return
   set_time_limit(120s)
   var rng = random.new(seed)
   for _ in 0..4 { expect_the_most_pairs(bumped_cell(edit rng)) }
+}
+
+// Twelve pairs in any order, of which up to four are near the limit on distance. Those may repeat
+// each other, and may be trusted.
+fn cell_near_the_limits(edit rng: Rng) -> List<MotionPair> {
+  var pairs = List.filled_by(
+    12,
+    index => move([x_axis, y_axis, z_axis, z_axis][index % 4], 20.0 + 100.0 * rng.float()),
+  )
+  rng.shuffle(edit pairs)
+  for index in 0..rng.between(1, 4) {
+    pairs[index].camera =
+      pairs[index].camera.times(turn(random_vector(edit rng), 0.9 * rng.float()))
+    pairs[index].camera.at += random_vector(edit rng).normalize_or_zero()
+      * (4.8 + 0.25 * rng.float())
+    if rng.chance(0.3) { pairs[index] = pairs[0] }
+    pairs[index].trusted = rng.chance(0.1)
+  }
+
+  rng.shuffle(edit pairs)
+  pairs
+}
+
+test "with pairs near the limits, there's a mount if the rules allow one, and it keeps the most" (
+  seed: u32,
+) {
+  set_time_limit(120s)
+  var rng = random.new(seed)
+  for _ in 0..2 { expect_the_most_pairs(cell_near_the_limits(edit rng)) }
 }
