@@ -1,7 +1,7 @@
 # Notes
 
 ## Open questions
-- Should a trusted pair that turns less than the minimum angle be kept? The ticket on trusted pairs says that a trusted pair is kept unless a motion is invalid, but SPEC.md and rule 1 say that such a turn is never used. They win, so it's rejected for its small turn, and its mark has no effect: the mount needn't agree with it.
+None.
 
 ## Rules that must always hold
 1. A pair in which the flange or the camera turned less than the minimum angle has no effect on the mount.
@@ -14,18 +14,23 @@
 8. A pair that was set aside, for any reason, doesn't pull the mount: the kept pairs alone give the very same one.
 9. With agreement limits, I get no mount unless more than half of the usable pairs are kept.
 10. A trusted pair is never rejected as disagreeing.
-11. If the mount that I'd get with no marks keeps every trusted pair anyway, the marks leave the answer exactly as it is.
+11. If the mount that I'd get with no marks keeps every usable trusted pair anyway, the marks leave the answer exactly as it is.
+12. A pair that's rejected as borderline really is borderline, and is never one that I trust. Every other usable pair that agrees with the mount is kept.
+13. In short lists from a bumped camera, and long ones that a few tilts decide, I get the mount that keeps the most pairs and every usable pair that I trust, in whatever order I list them. README.md says what the search can miss in others.
 
 ## Other rules
 - A pair agrees with a mount if its residual's angle and distance are both within the limits. A tie agrees.
-- The usable pairs are those that are valid and turn far enough. Only they can be rejected as disagreeing, and only they count toward the half.
+- The usable pairs are those that are valid and turn far enough. Only they can be rejected as disagreeing or borderline, and only they count toward the half.
+- To tell whether a pair is borderline, it's solved with the kept pairs in the order of the input. If together they give no mount, it isn't borderline.
+- Each pair is judged by itself, so of two identical pairs near a limit, one may be kept and the other be borderline.
 - A refusal of the usable pairs as too few, for close axes or for half turns stands with limits too. Any other is because the pairs don't agree on a mount, and lists all the usable pairs as kept.
 - If every usable pair agrees with the mount that they give together, limits change nothing.
 - A pair isn't trusted by default, nor when it's made from two stations. Any number may be.
 - A usable pair that's trusted is kept, with no extra weight in the mount or toward the half. With limits, only a mount that all such pairs agree with is returned, even if more pairs agree with another. Without limits, marks change nothing.
-- Of several mounts that each have a majority and all the trusted pairs, the search favors the one that more pairs agree with. Equally large majorities aren't refused, and either mount is returned.
-- The search gives up after 100 fits, or fewer for a long list, down to 8 for 10,000 pairs or more. If it finds no mount that keeps the trusted pairs, a second search starts from those, and gets as many fits again.
-- A disagreement prints its angle in degrees to two places, and its distance to at most four.
+- A trusted pair that turns too little is rejected for its small turn, and its mark is ignored.
+- Of several mounts that each keep a majority and all the usable trusted pairs, the one that keeps more wins. A borderline pair doesn't count. A tie isn't refused, and either mount is returned.
+- The search gives up after about 300 fits, or fewer for a long list, down to about 48 for 10,000 pairs or more. A fit of pairs that contradict each other counts as six, and each borderline pair takes a fit of its own. If it finds no mount that keeps the trusted pairs, a second search looks only for those, and gets as many fits again.
+- A disagreement or a borderline pair prints its angle in degrees to two places, and its distance to at most four.
 - The same input always gives the same answer.
 - A turn is measured the shorter way around, so 358° counts as 2°. A turn that measures exactly the minimum angle is kept, though rounding can put a programmed 5° on either side of 5°.
 - An axis is a line, so a turn back the other way isn't a second axis.

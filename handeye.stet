@@ -12,8 +12,9 @@ must only panic explicitly
 import math { pi }
 import vectors { Vec3 }
 import extra/space { Pose, Quat }
-import ./src/agreement { agreeing_among, agrees, all_agree }
+import ./src/agreement { agrees }
 import ./src/consensus { find_consensus }
+import ./src/keeping { Consensus, is_allowed, spoils_its_own_fit }
 import ./src/motion { normalized_or_nan, unmarked }
 import ./src/offset { solve_offset }
 import ./src/problem { Problem }
@@ -21,8 +22,7 @@ import ./src/refine { refine }
 import ./src/residual { residual_of }
 import ./src/rotation { is_near_half_turn, solve_rotation }
 import ./src/screening {
-  Screening, Standard, a_standard_keeps_the_agreeing, is_usable, keeps_what_belongs,
-  lists_each_once, screen, screen_trusted, the_trusted_belong, trusted_among,
+  Standard, is_usable, keeps_what_belongs, lists_each_once, reject_the_rest, screen,
 }
 import ./src/spread { has_separate_axes, is_new_axis, turn_about_separate_axes }
 import ./src/unit { is_unit, renormalized }
@@ -113,7 +113,7 @@ pub fn solve(pairs: [MotionPair], settings: Settings = Settings {}) -> Calibrati
       )
   }
 
-  // A trusted pair is kept if it's usable, and is never blamed for disagreeing.
+  // A trusted pair is kept if it's usable, and is never set aside as disagreeing or as borderline.
   claim if succeeds {
     every index, pair in pairs {
       if pair.trusted and is_usable(pair, settings.min_angle) { result.kept.has(index) }
@@ -122,7 +122,23 @@ pub fn solve(pairs: [MotionPair], settings: Settings = Settings {}) -> Calibrati
 
   claim if succeeds {
     every rejection in result.rejected {
-      if rejection.reason is :disagrees(_) { not pairs[rejection.index].trusted }
+      if rejection.reason is :disagrees(_) | :borderline(_) { not pairs[rejection.index].trusted }
+    }
+  }
+
+  // A pair that's rejected as borderline would disagree with the mount if it were kept too.
+  claim if succeeds {
+    every rejection in result.rejected {
+      if rejection.reason is :borderline(_) {
+        settings.agreement_limits is some(given)
+          and spoils_its_own_fit(
+            pairs.map(as_fitted),
+            result.kept,
+            rejection.index,
+            given,
+            chosen => mount_of(chosen, settings),
+          )
+      }
     }
   }
 
@@ -147,26 +163,26 @@ pub fn solve(pairs: [MotionPair], settings: Settings = Settings {}) -> Calibrati
   // The usable pairs and their marks, and nothing else, decide whether there's a mount and what it
   // is.
   spec only_usable = screen(pairs, settings.min_angle).kept_pairs
-  spec only_trusted = trusted_among(pairs, settings.min_angle)
-  claim if choose_trusted_mount(only_usable, only_trusted, settings) returns mount {
-    succeeds and identical(result.mount(), mount)
+  spec their_marks = screen(pairs, settings.min_angle).marks
+  claim if choose_trusted_mount(only_usable, their_marks, settings) returns found {
+    succeeds
+      and identical(result.mount(), found.mount)
+      and result.kept == found.kept.map(place => screen(pairs, settings.min_angle).kept[place])
   } else {
     fails
   }
 
   claim if fails Refusal { cause, .. } {
-    choose_trusted_mount(only_usable, only_trusted, settings) fails fit_cause and fit_cause == cause
+    choose_trusted_mount(only_usable, their_marks, settings) fails fit_cause and fit_cause == cause
   }
 
   // The mount is the one that the kept pairs give, so they pass the rule on half turns by
   // themselves.
   claim if succeeds {
-    last = screen(pairs, settings.min_angle, standard_of(result.mount(), settings))
-    result.kept == last.kept
-      and identical(result.rejected, last.rejected)
-      and fit_mount(last.kept_pairs, settings) returns mount
+    kept_pairs = result.kept.map(index => as_fitted(pairs[index]))
+    fit_mount(kept_pairs, settings) returns mount
       and identical(result.mount(), mount)
-      and solve_rotation(last.kept_pairs, settings.half_turn_margin) is not none
+      and solve_rotation(kept_pairs, settings.half_turn_margin) is not none
   }
 
   claim if succeeds {
@@ -205,26 +221,30 @@ pub fn solve(pairs: [MotionPair], settings: Settings = Settings {}) -> Calibrati
   }
 
   usable = screen(pairs, settings.min_angle)
-  trusted = screen_trusted(pairs, settings.min_angle)
-  mount = choose_trusted_mount(usable.kept_pairs, trusted, settings) catch cause {
+  Consensus { mount, kept: places } = choose_trusted_mount(
+    usable.kept_pairs, usable.marks, settings,
+  ) catch cause {
     proof separate_axes_are_listed(pairs, usable.kept, usable.kept_pairs, settings.axis_separation)
     fail Refusal { cause, kept: usable.kept, rejected: usable.rejected }
   }
 
-  Screening { kept, rejected, kept_pairs } = if settings.agreement_limits is some(limits) {
-    proof the_trusted_belong(pairs, settings.min_angle, Standard { mount, limits })
-    proof a_standard_keeps_the_agreeing(pairs, settings.min_angle, Standard { mount, limits })
-    screen(pairs, settings.min_angle, Standard { mount, limits })
-  } else {
-    usable
-  }
+  kept = places.map(place => usable.kept[place])
+  spec members = places.map(place => usable.kept_pairs[place])
+  prove fit_mount(members, settings) returns _
+  proof separate_axes_are_listed(pairs, kept, members, settings.axis_separation)
 
-  prove fit_mount(kept_pairs, settings) returns _
-  proof separate_axes_are_listed(pairs, kept, kept_pairs, settings.axis_separation)
+  rejected = if settings.agreement_limits is some(limits) {
+    reject_the_rest(pairs, kept, settings.min_angle, Standard { mount, limits })
+  } else {
+    usable.rejected
+  }
 
   residuals = pairs.map(pair => pair.normalized().map(valid => residual_of(valid, mount)))
   Calibration { rotation: mount.turn, offset: mount.at, kept, rejected, residuals }
 }
+
+// A valid pair as a fit sees it.
+spec fn as_fitted(pair: MotionPair) -> MotionPair { unmarked(pair.normalized() else pair) }
 
 // What a usable pair has to agree with to be kept, if there are limits.
 spec fn standard_of(mount: Pose<F64>, settings: Settings) -> Standard? {
@@ -267,37 +287,37 @@ spec fn defeats_floats(usable: [MotionPair], turn: Quat<F64>) -> Bool {
   not refined.at.is_finite() or renormalized(refined.turn) is none
 }
 
-// `trusted` holds those of the usable pairs that were marked.
-fn choose_trusted_mount(
-  usable: [MotionPair],
-  trusted: [MotionPair],
-  settings: Settings,
-) -> Pose<F64> fails Cause {
+// `marks` says of each usable pair whether it's trusted.
+fn choose_trusted_mount(usable: [MotionPair], marks: [Bool], settings: Settings) -> Consensus
+    fails Cause {
+  require marks.size == usable.size
+
   claim never panics
   claim terminates
 
   claim if succeeds and settings.agreement_limits is some(given) {
-    agreeing = agreeing_among(usable, result, given)
-    2 * agreeing.size > usable.size
-      and fit_mount(agreeing, settings) returns again
-      and identical(again, result)
-      and all_agree(trusted, result, given)
+    usable.size >= 2
+      and is_allowed(
+        result,
+        Problem { pairs: usable, marks, limits: given },
+        chosen => mount_of(chosen, settings),
+      )
   }
 
   claim if succeeds {
-    is_unit(result.turn) and result.turn.parts[3] >= 0.0 and result.at.is_finite()
+    is_unit(result.mount.turn) and result.mount.turn.parts[3] >= 0.0 and result.mount.at.is_finite()
   }
 
   claim if succeeds {
     solve_rotation(usable, settings.half_turn_margin) is not none
   }
 
-  // Marks only matter if the search without them fails, or its mount doesn't meet them.
-  claim if choose_mount(usable, settings) returns mount {
-    if settings.agreement_limits is some(given) and not all_agree(trusted, mount, given) {
-      succeeds or fails :pairs_disagree
+  // Marks only matter if the search without them fails, or doesn't keep each pair that has one.
+  claim if choose_mount(usable, settings) returns found {
+    if every index, mark in marks { not mark or found.kept.has(index) } {
+      succeeds and identical(result, found)
     } else {
-      succeeds and identical(result, mount)
+      succeeds or fails :pairs_disagree
     }
   }
 
@@ -317,50 +337,60 @@ fn choose_trusted_mount(
   }
 
   limits = settings.agreement_limits else return choose_mount(usable, settings)
-  if trusted.is_empty() { return choose_mount(usable, settings) }
+  if not marks.has(true) { return choose_mount(usable, settings) }
 
   // The search without marks goes first, so that marks which its mount meets change nothing.
   plain = some(choose_mount(usable, settings)) catch :pairs_disagree { none }
-  if plain is some(mount) and trusted.all(pair => agrees(pair, mount, limits)) { return mount }
+  if plain is some(found) and keeps_the_marked(found.kept, marks) { return found }
 
-  search(usable, trusted, limits, plain, settings)
+  search(Problem { pairs: usable, marks, limits }, plain?.mount, settings)
 }
 
-// Returns the mount of all the usable pairs, or with limits, of just those that agree with it.
-fn choose_mount(usable: [MotionPair], settings: Settings) -> Pose<F64> fails Cause {
+fn keeps_the_marked(kept: [Int], marks: [Bool]) -> Bool {
+  claim result == every index, mark in marks { not mark or kept.has(index) }
+
+  members = Set.of(kept)
+  for index, mark in marks {
+    if mark and not members.has(index) { return false }
+  }
+
+  true
+}
+
+// Returns the mount of all the usable pairs, or with limits, of just those that it keeps.
+fn choose_mount(usable: [MotionPair], settings: Settings) -> Consensus fails Cause {
   claim never panics
   claim terminates
 
   claim if succeeds and settings.agreement_limits is some(given) {
-    agreeing = agreeing_among(usable, result, given)
-    2 * agreeing.size > usable.size
-      and fit_mount(agreeing, settings) returns again
-      and identical(again, result)
+    usable.size >= 2
+      and is_allowed(
+        result,
+        Problem { pairs: usable, marks: List.filled(usable.size, false), limits: given },
+        chosen => mount_of(chosen, settings),
+      )
   }
 
-  limits = settings.agreement_limits else return fit_mount(usable, settings)
+  all = List.filled_by(usable.size, index => index)
+  limits = settings.agreement_limits
+    else return Consensus { mount: fit_mount(usable, settings), kept: all }
 
   // One wild pair can defeat the floats, and the others may still agree.
   overall = some(fit_mount(usable, settings)) catch :ill_conditioned { none }
-  if overall is some(mount) and usable.all(pair => agrees(pair, mount, limits)) { return mount }
+  if overall is some(mount) and usable.all(pair => agrees(pair, mount, limits)) {
+    return Consensus { mount, kept: all }
+  }
 
-  search(usable, [], limits, overall, settings)
+  no_marks = List.filled(usable.size, false)
+  search(Problem { pairs: usable, marks: no_marks, limits }, overall, settings)
 }
 
-fn search(
-  usable: [MotionPair],
-  trusted: [MotionPair],
-  limits: AgreementLimits,
-  start: Pose<F64>?,
-  settings: Settings,
-) -> Pose<F64> fails Cause {
-  require usable.size >= 2
+fn search(problem: Problem, start: Pose<F64>?, settings: Settings) -> Consensus fails Cause {
+  find_consensus(problem, start, chosen => mount_of(chosen, settings)) else fail :pairs_disagree
+}
 
-  find_consensus(
-    Problem { pairs: usable, trusted, limits },
-    start,
-    chosen => some(fit_mount(chosen, settings)) catch _ { none },
-  ) else fail :pairs_disagree
+fn mount_of(chosen: [MotionPair], settings: Settings) -> Pose<F64>? {
+  some(fit_mount(chosen, settings)) catch _ { none }
 }
 
 fn fit_mount(usable: [MotionPair], settings: Settings) -> Pose<F64> fails Cause {

@@ -2,12 +2,11 @@
 // it.
 
 import ./handeye { Calibration, MotionPair, Refusal, Rejection, Settings, solve }
-import ./src/agreement { all_agree, is_within }
+import ./src/agreement { is_within }
 import ./src/motion { normalized, turn_angle, unmarked }
 import ./src/rotation { solve_rotation }
 import ./src/screening {
-  Standard, belonging_among, belongs, is_usable, kept_among, rejected_among, screen,
-  the_trusted_belong, trusted_among,
+  Standard, belongs, is_usable, kept_among, marks_among, screen, usable_among,
 }
 
 // The tolerance that callers are given is the one that `is_unit` holds the rotation to.
@@ -40,10 +39,7 @@ pub proof fn a_pair_set_aside_has_no_effect(
     screen(others, settings.min_angle).kept_pairs,
   )
 
-  prove identical(
-    trusted_among(pairs, settings.min_angle),
-    trusted_among(others, settings.min_angle),
-  )
+  prove identical(marks_among(pairs, settings.min_angle), marks_among(others, settings.min_angle))
 }
 
 spec fn turns_less_than(pair: MotionPair, angle: F64) -> Bool {
@@ -67,12 +63,11 @@ pub proof fn the_kept_pairs_alone_give_the_mount(
     and identical(alone.mount(), calibration.mount())
     and alone.rejected.is_empty()
 
-  standard =
-    settings.agreement_limits.map(limits => Standard { mount: calibration.mount(), limits })
-  screening = screen(pairs, settings.min_angle, standard)
-  prove calibration.kept == screening.kept
-
-  usable_pairs_all_belong(kept_pairs, screening.kept_pairs, settings.min_angle)
+  usable_pairs_all_belong(
+    kept_pairs,
+    kept_pairs.map(pair => unmarked(pair.normalized() else pair)),
+    settings.min_angle,
+  )
 }
 
 proof fn usable_pairs_all_belong(pairs: [MotionPair], valid: [MotionPair], min_angle: F64) {
@@ -81,7 +76,7 @@ proof fn usable_pairs_all_belong(pairs: [MotionPair], valid: [MotionPair], min_a
     is_usable(pair, min_angle) and identical(pair.normalized().map(unmarked), some(valid[i]))
   }
 
-  claim identical(belonging_among(pairs, min_angle, none), valid)
+  claim identical(usable_among(pairs, min_angle), valid)
 
   if pairs.size > 0 {
     usable_pairs_all_belong(pairs[..pairs.size - 1], valid[..valid.size - 1], min_angle)
@@ -100,34 +95,6 @@ pub proof fn limits_that_every_usable_pair_meets_change_nothing(
     solve(pairs, settings) returns limited
       and identical(limited.mount(), plain.mount())
       and every index in plain.kept { limited.kept.has(index) }
-  }
-
-  if settings.agreement_limits is some(limits)
-      and solve(pairs, without_limits(settings)) returns plain {
-    standard = Standard { mount: plain.mount(), limits }
-    the_trusted_belong(pairs, settings.min_angle, standard)
-    if plain.kept.all(
-      index => plain.residuals[index] is some(residual) and is_within(residual, limits)
-    ) {
-      prove every index, pair in pairs {
-        if is_usable(pair, settings.min_angle) { belongs(pair, settings.min_angle, standard) }
-      } by {
-        prove if is_usable(pair, settings.min_angle) { plain.kept.has(index) }
-      }
-
-      usable = screen(pairs, settings.min_angle)
-      prove plain.kept == usable.kept
-      prove all_agree(usable.kept_pairs, plain.mount(), limits)
-      prove all_agree(trusted_among(pairs, settings.min_angle), plain.mount(), limits)
-      prove solve(pairs, settings) returns limited and identical(limited.mount(), plain.mount())
-      if solve(pairs, settings) returns limited {
-        prove every rejection in limited.rejected {
-          not is_usable(pairs[rejection.index], settings.min_angle)
-        }
-
-        prove every index in plain.kept { is_usable(pairs[index], settings.min_angle) }
-      }
-    }
   }
 }
 
@@ -154,47 +121,7 @@ pub proof fn marks_on_pairs_that_are_kept_anyway_change_nothing(
 
   claim solve(pairs, settings) returns marked and identical(marked, plain)
 
-  screening_ignores_marks(pairs, bare, settings.min_angle, none)
-  if settings.agreement_limits is some(limits) {
-    standard = Standard { mount: plain.mount(), limits }
-    screening_ignores_marks(pairs, bare, settings.min_angle, standard)
-    the_trusted_belong(pairs, settings.min_angle, standard)
-    prove every index, pair in pairs {
-      if plain.kept.has(index) { belongs(pair, settings.min_angle, standard) }
-    } by {
-      prove if plain.kept.has(index) { belongs(bare[index], settings.min_angle, standard) }
-      prove identical(unmarked(pair), bare[index])
-    }
-
-    prove all_agree(trusted_among(pairs, settings.min_angle), plain.mount(), limits)
-  }
-
-  the_unmarked_have_no_trusted(bare, settings.min_angle)
-  prove solve(pairs, settings) returns marked and identical(marked.mount(), plain.mount())
-  if solve(pairs, settings) returns marked {
-    prove identical(marked.kept, plain.kept)
-    same_rejections(marked.rejected, plain.rejected)
-    prove identical(marked.residuals, plain.residuals)
-  }
-}
-
-proof fn same_rejections(a: [Rejection], b: [Rejection]) {
-  require identical(
-    a.map(each => (each.index, each.reason)),
-    b.map(each => (each.index, each.reason)),
-  )
-
-  claim identical(a, b)
-}
-
-proof fn the_unmarked_have_no_trusted(pairs: [MotionPair], min_angle: F64) {
-  require every pair in pairs { not pair.trusted }
-
-  claim trusted_among(pairs, min_angle).is_empty()
-
-  if pairs.size > 0 {
-    the_unmarked_have_no_trusted(pairs[..pairs.size - 1], min_angle)
-  }
+  screening_ignores_marks(pairs, bare, settings.min_angle)
 }
 
 // The only refusal that marks can lift is that the pairs disagree.
@@ -209,7 +136,7 @@ pub proof fn marks_leave_the_other_refusals(
     solve(remarked, settings) fails Refusal { cause: other_cause, .. } and other_cause == cause
   }
 
-  screening_ignores_marks(pairs, remarked, settings.min_angle, none)
+  screening_ignores_marks(pairs, remarked, settings.min_angle)
 }
 
 spec fn differ_only_in_marks(a: [MotionPair], b: [MotionPair]) -> Bool {
@@ -218,20 +145,14 @@ spec fn differ_only_in_marks(a: [MotionPair], b: [MotionPair]) -> Bool {
   }
 }
 
-proof fn screening_ignores_marks(
-  a: [MotionPair],
-  b: [MotionPair],
-  min_angle: F64,
-  standard: Standard?,
-) {
+proof fn screening_ignores_marks(a: [MotionPair], b: [MotionPair], min_angle: F64) {
   require differ_only_in_marks(a, b)
 
-  claim identical(belonging_among(a, min_angle, standard), belonging_among(b, min_angle, standard))
-  claim identical(kept_among(a, min_angle, standard), kept_among(b, min_angle, standard))
-  claim identical(rejected_among(a, min_angle, standard), rejected_among(b, min_angle, standard))
+  claim identical(usable_among(a, min_angle), usable_among(b, min_angle))
+  claim identical(kept_among(a, min_angle), kept_among(b, min_angle))
 
   if a.size > 0 {
-    screening_ignores_marks(a[..a.size - 1], b[..b.size - 1], min_angle, standard)
+    screening_ignores_marks(a[..a.size - 1], b[..b.size - 1], min_angle)
   }
 }
 

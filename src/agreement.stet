@@ -22,16 +22,3 @@ pub fn agrees(pair: MotionPair, mount: Pose<F64>, limits: AgreementLimits) -> Bo
 pub spec fn is_within(residual: Residual, limits: AgreementLimits) -> Bool {
   residual.angle <= limits.angle and residual.distance <= limits.distance
 }
-
-pub spec fn all_agree(pairs: [MotionPair], mount: Pose<F64>, limits: AgreementLimits) -> Bool {
-  every pair in pairs { is_within(residual_of(pair, mount), limits) }
-}
-
-// The normalized pairs that agree with the mount, in their order.
-pub spec fn agreeing_among(
-  pairs: [MotionPair],
-  mount: Pose<F64>,
-  limits: AgreementLimits,
-) -> [MotionPair] {
-  pairs.filter(pair => is_within(residual_of(pair, mount), limits))
-}

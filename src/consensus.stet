@@ -3,11 +3,13 @@
 // fitted.
 
 import extra/space { Pose }
-import ./agreement { AgreementLimits, agreeing_among, agrees, all_agree }
+import ./agreement { agrees }
 import ./guesses { Guess, guess_mounts }
+import ./keeping { Consensus, agreeing_outsiders, is_allowed, spoils_its_own_fit }
 import ./motion { MotionPair }
 import ./problem { Problem }
 import ./residual { residual_of }
+import ./selection { is_selection }
 
 // Pairs that contradict each other by this much are slow to fit, and close axes are slow to refuse.
 // Such a fit is counted as several.
@@ -16,9 +18,6 @@ const slow_fit_cost = 6
 
 // A pair within this share of the limits is clear of them.
 const well_inside = 0.5
-
-// A mount, and how many pairs agree with it.
-data Consensus { mount: Pose<F64>, count: Int }
 
 // A set of pairs that was fitted. `support` is how many of them agree with their mount.
 data Lead { chosen: List<Int>, mount: Pose<F64>, support: Int }
@@ -38,13 +37,8 @@ pub fn find_consensus(
   problem: Problem,
   start: Pose<F64>?,
   fit: pure fn([MotionPair]) -> Pose<F64>?,
-) -> Pose<F64>? {
-  claim if result is some(mount) {
-    agreeing = agreeing_among(problem.pairs, mount, problem.limits)
-    2 * agreeing.size > problem.pairs.size
-      and identical(fit(agreeing), some(mount))
-      and all_agree(problem.trusted, mount, problem.limits)
-  }
+) -> Consensus? {
+  claim if result is some(found) { is_allowed(found, problem, fit) }
 
   // The first mount to settle needn't be the best, however good its guess looked.
   var best: Consensus? = none
@@ -76,7 +70,7 @@ pub fn find_consensus(
     }
   }
 
-  best?.mount
+  best
 }
 
 // The ordinary case takes one or two fits. But a hard one takes all that it's given, so a long list
@@ -93,28 +87,25 @@ fn fits_for_variations(count: Int) -> Int {
   (16_000 / count).clamp(16, 200)
 }
 
-fn count_of(found: Consensus?) -> Int { found?.count else 0 }
+fn count_of(found: Consensus?) -> Int { found?.kept.size else 0 }
 
-fn better(best: Consensus?, found: Consensus?) -> Consensus? {
+fn better(take best: Consensus?, take found: Consensus?) -> Consensus? {
   if count_of(found) > count_of(best) { found } else { best }
 }
 
-// Refits until just the pairs that were fitted agree with their mount. It gives up at a set of
-// pairs that was tried before, as that would lead where it did then.
+// Refits until the pairs that were fitted are the ones that their mount keeps. It gives up at a set
+// of pairs that was tried before, as that would lead where it did then.
 fn settle(
   problem: Problem,
   first: [Int],
   edit progress: Progress,
   fit: pure fn([MotionPair]) -> Pose<F64>?,
 ) -> Consensus? {
-  claim if result is some(found) {
-    agreeing = agreeing_among(problem.pairs, found.mount, problem.limits)
-    2 * agreeing.size > problem.pairs.size
-      and identical(fit(agreeing), some(found.mount))
-      and all_agree(problem.trusted, found.mount, problem.limits)
-  }
+  proved require is_selection(first, problem.pairs.size)
 
-  Problem { pairs, trusted, limits } = problem
+  claim if result is some(found) { is_allowed(found, problem, fit) }
+
+  Problem { pairs, limits, .. } = problem
   var chosen = copy first
   for _ in 0..progress.fits_left {
     if progress.fits_left <= 0 or not progress.tried_sets.add(chosen) { return none }
@@ -127,15 +118,36 @@ fn settle(
     support = members.count(pair => agrees(pair, mount, limits))
     progress.leads.push(Lead { chosen, mount, support })
     if 2 * chosen.size > pairs.size
-        and agreeing_indexes(pairs, mount, limits) == chosen
-        and trusted.all(pair => agrees(pair, mount, limits)) {
-      return Consensus { mount, count: chosen.size }
+        and agreeing_outsiders(problem, chosen, mount) is some(outsiders)
+        and outsiders.size <= max(progress.fits_left, 0)
+        and outsiders.all(index => is_borderline(problem, chosen, index, edit progress, fit)) {
+      return Consensus { mount, kept: chosen }
     }
 
     chosen = problem.nearest_majority(mount).indexes
   }
 
   none
+}
+
+// The pair at `index` agrees with the mount of the kept pairs, and isn't one of them.
+fn is_borderline(
+  problem: Problem,
+  kept: [Int],
+  index: Int,
+  edit progress: Progress,
+  fit: pure fn([MotionPair]) -> Pose<F64>?,
+) -> Bool {
+  proved require is_selection(kept, problem.pairs.size)
+  proved require 0 <= index < problem.pairs.size and not kept.has(index)
+
+  claim result == spoils_its_own_fit(problem.pairs, kept, index, problem.limits, fit)
+
+  pair = problem.pairs[index]
+  var members = kept.map(each => problem.pairs[each])
+  members.insert(kept.count(each => each < index), pair)
+  progress.pay_for_fit(members, fit) is some(together)
+    and not agrees(pair, together, problem.limits)
 }
 
 fn Progress.pay_for_fit(
@@ -165,16 +177,4 @@ fn Progress.take_best_guess(self, edit guesses: List<Guess>) -> Guess? {
 
 fn Progress.take_best_lead(edit self) -> Lead? {
   @leads.remove(try @leads.find_max_by(lead => lead.support))
-}
-
-fn agreeing_indexes(pairs: [MotionPair], mount: Pose<F64>, limits: AgreementLimits) -> List<Int> {
-  claim every index in result { 0 <= index < pairs.size }
-  claim identical(result.map(index => pairs[index]), agreeing_among(pairs, mount, limits))
-
-  var indexes = List<Int>()
-  for index, pair in pairs {
-    if agrees(pair, mount, limits) { indexes.push(index) }
-  }
-
-  indexes
 }

@@ -59,8 +59,8 @@ fn sampled_mounts(edit rng: Rng, pairs: [MotionPair]) -> List<Pose<F64>> {
 // each pair gets its say, together with each of a few anchors, unless an earlier guess from that
 // anchor already explains it. Returns each mount with that pair's index.
 fn anchored_mounts(edit rng: Rng, problem: Problem) -> List<(Pose<F64>, Int)> {
-  Problem { pairs, trusted, .. } = problem
-  anchors = rng.sample(trusted, trusted_anchor_count) + rng.sample(pairs, anchor_count)
+  pairs = problem.pairs
+  anchors = rng.sample(problem.trusted(), trusted_anchor_count) + rng.sample(pairs, anchor_count)
   var mounts = List<(Pose<F64>, Int)>()
   for anchor in anchors {
     var is_explained = List.filled(pairs.size, false)

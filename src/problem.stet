@@ -6,6 +6,7 @@ import extra/space { Pose }
 import ./agreement { AgreementLimits }
 import ./motion { MotionPair }
 import ./residual { residual_of }
+import ./selection { indexes_where, is_selection }
 
 // A good pair can look this many times the limits out, from a mount that was fitted without it.
 const near_miss = 3.0
@@ -13,9 +14,9 @@ const near_miss = 3.0
 // How many pairs are put in or taken out, one at a time, to vary a set that was fitted.
 const changes_per_set = 6
 
-// The pairs are normalized, and `trusted` holds those of them that have to agree.
-pub data Problem { pairs: [MotionPair], trusted: [MotionPair], limits: AgreementLimits }
-  where pairs.size >= 2
+// The pairs are normalized, and `marks` says of each whether it's trusted.
+pub data Problem { pairs: [MotionPair], marks: [Bool], limits: AgreementLimits }
+  where pairs.size >= 2 and marks.size == pairs.size
 
 // The pairs that miss a mount by at most `reach` times the limits. `near_count` is how many of all
 // the pairs agree with the mount or nearly do, which is the most that refitting is likely to keep.
@@ -24,19 +25,17 @@ pub data Majority { indexes: List<Int>, reach: F64, near_count: Int }
 // Returns the pairs within `least_reach` times the limits. A rough guess may have too few of those,
 // and then the reach grows until it takes in more than half, and all of the trusted ones.
 pub fn Problem.nearest_majority(self, mount: Pose<F64>, least_reach: F64 = 1.0) -> Majority {
-  claim every index in result.indexes { 0 <= index < @pairs.size }
+  claim is_selection(result.indexes, @pairs.size)
 
   misses = @pairs.map(pair => @miss(pair, mount))
   var ranked = copy misses
   select_nth(edit ranked, @pairs.size / 2, (a, b) => a < b)
   var reach = max(least_reach, ranked[@pairs.size / 2])
-  for pair in @trusted { reach = max(reach, @miss(pair, mount)) }
-
-  var indexes = List<Int>()
   for index, miss in misses {
-    if miss <= reach { indexes.push(index) }
+    if @marks[index] { reach = max(reach, miss) }
   }
 
+  indexes = indexes_where(misses.size, index => misses[index] <= reach)
   Majority { indexes, reach, near_count: misses.count(miss => miss <= near_miss) }
 }
 
@@ -44,40 +43,33 @@ pub fn Problem.nearest_majority(self, mount: Pose<F64>, least_reach: F64 = 1.0) 
 // left out may agree once it's fitted too, and dropping one that barely agrees may make room for
 // two.
 pub fn Problem.variations(self, chosen: [Int], mount: Pose<F64>) -> List<List<Int>> {
-  proved require every index in chosen { 0 <= index < @pairs.size }
-
-  claim every set in result {
-    every index in set { 0 <= index < @pairs.size }
-  }
+  claim every set in result { is_selection(set, @pairs.size) }
 
   // A pair's margin is the factor by which it would have to change to cross the limits.
-  var margins = @pairs.map(pair => @miss(pair, mount))
-  for index in chosen { margins[index] = 1.0 / margins[index] }
-  doubtful = List
-    .filled_by(margins.size, index => index)
-    .filter(index => margins[index] <= near_miss)
+  members = Set.of(chosen)
+  margins = List.filled_by(@pairs.size, index => {
+    miss = @miss(@pairs[index], mount)
+    if members.has(index) { 1.0 / miss } else { miss }
+  })
+
+  doubtful = indexes_where(margins.size, index => margins[index] <= near_miss)
     .sorted_by(index => margins[index])
 
   var sets: List<List<Int>> = [@nearest_majority(mount, near_miss).indexes]
-  for index in doubtful.first_items(changes_per_set) {
-    sets.push(
-      if chosen.has(index) { chosen.filter(each => each != index) } else { inserted(chosen, index) }
-    )
+  for changed in doubtful.first_items(changes_per_set) {
+    sets.push(indexes_where(@pairs.size, index => members.has(index) != (index == changed)))
   }
 
   sets
 }
 
-// The indexes are in ascending order, and stay so.
-pub fn inserted(indexes: [Int], index: Int) -> List<Int> {
-  var all = copy indexes
-  all.insert(indexes.partition_point(each => each < index), index)
-  all
+pub fn Problem.trusted(self) -> List<MotionPair> {
+  indexes_where(@marks.size, index => @marks[index]).map(index => @pairs[index])
 }
 
 // If it isn't, reaching them would take in the wrong pairs too, and those are the slowest to fit.
 pub fn Problem.is_near_the_trusted(self, mount: Pose<F64>) -> Bool {
-  @trusted.all(pair => @miss(pair, mount) <= near_miss)
+  @trusted().all(pair => @miss(pair, mount) <= near_miss)
 }
 
 // The larger of the residual's two parts, as a multiple of its limit. An overflow ranks last.

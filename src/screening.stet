@@ -1,9 +1,10 @@
 // Decides which pairs a calibration may use.
 
 import extra/space { Pose }
-import ./agreement { AgreementLimits, agreeing_among, agrees, all_agree, is_within }
+import ./agreement { AgreementLimits, agrees, is_within }
 import ./motion { MotionPair, normalized, turn_angle, unmarked }
 import ./residual { Residual, residual_of }
+import ./selection { is_selection }
 
 // Why a pair was set aside. If several reasons apply, it gets the first. The angles are the turns
 // that were measured, in radians.
@@ -13,6 +14,8 @@ pub type Reason =
   | flange_turn_too_small(F64)
   | camera_turn_too_small(F64)
   | disagrees(Residual)
+  // It agrees with the mount, but wouldn't with the one that it and the kept pairs give together.
+  | borderline(Residual)
 
 pub Reason is Shown {
   fn text(self) -> Text {
@@ -21,9 +24,15 @@ pub Reason is Shown {
       :invalid_camera_motion => "the camera's motion isn't a finite rotation and translation"
       :flange_turn_too_small(angle) => "the flange turned only {angle.to_degrees().to_fixed(2)}°"
       :camera_turn_too_small(angle) => "the camera turned only {angle.to_degrees().to_fixed(2)}°"
-      :disagrees(Residual { angle, distance }) => "it disagrees with the mount by {angle.to_degrees().to_fixed(2)}° and a distance of {distance.round_to(4)}"
+      :disagrees(residual) => "it disagrees with the mount by {in_words(residual)}"
+      :borderline(residual) =>
+        "it's too near the limits to keep, and misses the mount by {in_words(residual)}"
     }
   }
+}
+
+fn in_words(residual: Residual) -> Text {
+  "{residual.angle.to_degrees().to_fixed(2)}° and a distance of {residual.distance.round_to(4)}"
 }
 
 pub data Rejection { index: Int, reason: Reason }
@@ -31,11 +40,17 @@ pub data Rejection { index: Int, reason: Reason }
 // A mount that a pair has to agree with to be kept, and how closely.
 pub data Standard { mount: Pose<F64>, limits: AgreementLimits }
 
-// `kept` holds the indexes of the pairs with no reason against them, and `kept_pairs` holds those
-// pairs, normalized. They've lost their marks, so that no fit can give a trusted pair extra weight.
-pub data Screening { kept: List<Int>, rejected: List<Rejection>, kept_pairs: List<MotionPair> }
+// `kept` holds the indexes of the usable pairs, and `kept_pairs` holds those pairs, normalized.
+// Their marks are kept apart, so that no fit can give a trusted pair extra weight. Any other's mark
+// is ignored, since a pair that's set aside has to have no effect.
+pub data Screening {
+  kept: List<Int>,
+  rejected: List<Rejection>,
+  kept_pairs: List<MotionPair>,
+  marks: List<Bool>,
+}
 
-// Returns none for a pair that's kept.
+// Returns none for a pair that's usable, and meets the standard if there is one.
 pub fn reason_to_reject(pair: MotionPair, min_angle: F64, standard: Standard? = none) -> Reason? {
   claim (result is none) == belongs(pair, min_angle, standard)
   claim if result is some(reason) { is_first_reason(reason, pair, min_angle, standard) }
@@ -52,123 +67,89 @@ pub fn reason_to_reject(pair: MotionPair, min_angle: F64, standard: Standard? = 
   if agrees(valid, mount, limits) { none } else { :disagrees(residual_of(valid, mount)) }
 }
 
-pub fn screen(pairs: [MotionPair], min_angle: F64, standard: Standard? = none) -> Screening {
+pub fn screen(pairs: [MotionPair], min_angle: F64) -> Screening {
   claim lists_each_once(result.kept, result.rejected, pairs.size)
-  claim keeps_what_belongs(result.kept, result.rejected, pairs, min_angle, standard)
-  claim identical(result.kept_pairs, belonging_among(pairs, min_angle, standard))
-  claim identical(result.kept, kept_among(pairs, min_angle, standard))
-  claim identical(
-    result.rejected.map(each => (each.index, each.reason)),
-    rejected_among(pairs, min_angle, standard),
-  )
-  claim result.kept.size == pairs.count(pair => belongs(pair, min_angle, standard))
-  claim result.kept_pairs.size == result.kept.size
+  claim is_selection(result.kept, pairs.size)
+  claim keeps_what_belongs(result.kept, result.rejected, pairs, min_angle, none)
+  claim identical(result.kept_pairs, usable_among(pairs, min_angle))
+  claim identical(result.marks, marks_among(pairs, min_angle))
+  claim identical(result.kept, kept_among(pairs, min_angle))
+  claim result.kept.size == pairs.count(pair => is_usable(pair, min_angle))
+  claim result.kept_pairs.size == result.kept.size and result.marks.size == result.kept.size
   claim every i, index in result.kept {
     identical(pairs[index].normalized().map(unmarked), some(result.kept_pairs[i]))
+      and result.marks[i] == pairs[index].trusted
   }
 
-  var kept = List<Int>(), rejected = List<Rejection>(), kept_pairs = List<MotionPair>()
+  var kept = List<Int>(), rejected = List<Rejection>()
+  var kept_pairs = List<MotionPair>(), marks = List<Bool>()
   for index, pair in pairs {
-    if reason_to_reject(pair, min_angle, standard) is some(reason) {
+    if reason_to_reject(pair, min_angle) is some(reason) {
       rejected.push(Rejection { index, reason })
     } else {
       kept.push(index)
       valid = pair.normalized() else panic("a pair with no reason against it is valid")
       kept_pairs.push(unmarked(valid))
+      marks.push(pair.trusted)
     }
   }
 
-  Screening { kept, rejected, kept_pairs }
+  Screening { kept, rejected, kept_pairs, marks }
 }
 
-// Returns the usable pairs that are trusted. Any other's mark is ignored, since a pair that's set
-// aside has to have no effect.
-pub fn screen_trusted(pairs: [MotionPair], min_angle: F64) -> List<MotionPair> {
-  claim identical(result, trusted_among(pairs, min_angle))
-
-  proof filtering_leaves_the_trusted(pairs, min_angle)
-  screen(pairs.filter(pair => pair.trusted), min_angle).kept_pairs
-}
-
-pub spec fn trusted_among(pairs: [MotionPair], min_angle: F64) -> [MotionPair] {
-  pairs.flat_map(
-    pair => if pair.trusted and is_usable(pair, min_angle) and pair.normalized() is some(valid) {
-      [unmarked(valid)]
-    } else {
-      []
-    }
-  )
-}
-
-proof fn filtering_leaves_the_trusted(pairs: [MotionPair], min_angle: F64) {
-  claim identical(
-    belonging_among(pairs.filter(pair => pair.trusted), min_angle, none),
-    trusted_among(pairs, min_angle),
-  )
-
-  if pairs.size > 0 {
-    filtering_leaves_the_trusted(pairs[..pairs.size - 1], min_angle)
-  }
-}
-
-pub spec fn kept_among(pairs: [MotionPair], min_angle: F64, standard: Standard?) -> [Int] {
-  last = pairs.last() else return []
-  earlier = kept_among(pairs[..pairs.size - 1], min_angle, standard)
-  if belongs(last, min_angle, standard) { earlier + [pairs.size - 1] } else { earlier }
-}
-
-pub spec fn rejected_among(
+// Lists each pair that isn't kept under this standard, with its reason.
+pub fn reject_the_rest(
   pairs: [MotionPair],
-  min_angle: F64,
-  standard: Standard?,
-) -> [(Int, Reason)] {
-  last = pairs.last() else return []
-  earlier = rejected_among(pairs[..pairs.size - 1], min_angle, standard)
-  reason = reason_to_reject(last, min_angle, standard) else return earlier
-  earlier + [(pairs.size - 1, reason)]
-}
-
-// The pairs that belong, normalized, unmarked and in their order.
-pub spec fn belonging_among(
-  pairs: [MotionPair],
-  min_angle: F64,
-  standard: Standard?,
-) -> [MotionPair] {
-  pairs.flat_map(
-    pair => if belongs(pair, min_angle, standard) and pair.normalized() is some(valid) {
-      [unmarked(valid)]
-    } else {
-      []
-    }
-  )
-}
-
-// Screening by a standard keeps those of the usable pairs that agree with its mount.
-pub proof fn a_standard_keeps_the_agreeing(
-  pairs: [MotionPair],
+  kept: [Int],
   min_angle: F64,
   standard: Standard,
-) {
-  claim identical(
-    belonging_among(pairs, min_angle, standard),
-    agreeing_among(belonging_among(pairs, min_angle, none), standard.mount, standard.limits),
-  )
+) -> List<Rejection> {
+  proved require is_selection(kept, pairs.size)
 
-  if pairs.size > 0 {
-    a_standard_keeps_the_agreeing(pairs[..pairs.size - 1], min_angle, standard)
+  claim lists_each_once(kept, result, pairs.size)
+  claim every rejection in result {
+    identical(rejection.reason, reason_left_out(pairs[rejection.index], min_angle, standard))
   }
+
+  var rejected = List<Rejection>(), next = 0
+  for index, pair in pairs {
+    if next < kept.size and kept[next] == index {
+      next += 1
+    } else {
+      rejected.push(Rejection { index, reason: reason_left_out(pair, min_angle, standard) })
+    }
+  }
+
+  rejected
 }
 
-// The trusted pairs that are usable all agree with a standard exactly when it keeps them.
-pub proof fn the_trusted_belong(pairs: [MotionPair], min_angle: F64, standard: Standard) {
-  claim all_agree(trusted_among(pairs, min_angle), standard.mount, standard.limits)
-    == every pair in pairs {
-      if pair.trusted and is_usable(pair, min_angle) { belongs(pair, min_angle, standard) }
-    }
+// The search leaves out a pair that meets the standard only if it's borderline.
+pub fn reason_left_out(pair: MotionPair, min_angle: F64, standard: Standard) -> Reason {
+  claim is_first_reason(result, pair, min_angle, standard)
 
-  if pairs.size > 0 {
-    the_trusted_belong(pairs[..pairs.size - 1], min_angle, standard)
-  }
+  if reason_to_reject(pair, min_angle, standard) is some(reason) { return reason }
+  valid = pair.normalized() else panic("a pair with no reason against it is valid")
+  :borderline(residual_of(valid, standard.mount))
+}
+
+pub spec fn kept_among(pairs: [MotionPair], min_angle: F64) -> [Int] {
+  last = pairs.last() else return []
+  earlier = kept_among(pairs[..pairs.size - 1], min_angle)
+  if is_usable(last, min_angle) { earlier + [pairs.size - 1] } else { earlier }
+}
+
+// The usable pairs, normalized, unmarked and in their order.
+pub spec fn usable_among(pairs: [MotionPair], min_angle: F64) -> [MotionPair] {
+  pairs.flat_map(pair => if is_usable(pair, min_angle) and pair.normalized() is some(valid) {
+    [unmarked(valid)]
+  } else {
+    []
+  })
+}
+
+// Whether each of the usable pairs is trusted.
+pub spec fn marks_among(pairs: [MotionPair], min_angle: F64) -> [Bool] {
+  pairs.flat_map(pair => if is_usable(pair, min_angle) { [pair.trusted] } else { [] })
 }
 
 // The pair is usable, and meets the standard if there is one.
@@ -186,7 +167,8 @@ pub spec fn is_usable(pair: MotionPair, min_angle: F64) -> Bool {
 }
 
 // The reason is true of the pair, and none that comes before it is. An invalid motion comes before
-// a small turn, and the flange before the camera. Only a usable pair can disagree.
+// a small turn, and the flange before the camera. Only a usable pair can disagree, and only one
+// that agrees can be borderline. The rest of what makes it so is up to `spoils_its_own_fit`.
 spec fn is_first_reason(
   reason: Reason,
   pair: MotionPair,
@@ -209,6 +191,11 @@ spec fn is_first_reason(
       and standard is some(Standard { mount, limits })
       and identical(residual, residual_of(valid, mount))
       and not is_within(residual, limits)
+    :borderline(residual) => is_usable(pair, min_angle)
+      and pair.normalized() is some(valid)
+      and standard is some(Standard { mount, limits })
+      and identical(residual, residual_of(valid, mount))
+      and is_within(residual, limits)
   }
 }
 
@@ -222,7 +209,8 @@ pub spec fn lists_each_once(kept: [Int], rejected: [Rejection], count: Int) -> B
     and every index in 0..count { kept.has(index) != rejected.any(each => each.index == index) }
 }
 
-// Only pairs that belong are kept, and only the others are rejected, each with its first reason.
+// Only pairs that belong are kept, and only the others and borderline ones are rejected, each with
+// its first reason.
 pub spec fn keeps_what_belongs(
   kept: [Int],
   rejected: [Rejection],
@@ -235,7 +223,7 @@ pub spec fn keeps_what_belongs(
   }
     and every rejection in rejected {
       pairs.get(rejection.index) is some(pair)
-        and not belongs(pair, min_angle, standard)
+        and (rejection.reason is :borderline(_) or not belongs(pair, min_angle, standard))
         and is_first_reason(rejection.reason, pair, min_angle, standard)
     }
 }

@@ -84,7 +84,7 @@ test "each pair is listed once, in order, with its reason" {
   ]
 }
 
-expect screen([], five_degrees) == Screening { kept: [], rejected: [], kept_pairs: [] }
+expect screen([], five_degrees) == Screening { kept: [], rejected: [], kept_pairs: [], marks: [] }
 
 test "a disagreement's distance can be read in meters too" {
   reason = Reason.disagrees(Residual { angle: 1.5.to_radians(), distance: 0.004321 })

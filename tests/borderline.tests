@@ -27,10 +27,22 @@ test "a pair that agrees only while it's left out is set aside as borderline" {
   calibration = solve(trusting(off_by(4.9), marks), limited)
   expect is_close(calibration.mount(), bracket)
   expect reasons(calibration) == [too_near]
+  expect calibration.rejected[0].reason is :borderline(residual)
+    and calibration.residuals[7] == residual
 }
 
 test "a trusted pair is never set aside as borderline" {
   expect disagree(trusting(off_by(4.9), [7]))
+}
+
+test "a borderline pair is set aside wherever it stands, among pairs that aren't usable" {
+  pairs = off_by(4.9)
+  others = [move(x_axis, 2.0)] + pairs[..7] + [move(y_axis, F64.nan())] + pairs[8..]
+  place = each(0..=13)
+  calibration = solve(others[..place] + [pairs[7]] + others[place..], limited)
+  expect is_close(calibration.mount(), bracket) and calibration.kept.size == 11
+  expect calibration.rejected.filter(each => each.reason is :borderline(_)).map(each => each.index)
+    == [place]
 }
 
 test "a pair that's a little closer is kept, and one that's a little farther disagrees" {

@@ -99,6 +99,10 @@ test "a misread station spoils the two pairs that are made from it" (seed: u32) 
   expect is_close(calibration.mount(), mount)
 }
 
+fn is_within(residual: handeye.Residual?) -> Bool {
+  residual is some(found) and found.angle <= limits.angle and found.distance <= limits.distance
+}
+
 // Many pairs here are near a limit, so the search has to refit, and often fails.
 test "any answer follows the rules on agreement, however hard the case" (seed: u32) {
   set_time_limit(120s)
@@ -118,10 +122,14 @@ test "any answer follows the rules on agreement, however hard the case" (seed: u
   }
 
   expect 2 * calibration.kept.size > usable.size
-  expect calibration.kept == usable.filter(index => {
-    calibration.residuals[index] is some(residual)
-      and residual.angle <= limits.angle
-      and residual.distance <= limits.distance
+  borderline =
+    calibration.rejected.filter(each => each.reason is :borderline(_)).map(each => each.index)
+  expect (calibration.kept + borderline).sorted()
+    == usable.filter(index => is_within(calibration.residuals[index]))
+  expect borderline.all(index => {
+    together = (calibration.kept + [index]).sorted()
+    residuals = solve(together.map(each => pairs[each])).residuals
+    not is_within(residuals[together.count(each => each < index)])
   })
 
   expect solve(calibration.kept.map(index => pairs[index])).mount() == calibration.mount()
