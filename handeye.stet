@@ -12,17 +12,21 @@ must only panic explicitly
 import math { pi }
 import vectors { Vec3 }
 import extra/space { Pose, Quat }
-import ./src/agreement { agrees }
+import ./src/agreement { agrees, is_within }
 import ./src/consensus { find_consensus }
 import ./src/keeping { Consensus, is_allowed, spoils_its_own_fit }
-import ./src/motion { normalized_or_nan, unmarked }
+import ./src/motion { as_fitted, normalized_or_nan, unmarked }
 import ./src/offset { solve_offset }
 import ./src/problem { Problem }
 import ./src/refine { refine }
 import ./src/residual { residual_of }
 import ./src/rotation { is_near_half_turn, solve_rotation }
 import ./src/screening {
-  Standard, is_usable, keeps_what_belongs, lists_each_once, reject_the_rest, screen,
+  Screening, Standard, belongs, is_usable, keeps_what_belongs, lists_each_once, reject_the_rest,
+  screen,
+}
+import ./src/selection {
+  a_gap_makes_it_shorter, has_as_many_before, is_selection, narrowed, selects, selects_in_order,
 }
 import ./src/spread { has_separate_axes, is_new_axis, turn_about_separate_axes }
 import ./src/unit { is_unit, renormalized }
@@ -221,34 +225,151 @@ pub fn solve(pairs: [MotionPair], settings: Settings = Settings {}) -> Calibrati
   }
 
   usable = screen(pairs, settings.min_angle)
-  Consensus { mount, kept: places } = choose_trusted_mount(
-    usable.kept_pairs, usable.marks, settings,
-  ) catch cause {
+  found = choose_trusted_mount(usable.kept_pairs, usable.marks, settings) catch cause {
     proof separate_axes_are_listed(pairs, usable.kept, usable.kept_pairs, settings.axis_separation)
     fail Refusal { cause, kept: usable.kept, rejected: usable.rejected }
   }
 
-  kept = places.map(place => usable.kept[place])
-  spec members = places.map(place => usable.kept_pairs[place])
-  prove fit_mount(members, settings) returns _
+  mount = found.mount
+  kept = narrowed(usable.kept, found.kept)
+  spec members = found.kept.map(place => usable.kept_pairs[place])
+  proof selects_in_order(usable.kept, pairs.size, found.kept)
+  prove identical(kept.map(index => as_fitted(pairs[index])), members)
+  prove fit_mount(members, settings) returns again and identical(again, mount)
+  prove solve_rotation(members, settings.half_turn_margin) is not none
   proof separate_axes_are_listed(pairs, kept, members, settings.axis_separation)
 
   rejected = if settings.agreement_limits is some(limits) {
+    proof the_rules_hold_of_the_input(pairs, usable, found, limits, settings)
     reject_the_rest(pairs, kept, settings.min_angle, Standard { mount, limits })
   } else {
+    prove kept == usable.kept
     usable.rejected
+  }
+
+  prove every rejection in rejected {
+    if rejection.reason is :borderline(_) {
+      0 <= rejection.index < pairs.size
+        and not kept.has(rejection.index)
+        and settings.agreement_limits is some(limits)
+        and belongs(pairs[rejection.index], settings.min_angle, Standard { mount, limits })
+    }
   }
 
   residuals = pairs.map(pair => pair.normalized().map(valid => residual_of(valid, mount)))
   Calibration { rotation: mount.turn, offset: mount.at, kept, rejected, residuals }
 }
 
-// A valid pair as a fit sees it.
-spec fn as_fitted(pair: MotionPair) -> MotionPair { unmarked(pair.normalized() else pair) }
-
 // What a usable pair has to agree with to be kept, if there are limits.
 spec fn standard_of(mount: Pose<F64>, settings: Settings) -> Standard? {
   settings.agreement_limits.map(limits => Standard { mount, limits })
+}
+
+// The search numbers only the usable pairs. This puts its rules in terms of the caller's indexes.
+proof fn the_rules_hold_of_the_input(
+  pairs: [MotionPair],
+  usable: Screening,
+  found: Consensus,
+  limits: AgreementLimits,
+  settings: Settings,
+) {
+  require identical(usable, screen(pairs, settings.min_angle)), usable.kept.size >= 2
+  require is_allowed(
+    found,
+    Problem { pairs: usable.kept_pairs, marks: usable.marks, limits },
+    chosen => mount_of(chosen, settings),
+  )
+
+  spec kept = found.kept.map(place => usable.kept[place])
+  spec standard = Standard { mount: found.mount, limits }
+  claim every index in kept {
+    0 <= index < pairs.size and belongs(pairs[index], settings.min_angle, standard)
+  }
+
+  claim every index, pair in pairs {
+    if is_usable(pair, settings.min_angle) and not kept.has(index) {
+      not pair.trusted
+        and if belongs(pair, settings.min_angle, standard) {
+          spoils_its_own_fit(
+            pairs.map(as_fitted),
+            kept,
+            index,
+            limits,
+            chosen => mount_of(chosen, settings),
+          )
+        }
+    }
+  }
+
+  selects_in_order(usable.kept, pairs.size, found.kept)
+  prove every index, pair in pairs {
+    is_usable(pair, settings.min_angle) == usable.kept.has(index)
+  }
+
+  prove every place, index in usable.kept {
+    belongs(pairs[index], settings.min_angle, standard)
+      == is_within(residual_of(usable.kept_pairs[place], found.mount), limits)
+  }
+
+  prove every place, index in usable.kept {
+    if spoils_its_own_fit(
+      usable.kept_pairs,
+      found.kept,
+      place,
+      limits,
+      chosen => mount_of(chosen, settings),
+    ) {
+      spoils_its_own_fit(
+        pairs.map(as_fitted),
+        kept,
+        index,
+        limits,
+        chosen => mount_of(chosen, settings),
+      )
+    }
+  } by {
+    spoiling_carries_over(
+      pairs.map(as_fitted),
+      usable.kept,
+      usable.kept_pairs,
+      found.kept,
+      place,
+      limits,
+      settings,
+    )
+  }
+}
+
+proof fn spoiling_carries_over(
+  all: [MotionPair],
+  indexes: [Int],
+  usable: [MotionPair],
+  kept: [Int],
+  place: Int,
+  limits: AgreementLimits,
+  settings: Settings,
+) {
+  require is_selection(indexes, all.size), usable.size == indexes.size
+  require every i, index in indexes { identical(usable[i], all[index]) }
+  require is_selection(kept, usable.size), 0 <= place < usable.size
+
+  claim if spoils_its_own_fit(usable, kept, place, limits, chosen => mount_of(chosen, settings)) {
+    spoils_its_own_fit(
+      all,
+      kept.map(each => indexes[each]),
+      indexes[place],
+      limits,
+      chosen => mount_of(chosen, settings),
+    )
+  }
+
+  selects_in_order(indexes, all.size, kept)
+  has_as_many_before(indexes, all.size, kept, place)
+  a_gap_makes_it_shorter(indexes, all.size, 0)
+  prove identical(
+    kept.map(each => indexes[each]).map(each => all[each]),
+    kept.map(each => usable[each]),
+  )
 }
 
 // Two of the caller's pairs that are listed as kept have axes more than `separation` apart.
@@ -305,6 +426,16 @@ fn choose_trusted_mount(usable: [MotionPair], marks: [Bool], settings: Settings)
   }
 
   claim if succeeds {
+    is_selection(result.kept, usable.size)
+      and fit_mount(result.kept.map(place => usable[place]), settings) returns again
+      and identical(again, result.mount)
+  }
+
+  claim if succeeds and settings.agreement_limits is none {
+    result.kept == range_list(0, usable.size)
+  }
+
+  claim if succeeds {
     is_unit(result.mount.turn) and result.mount.turn.parts[3] >= 0.0 and result.mount.at.is_finite()
   }
 
@@ -347,18 +478,19 @@ fn choose_trusted_mount(usable: [MotionPair], marks: [Bool], settings: Settings)
 }
 
 fn keeps_the_marked(kept: [Int], marks: [Bool]) -> Bool {
+  proved require is_selection(kept, marks.size)
+
   claim result == every index, mark in marks { not mark or kept.has(index) }
 
-  members = Set.of(kept)
   for index, mark in marks {
-    if mark and not members.has(index) { return false }
+    if mark and not selects(kept, index) { return false }
   }
 
   true
 }
 
 // Returns the mount of all the usable pairs, or with limits, of just those that it keeps.
-fn choose_mount(usable: [MotionPair], settings: Settings) -> Consensus fails Cause {
+internal fn choose_mount(usable: [MotionPair], settings: Settings) -> Consensus fails Cause {
   claim never panics
   claim terminates
 

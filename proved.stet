@@ -1,13 +1,18 @@
 // Rules that aren't about just one call. This file has no "pub module" line, so users can't import
 // it.
 
-import ./handeye { Calibration, MotionPair, Refusal, Rejection, Settings, solve }
+import ./handeye {
+  Calibration, MotionPair, Reason, Refusal, Rejection, Settings, choose_mount, solve,
+}
 import ./src/agreement { is_within }
-import ./src/motion { normalized, turn_angle, unmarked }
+import ./src/motion { as_fitted, normalized, turn_angle, unmarked }
+import ./src/residual { residual_of }
 import ./src/rotation { solve_rotation }
 import ./src/screening {
-  Standard, belongs, is_usable, kept_among, marks_among, screen, usable_among,
+  Standard, belongs, is_first_reason, is_usable, keeps_what_belongs, kept_among, lists_each_once,
+  marks_among, screen, usable_among,
 }
+import ./src/selection { selects_in_order }
 
 // The tolerance that callers are given is the one that `is_unit` holds the rotation to.
 pub proof fn the_stated_tolerance_is_the_proved_one() { claim handeye.unit_tolerance == 1e-12 }
@@ -40,6 +45,7 @@ pub proof fn a_pair_set_aside_has_no_effect(
   )
 
   prove identical(marks_among(pairs, settings.min_angle), marks_among(others, settings.min_angle))
+  prove identical(screen(pairs, settings.min_angle).marks, screen(others, settings.min_angle).marks)
 }
 
 spec fn turns_less_than(pair: MotionPair, angle: F64) -> Bool {
@@ -65,7 +71,7 @@ pub proof fn the_kept_pairs_alone_give_the_mount(
 
   usable_pairs_all_belong(
     kept_pairs,
-    kept_pairs.map(pair => unmarked(pair.normalized() else pair)),
+    calibration.kept.map(index => as_fitted(pairs[index])),
     settings.min_angle,
   )
 }
@@ -83,6 +89,50 @@ proof fn usable_pairs_all_belong(pairs: [MotionPair], valid: [MotionPair], min_a
   }
 }
 
+// A pair that's rejected as borderline agrees with the mount, and isn't trusted. `together` holds
+// it and the kept pairs, in their order. They give a mount without limits, and it disagrees with
+// that.
+pub proof fn a_borderline_pair_disagrees_once_it_is_fitted(
+  pairs: [MotionPair],
+  settings: Settings,
+  calibration: Calibration,
+  rejection: Rejection,
+  indexes: [Int],
+  together: [MotionPair],
+) {
+  require solve(pairs, settings) returns solved and identical(solved, calibration)
+  require any each in calibration.rejected { identical(each, rejection) }
+  require rejection.reason is :borderline(_)
+
+  spec kept = calibration.kept
+  spec place = kept.count(index => index < rejection.index)
+
+  require indexes == kept[..place] + [rejection.index] + kept[place..],
+    together.size == indexes.size
+  require every i, index in indexes { identical(pairs.get(index), some(together[i])) }
+
+  claim not together[place].trusted
+  claim settings.agreement_limits is some(limits)
+    and rejection.reason is :borderline(before)
+    and identical(calibration.residuals[rejection.index], some(before))
+    and is_within(before, limits)
+
+  claim settings.agreement_limits is some(limits)
+    and solve(together, without_limits(settings)) returns joint
+    and joint.residuals[place] is some(after)
+    and not is_within(after, limits)
+
+  all = pairs.map(as_fitted)
+  members = kept.map(index => all[index])
+  valid = members[..place] + [all[rejection.index]] + members[place..]
+  prove every index in indexes {
+    0 <= index < pairs.size and is_usable(pairs[index], settings.min_angle)
+  }
+
+  prove every i, index in indexes { identical(valid[i], all[index]) }
+  usable_pairs_all_belong(together, valid, settings.min_angle)
+}
+
 pub proof fn limits_that_every_usable_pair_meets_change_nothing(
   pairs: [MotionPair],
   settings: Settings,
@@ -95,6 +145,23 @@ pub proof fn limits_that_every_usable_pair_meets_change_nothing(
     solve(pairs, settings) returns limited
       and identical(limited.mount(), plain.mount())
       and every index in plain.kept { limited.kept.has(index) }
+  }
+
+  if settings.agreement_limits is some(limits)
+      and solve(pairs, without_limits(settings)) returns plain
+      and plain.kept.all(
+        index => plain.residuals[index] is some(residual) and is_within(residual, limits)
+      ) {
+    usable = screen(pairs, settings.min_angle)
+    prove plain.kept == usable.kept
+    prove every pair in usable.kept_pairs { is_within(residual_of(pair, plain.mount()), limits) }
+    prove choose_mount(usable.kept_pairs, settings) returns found
+      and identical(found.mount, plain.mount())
+      and found.kept == range_list(0, usable.kept.size)
+    prove every place in 0..usable.kept.size { range_list(0, usable.kept.size).has(place) }
+    prove solve(pairs, settings) returns limited
+      and identical(limited.mount(), plain.mount())
+      and limited.kept == usable.kept
   }
 }
 
@@ -122,6 +189,88 @@ pub proof fn marks_on_pairs_that_are_kept_anyway_change_nothing(
   claim solve(pairs, settings) returns marked and identical(marked, plain)
 
   screening_ignores_marks(pairs, bare, settings.min_angle)
+  usable = screen(pairs, settings.min_angle)
+  bare_usable = screen(bare, settings.min_angle)
+  prove identical(usable.kept_pairs, bare_usable.kept_pairs) and usable.kept == bare_usable.kept
+  prove every mark in bare_usable.marks { not mark }
+  prove every place, index in usable.kept {
+    if usable.marks[place] { plain.kept.has(index) }
+  }
+
+  prove choose_mount(usable.kept_pairs, settings) returns _
+  if choose_mount(usable.kept_pairs, settings) returns found {
+    prove identical(found.mount, plain.mount())
+      and plain.kept == found.kept.map(place => usable.kept[place])
+    selects_in_order(usable.kept, pairs.size, found.kept)
+    prove every place, mark in usable.marks { not mark or found.kept.has(place) }
+  }
+
+  prove solve(pairs, settings) returns marked
+    and identical(marked.mount(), plain.mount())
+    and marked.kept == plain.kept
+  if solve(pairs, settings) returns marked {
+    standard = settings.agreement_limits.map(limits => Standard { mount: plain.mount(), limits })
+    same_rejections(
+      pairs, bare, plain.kept, marked.rejected, plain.rejected, settings.min_angle, standard,
+    )
+    prove identical(marked.residuals, plain.residuals)
+  }
+}
+
+// Which pairs are kept decides which are rejected, and a pair has only one first reason.
+proof fn same_rejections(
+  pairs: [MotionPair],
+  bare: [MotionPair],
+  kept: [Int],
+  a: [Rejection],
+  b: [Rejection],
+  min_angle: F64,
+  standard: Standard?,
+) {
+  require differ_only_in_marks(pairs, bare)
+  require lists_each_once(kept, a, pairs.size), lists_each_once(kept, b, pairs.size)
+  require keeps_what_belongs(kept, a, pairs, min_angle, standard)
+  require keeps_what_belongs(kept, b, bare, min_angle, standard)
+
+  claim identical(a, b)
+
+  same_indexes(kept, a, b, pairs.size)
+  prove every i in 0..a.size { identical(a[i].reason, b[i].reason) } by {
+    one_first_reason(
+      a[i].reason,
+      b[i].reason,
+      pairs[a[i].index],
+      bare[a[i].index],
+      min_angle,
+      standard,
+    )
+  }
+}
+
+proof fn same_indexes(kept: [Int], a: [Rejection], b: [Rejection], count: Int) {
+  require lists_each_once(kept, a, count), lists_each_once(kept, b, count)
+
+  claim every i in 0..a.size { a[i].index == b[i].index }
+
+  (in_a, in_b) = (a.map(each => each.index), b.map(each => each.index))
+  prove every rejection in a { not kept.has(rejection.index) and in_b.has(rejection.index) }
+  prove every rejection in b { not kept.has(rejection.index) and in_a.has(rejection.index) }
+  same_members_sorted(in_a, in_b, (x, y) => x < y)
+}
+
+proof fn one_first_reason(
+  a: Reason,
+  b: Reason,
+  pair: MotionPair,
+  bare: MotionPair,
+  min_angle: F64,
+  standard: Standard?,
+) {
+  require identical(pair.flange, bare.flange), identical(pair.camera, bare.camera)
+  require is_first_reason(a, pair, min_angle, standard),
+    is_first_reason(b, bare, min_angle, standard)
+
+  claim identical(a, b)
 }
 
 // The only refusal that marks can lift is that the pairs disagree.

@@ -9,7 +9,7 @@ import ./keeping { Consensus, agreeing_outsiders, is_allowed, spoils_its_own_fit
 import ./motion { MotionPair }
 import ./problem { Problem }
 import ./residual { residual_of }
-import ./selection { is_selection }
+import ./selection { a_gap_makes_it_shorter, is_selection }
 
 // Pairs that contradict each other by this much are slow to fit, and close axes are slow to refuse.
 // Such a fit is counted as several.
@@ -47,8 +47,8 @@ pub fn find_consensus(
   for _ in 0..guesses.size {
     if progress.fits_left <= 0 { break }
 
+    guesses.retain(guess => guess.near_count > count_of(best))
     guess = progress.take_best_guess(edit guesses) else break
-    if guess.near_count <= count_of(best) { continue }
 
     // A few wrong pairs that barely agree can drag a good guess away, so it gets a second try.
     for reach in [1.0, well_inside] {
@@ -117,17 +117,40 @@ fn settle(
 
     support = members.count(pair => agrees(pair, mount, limits))
     progress.leads.push(Lead { chosen, mount, support })
-    if 2 * chosen.size > pairs.size
-        and agreeing_outsiders(problem, chosen, mount) is some(outsiders)
-        and outsiders.size <= max(progress.fits_left, 0)
-        and outsiders.all(index => is_borderline(problem, chosen, index, edit progress, fit)) {
-      return Consensus { mount, kept: chosen }
-    }
+    found = Consensus { mount, kept: chosen }
+    if may_return(problem, found, edit progress, fit) { return found }
 
     chosen = problem.nearest_majority(mount).indexes
   }
 
   none
+}
+
+// Checks an answer against the rules. It also says no if there are too few fits left to tell.
+fn may_return(
+  problem: Problem,
+  found: Consensus,
+  edit progress: Progress,
+  fit: pure fn([MotionPair]) -> Pose<F64>?,
+) -> Bool {
+  proved require is_selection(found.kept, problem.pairs.size)
+  proved require identical(fit(found.kept.map(index => problem.pairs[index])), some(found.mount))
+
+  claim if result { is_allowed(found, problem, fit) }
+
+  if 2 * found.kept.size <= problem.pairs.size { return false }
+  outsiders = agreeing_outsiders(problem, found.kept, found.mount) else return false
+  if outsiders.size > max(progress.fits_left, 0) { return false }
+
+  for done, index in outsiders {
+    invariant every each in outsiders[..done] {
+      spoils_its_own_fit(problem.pairs, found.kept, each, problem.limits, fit)
+    }
+
+    if not is_borderline(problem, found.kept, index, edit progress, fit) { return false }
+  }
+
+  true
 }
 
 // The pair at `index` agrees with the mount of the kept pairs, and isn't one of them.
@@ -143,11 +166,13 @@ fn is_borderline(
 
   claim result == spoils_its_own_fit(problem.pairs, kept, index, problem.limits, fit)
 
+  proof a_gap_makes_it_shorter(kept, problem.pairs.size, index)
   pair = problem.pairs[index]
-  var members = kept.map(each => problem.pairs[each])
-  members.insert(kept.count(each => each < index), pair)
-  progress.pay_for_fit(members, fit) is some(together)
-    and not agrees(pair, together, problem.limits)
+  members = kept.map(each => problem.pairs[each])
+  place = kept.count(each => each < index)
+  together =
+    progress.pay_for_fit(members[..place] + [pair] + members[place..], fit) else return false
+  not agrees(pair, together, problem.limits)
 }
 
 fn Progress.pay_for_fit(

@@ -20,7 +20,7 @@ const trusted_anchor_count = 2
 
 // A mount, with its nearest majority's reach and counts. If it's what one pair says, together with
 // an anchor, then `witness` is that pair's index.
-pub data Guess { mount: Pose<F64>, witness: Int?, reach: F64, count: Int, near_count: Int }
+pub data Guess { mount: Pose<F64>, witness: Int?, reach: F64, count: Size, near_count: Int }
 
 // `start` is a mount to add to them. Those that are far from a trusted pair are left out.
 pub fn guess_mounts(problem: Problem, start: Pose<F64>?) -> List<Guess> {

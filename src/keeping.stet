@@ -5,7 +5,7 @@ import ./agreement { AgreementLimits, agrees, is_within }
 import ./motion { MotionPair }
 import ./problem { Problem }
 import ./residual { residual_of }
-import ./selection { is_selection }
+import ./selection { is_selection, selects }
 
 // A mount, and the indexes of the pairs that it keeps.
 pub data Consensus { mount: Pose<F64>, kept: List<Int> }
@@ -51,6 +51,8 @@ pub spec fn spoils_its_own_fit(
 // Returns the pairs that agree with the mount and aren't among the chosen ones, so that they'd have
 // to be borderline. Returns none if a chosen pair disagrees, or a trusted one isn't chosen.
 pub fn agreeing_outsiders(problem: Problem, chosen: [Int], mount: Pose<F64>) -> List<Int>? {
+  proved require is_selection(chosen, problem.pairs.size)
+
   claim if result is some(outsiders) {
     every index in outsiders { 0 <= index < problem.pairs.size and not chosen.has(index) }
       and every index, pair in problem.pairs {
@@ -63,11 +65,10 @@ pub fn agreeing_outsiders(problem: Problem, chosen: [Int], mount: Pose<F64>) -> 
       }
   }
 
-  members = Set.of(chosen)
   var outsiders = List<Int>()
   for index, pair in problem.pairs {
     does_agree = agrees(pair, mount, problem.limits)
-    if members.has(index) {
+    if selects(chosen, index) {
       if not does_agree { return none }
     } else {
       if problem.marks[index] { return none }

@@ -50,6 +50,9 @@ pub fn MotionPair.normalized(self) -> MotionPair? {
 
 pub fn unmarked(pair: MotionPair) -> MotionPair { MotionPair { ..pair, trusted: false } }
 
+// A valid pair as a fit sees it.
+pub spec fn as_fitted(pair: MotionPair) -> MotionPair { unmarked(pair.normalized() else pair) }
+
 // Controllers print quaternions to a few digits, so their length is seldom exactly 1. Returns none
 // if a number isn't finite, or the quaternion can't be scaled to that length.
 pub fn normalized(pose: Pose<F64>) -> Pose<F64>? {

@@ -6,7 +6,7 @@ import extra/space { Pose }
 import ./agreement { AgreementLimits }
 import ./motion { MotionPair }
 import ./residual { residual_of }
-import ./selection { indexes_where, is_selection }
+import ./selection { indexes_of, is_selection, selects }
 
 // A good pair can look this many times the limits out, from a mount that was fitted without it.
 const near_miss = 3.0
@@ -35,7 +35,7 @@ pub fn Problem.nearest_majority(self, mount: Pose<F64>, least_reach: F64 = 1.0) 
     if @marks[index] { reach = max(reach, miss) }
   }
 
-  indexes = indexes_where(misses.size, index => misses[index] <= reach)
+  indexes = indexes_of(misses.map(miss => miss <= reach))
   Majority { indexes, reach, near_count: misses.count(miss => miss <= near_miss) }
 }
 
@@ -46,26 +46,25 @@ pub fn Problem.variations(self, chosen: [Int], mount: Pose<F64>) -> List<List<In
   claim every set in result { is_selection(set, @pairs.size) }
 
   // A pair's margin is the factor by which it would have to change to cross the limits.
-  members = Set.of(chosen)
   margins = List.filled_by(@pairs.size, index => {
     miss = @miss(@pairs[index], mount)
-    if members.has(index) { 1.0 / miss } else { miss }
+    if selects(chosen, index) { 1.0 / miss } else { miss }
   })
 
-  doubtful = indexes_where(margins.size, index => margins[index] <= near_miss)
-    .sorted_by(index => margins[index])
+  doubtful =
+    indexes_of(margins.map(margin => margin <= near_miss)).sorted_by(index => margins[index])
 
   var sets: List<List<Int>> = [@nearest_majority(mount, near_miss).indexes]
   for changed in doubtful.first_items(changes_per_set) {
-    sets.push(indexes_where(@pairs.size, index => members.has(index) != (index == changed)))
+    sets.push(
+      indexes_of(List.filled_by(@pairs.size, index => selects(chosen, index) != (index == changed)))
+    )
   }
 
   sets
 }
 
-pub fn Problem.trusted(self) -> List<MotionPair> {
-  indexes_where(@marks.size, index => @marks[index]).map(index => @pairs[index])
-}
+pub fn Problem.trusted(self) -> List<MotionPair> { indexes_of(@marks).map(index => @pairs[index]) }
 
 // If it isn't, reaching them would take in the wrong pairs too, and those are the slowest to fit.
 pub fn Problem.is_near_the_trusted(self, mount: Pose<F64>) -> Bool {
