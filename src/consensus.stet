@@ -14,7 +14,7 @@ import ./selection { a_gap_makes_it_shorter, is_selection }
 // Pairs that contradict each other by this much are slow to fit, and close axes are slow to refuse.
 // Such a fit is counted as several.
 const slow_angle = 20.0.to_radians()
-const slow_fit_cost = 6
+const slow_fit_cost = 8
 
 // A pair within this share of the limits is clear of them.
 const well_inside = 0.5

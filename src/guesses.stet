@@ -95,7 +95,7 @@ fn widest_first(pairs: [MotionPair], anchor: MotionPair) -> List<Int> {
 
   axis = anchor.flange.turn.to_rotation_vector()
   widths = pairs.map(pair => pair.flange.turn.to_rotation_vector().cross(axis).length())
-  List.filled_by(pairs.size, index => index).sorted_by(index => -widths[index])
+  widths.sorted_indexes((a, b) => a > b)
 }
 
 // Returns none unless both agree with it. That's settled before refining, which takes far longer.

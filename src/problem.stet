@@ -51,8 +51,7 @@ pub fn Problem.variations(self, chosen: [Int], mount: Pose<F64>) -> List<List<In
     if selects(chosen, index) { 1.0 / miss } else { miss }
   })
 
-  doubtful =
-    indexes_of(margins.map(margin => margin <= near_miss)).sorted_by(index => margins[index])
+  doubtful = margins.sorted_indexes((a, b) => a < b).filter(index => margins[index] <= near_miss)
 
   var sets: List<List<Int>> = [@nearest_majority(mount, near_miss).indexes]
   for changed in doubtful.first_items(changes_per_set) {
