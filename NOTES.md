@@ -29,7 +29,7 @@ None.
 - A usable pair that's trusted is kept, with no extra weight in the mount or toward the half. With limits, only a mount that all such pairs agree with is returned, even if more pairs agree with another. Without limits, marks change nothing.
 - A trusted pair that turns too little is rejected for its small turn, and its mark is ignored.
 - Of several mounts that each keep a majority and all the usable trusted pairs, the one that keeps more wins. A borderline pair doesn't count. A tie isn't refused, and either mount is returned.
-- The search gives up after about 300 fits, or fewer for a long list, down to about 48 for 10,000 pairs or more. A fit of pairs that contradict each other counts as eight, and each borderline pair takes a fit of its own. If it finds no mount that keeps the trusted pairs, a second search looks only for those, and gets as many fits again.
+- The search gives up after about 300 fits, or fewer for a long list, down to about 48 for 10,000 pairs or more. In a long list, a fit of pairs that contradict each other counts as up to eight, and each borderline pair takes a fit of its own. If it finds no mount that keeps the trusted pairs, a second search looks only for those, and gets as many fits again.
 - A disagreement or a borderline pair prints its angle in degrees to two places, and its distance to at most four.
 - The same input always gives the same answer.
 - A turn is measured the shorter way around, so 358° counts as 2°. A turn that measures exactly the minimum angle is kept, though rounding can put a programmed 5° on either side of 5°.

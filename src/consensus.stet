@@ -12,9 +12,7 @@ import ./residual { residual_of }
 import ./selection { a_gap_makes_it_shorter, is_selection }
 
 // Pairs that contradict each other by this much are slow to fit, and close axes are slow to refuse.
-// Such a fit is counted as several.
 const slow_angle = 20.0.to_radians()
-const slow_fit_cost = 8
 
 // A pair within this share of the limits is clear of them.
 const well_inside = 0.5
@@ -86,6 +84,9 @@ fn fits_for_variations(count: Int) -> Int {
 
   (16_000 / count).clamp(16, 200)
 }
+
+// A slow fit counts as several, but only where there are enough pairs for its time to matter.
+fn slow_fit_cost(count: Size) -> Int { count.ceil_div(500).clamp(1, 8) }
 
 fn count_of(found: Consensus?) -> Int { found?.kept.size else 0 }
 
@@ -185,7 +186,7 @@ fn Progress.pay_for_fit(
   fitted = fit(pairs)
   is_quick =
     fitted is some(mount) and pairs.all(pair => residual_of(pair, mount).angle <= slow_angle)
-  @fits_left -= if is_quick { 1 } else { slow_fit_cost }
+  @fits_left -= if is_quick { 1 } else { slow_fit_cost(pairs.size) }
   fitted
 }
 

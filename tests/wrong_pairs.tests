@@ -99,6 +99,20 @@ test "a misread station spoils the two pairs that are made from it" (seed: u32) 
   expect is_close(calibration.mount(), mount)
 }
 
+// Such a wide limit keeps wrong pairs, and often leaves no mount. These lists have one, but it
+// takes many fits of pairs that contradict each other.
+test "a short list gets all of its fits, however slow they are" {
+  set_time_limit(120s)
+  var rng = random.new(each(9, 15, 26))
+  var pairs = measured(edit rng, random_pose(edit rng), 40, 0.0, 6.0, 40.0)
+  for edit pair in pairs[22..] {
+    pair.camera = pair.camera.times(turn(random_vector(edit rng), 170.0 * rng.float()))
+  }
+
+  wide = Settings { agreement_limits: AgreementLimits { ..limits, angle: 3.0 } }
+  expect solve(pairs, wide) succeeds
+}
+
 fn is_within(residual: handeye.Residual?) -> Bool {
   residual is some(found) and found.angle <= limits.angle and found.distance <= limits.distance
 }
