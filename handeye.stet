@@ -26,7 +26,7 @@ import ./src/screening {
   screen,
 }
 import ./src/selection {
-  a_gap_makes_it_shorter, has_as_many_before, is_selection, narrowed, selects, selects_in_order,
+  a_gap_makes_it_shorter, is_selection, narrowed, selects, selects_in_order,
 }
 import ./src/spread { has_separate_axes, is_new_axis, turn_about_separate_axes }
 import ./src/unit { is_unit, renormalized }
@@ -363,8 +363,6 @@ proof fn spoiling_carries_over(
     )
   }
 
-  selects_in_order(indexes, all.size, kept)
-  has_as_many_before(indexes, all.size, kept, place)
   a_gap_makes_it_shorter(indexes, all.size, 0)
   prove identical(
     kept.map(each => indexes[each]).map(each => all[each]),

@@ -9,8 +9,8 @@ import ./src/motion { as_fitted, normalized, turn_angle, unmarked }
 import ./src/residual { residual_of }
 import ./src/rotation { solve_rotation }
 import ./src/screening {
-  Standard, belongs, is_first_reason, is_usable, keeps_what_belongs, kept_among, lists_each_once,
-  marks_among, screen, usable_among,
+  Standard, belongs, is_usable, keeps_what_belongs, kept_among, lists_each_once, marks_among,
+  screen, usable_among,
 }
 import ./src/selection { selects_in_order }
 
@@ -129,7 +129,6 @@ pub proof fn a_borderline_pair_disagrees_once_it_is_fitted(
     0 <= index < pairs.size and is_usable(pairs[index], settings.min_angle)
   }
 
-  prove every i, index in indexes { identical(valid[i], all[index]) }
   usable_pairs_all_belong(together, valid, settings.min_angle)
 }
 
@@ -193,9 +192,6 @@ pub proof fn marks_on_pairs_that_are_kept_anyway_change_nothing(
   bare_usable = screen(bare, settings.min_angle)
   prove identical(usable.kept_pairs, bare_usable.kept_pairs) and usable.kept == bare_usable.kept
   prove every mark in bare_usable.marks { not mark }
-  prove every place, index in usable.kept {
-    if usable.marks[place] { plain.kept.has(index) }
-  }
 
   prove choose_mount(usable.kept_pairs, settings) returns _
   if choose_mount(usable.kept_pairs, settings) returns found {
@@ -235,16 +231,6 @@ proof fn same_rejections(
   claim identical(a, b)
 
   same_indexes(kept, a, b, pairs.size)
-  prove every i in 0..a.size { identical(a[i].reason, b[i].reason) } by {
-    one_first_reason(
-      a[i].reason,
-      b[i].reason,
-      pairs[a[i].index],
-      bare[a[i].index],
-      min_angle,
-      standard,
-    )
-  }
 }
 
 proof fn same_indexes(kept: [Int], a: [Rejection], b: [Rejection], count: Int) {
@@ -256,21 +242,6 @@ proof fn same_indexes(kept: [Int], a: [Rejection], b: [Rejection], count: Int) {
   prove every rejection in a { not kept.has(rejection.index) and in_b.has(rejection.index) }
   prove every rejection in b { not kept.has(rejection.index) and in_a.has(rejection.index) }
   same_members_sorted(in_a, in_b, (x, y) => x < y)
-}
-
-proof fn one_first_reason(
-  a: Reason,
-  b: Reason,
-  pair: MotionPair,
-  bare: MotionPair,
-  min_angle: F64,
-  standard: Standard?,
-) {
-  require identical(pair.flange, bare.flange), identical(pair.camera, bare.camera)
-  require is_first_reason(a, pair, min_angle, standard),
-    is_first_reason(b, bare, min_angle, standard)
-
-  claim identical(a, b)
 }
 
 // The only refusal that marks can lift is that the pairs disagree.

@@ -116,10 +116,6 @@ pub fn reject_the_rest(
     // The first `next` of the kept pairs come before this one, and the others before it are listed.
     invariant 0 <= next <= kept.size and next + rejected.size == index
     invariant every i, each in kept { (each < index) == (i < next) }
-    invariant every each in 0..index {
-      kept.has(each) != rejected.any(other => other.index == each)
-    }
-
     invariant every rejection in rejected { 0 <= rejection.index < index }
 
     if next < kept.size and kept[next] == index {
@@ -178,7 +174,7 @@ pub spec fn is_usable(pair: MotionPair, min_angle: F64) -> Bool {
 // The reason is true of the pair, and none that comes before it is. An invalid motion comes before
 // a small turn, and the flange before the camera. Only a usable pair can disagree, and only one
 // that agrees can be borderline. The rest of what makes it so is up to `spoils_its_own_fit`.
-pub spec fn is_first_reason(
+spec fn is_first_reason(
   reason: Reason,
   pair: MotionPair,
   min_angle: F64,

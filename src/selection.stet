@@ -51,14 +51,3 @@ pub proof fn selects_in_order(outer: [Int], count: Int, inner: [Int]) {
   claim is_selection(both, count)
   claim every place, index in outer { both.has(index) == inner.has(place) }
 }
-
-pub proof fn has_as_many_before(outer: [Int], count: Int, inner: [Int], place: Int) {
-  require is_selection(outer, count), is_selection(inner, outer.size), 0 <= place < outer.size
-
-  claim inner.map(each => outer[each]).count(each => each < outer[place])
-    == inner.count(each => each < place)
-
-  if inner.size > 0 {
-    has_as_many_before(outer, count, inner[..inner.size - 1], place)
-  }
-}
