@@ -107,7 +107,8 @@ fn sets_aside_the_wrong_third(edit rng: Rng, usual: F64) -> Bool {
 }
 
 fn no_disagreement_is_slow(edit rng: Rng, usual: F64) -> Bool {
-  var in_meters = List.filled_by(10_000, _ => noisy_pair(edit rng, random_vector(edit rng)))
+  sound = List.filled_by(10_000, _ => noisy_pair(edit rng, random_vector(edit rng)))
+  var in_meters = copy sound
   for edit pair in in_meters { pair.camera.at = pair.camera.at / 1000.0 }
 
   unrelated = List.filled_by(1_000, _ => unrelated_pair(edit rng, random_vector(edit rng)))
@@ -119,6 +120,7 @@ fn no_disagreement_is_slow(edit rng: Rng, usual: F64) -> Bool {
   var is_sound = true
   for (name, pairs, settings) in [
     ("meters", in_meters, with_limits(2.0, 10.0)),
+    ("limits within the noise", sound, with_limits(0.2, 1.6)),
     ("only close axes agree", close_axes + unrelated, with_limits(2.0, 10.0)),
   ] {
     (seconds, outcome) = timed(pairs, settings)
