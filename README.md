@@ -27,7 +27,7 @@ Poses are extra/space's `Pose<F64>`, whose quaternions have their real part last
 |-|-|
 | `rotation`, `offset` | The camera's pose in the flange's frame. `mount()` returns both as a pose, and `camera_pose(flange)` puts it in the base frame. |
 | `kept` | The indexes of the pairs that were used. |
-| `rejected` | The index of each other pair, with its reason: the flange or the camera turned too little, its motion is invalid, as with a NaN or a zero quaternion, or the pair disagrees with the mount. |
+| `rejected` | The index of each other pair, with its reason: the flange or the camera turned too little, its motion is invalid, as with a NaN or a zero quaternion, or the pair disagrees with the mount or is too near the limits to keep. |
 | `residuals` | For each input pair, the `angle` and `distance` by which its two motions disagree under this mount. An invalid pair has none. |
 
 Look at the residuals before you trust a mount. Without `agreement_limits`, a pair that was measured wrongly is still used if it turns far enough, and its residual is how you find it. That takes enough good pairs to outweigh it, so give 20 or more. Small residuals only show that the pairs agree, with or without limits, so use large turns about very different axes too. A weakly determined mount is returned like any other, with no error estimate.
@@ -60,7 +60,11 @@ pub fn calibrate_without_misreads(pairs: [MotionPair]) -> Calibration {
 }
 ```
 
-A pair is *usable* if it's valid and turns far enough, and it *agrees* with a mount if its residual's angle and distance are both within the limits. The kept pairs are the usable ones that agree with the returned mount, and that mount is the one that they alone give. Each other usable pair's reason is `disagrees`, which holds its residual.
+A pair is *usable* if it's valid and turns far enough, and it *agrees* with a mount if its residual's angle and distance are both within the limits. The kept pairs agree with the returned mount, and that mount is the one that they alone give. Each other usable pair has one of two reasons, which hold its residual under that mount:
+- `disagrees`, if it doesn't agree.
+- `borderline`, if it agrees, but wouldn't agree with the mount that it and the kept pairs give together. That's rare, and only happens close to a limit. The pair doesn't pull the mount, and counts as usable and not as kept.
+
+If several mounts are possible, the one that keeps more pairs wins, and a tie gives either.
 
 More than half of the usable pairs have to be kept, and they have to pass the rules on axes and half turns by themselves. If no such mount is found, the cause is `pairs_disagree`, and all the usable pairs are listed as kept, since there's no mount to blame any by. Then check the units, which way round the poses are, and the limits.
 
@@ -68,14 +72,20 @@ More than half of the usable pairs have to be kept, and they have to pass the ru
 
 **One misread station spoils each pair that's made from it.** With pairs between neighbors that's two, so two misread stations among 13 can spoil a third of the pairs. If every pair starts from one home station and that's misread, they're all spoiled. Look for the station that the rejected pairs share.
 
-**What the search can miss.** It's made for a dozen or more pairs with large turns about varied axes, and noise well inside the limits, of which up to a third are wrong by five times a limit or more. It then sets aside exactly the wrong ones. It starts from 200 samples of the pairs, which are the same each time, so the same input always gives the same answer.
+**What the pairs can't settle.** The search is made for a dozen or more pairs with large turns about varied axes, and noise well inside the limits, of which up to a third are wrong by five times a limit or more. It then sets aside exactly the wrong ones, unless a wrong mount keeps as many pairs as the true one, or more.
+- That can happen because some pairs agree with both, and you get no warning. It did in about one in ten twelve-pair cells with a bumped camera and turns about just x, y and z, and hardly ever with turns about any axis. So turn about many axes, or mark a tilt that you trust.
 - An error that no other pair contradicts goes into the mount. If all of the turns but one are about z, that one alone says how far along z the camera sits.
 - An error that most pairs share looks like the truth, if some mount explains it.
-- Two mounts can each have a majority, since some pairs can agree with both. The search favors the one with more pairs. If they have as many, you get either one, and no warning, unless a trusted pair tells them apart.
 - A pair that's only a little over a limit may pull the mount until it agrees, and be kept.
-- It may refuse though a mount exists, when barely half of the pairs agree, the limits are near the noise, or very few pairs turn about a second axis.
 
-With limits, 10,000 pairs take under a second to solve when a third are wrong, and up to about 3 s to refuse.
+**What the search can miss.** It doesn't try every set of pairs. It guesses mounts from 200 samples, and from each pair together with a few others, so a handful of tilts among thousands of turns about z are heard wherever they stand. Then it makes a limited number of fits, and fewer for a long list. The same input always gives the same answer. In these cases it may return a mount that keeps fewer pairs than another, or refuse though a mount exists, and the order of the pairs may then matter:
+- Many pairs are near a limit, as when the limits are near the noise, or barely half of the pairs agree.
+- More than about a dozen pairs would be borderline, as when a reading that's just inside a limit is repeated. Each takes a fit to check.
+- A long list's wrong pairs suggest hundreds of different mounts.
+- In a long list about one axis, the only good tilts are half turns.
+- One limit is so wide that it lets wrong pairs in.
+
+With limits, 10,000 pairs take under a second to solve when a third are wrong, and up to about 3 s when many are near a limit or they're refused.
 
 ## Marking the pairs that you trust
 Turns about z fit any offset along z, so a few tilts decide it, and wrong tilts can tie with the good ones or outvote them. If you know that a pair is sound, set its `trusted`.
@@ -91,22 +101,22 @@ pub fn calibrate_with_a_sound_tilt(pairs: [MotionPair], from: Station, to: Stati
 }
 ```
 
-With limits, you then get only a mount that the trusted pairs agree with, even if more pairs agree with another. More than half of the usable pairs still have to be kept, and if no such mount is found, the cause is `pairs_disagree`. You may mark any number of pairs, and they get no extra weight. A pair that's invalid or turns too little is still set aside, and its mark is ignored. Without limits, marks change nothing.
+With limits, you then get only a mount that keeps the trusted pairs, even if another keeps more pairs. A trusted pair is never set aside as borderline. More than half of the usable pairs still have to be kept, and if no such mount is found, the cause is `pairs_disagree`. You may mark any number of pairs, and they get no extra weight. A pair that's invalid or turns too little is still set aside, and its mark is ignored. Without limits, marks change nothing.
 
 **Trusting a wrong pair can give a wrong mount,** with no warning. One wrong tilt that's trusted overrules all the good ones, and they're rejected as disagreeing. So mark only what you've checked, and look at which pairs were set aside.
 
-One trusted tilt is enough, even in a long list. Mark one that's well short of a half turn if you can. If you trust only half turns, or turns about the axis that most pairs share, the search has to come upon a good tilt by chance, and may refuse when there are only a few among hundreds of wrong ones.
+One trusted tilt is enough, even in a long list, and so is a trusted turn about z if it rules out the wrong mount. Mark a large tilt that's well short of a half turn if you can.
 
-Marks that the usual mount doesn't meet cost a second search. 10,000 pairs still take under a second to solve and about 3 s to refuse, or up to 8 s with limits as wide as 120°.
+Marks that the usual mount doesn't meet cost a second search, which can double the time. Refusing 10,000 pairs can then take 5 s, or 7 s with limits as wide as 120°.
 
 ## What's proved
-The proofs cover which pairs are used, and what you're told about them. That the mount is the true one, and that the search finds a mount whenever there is one, are only tested.
+The proofs cover which pairs are used, and what you're told about them. That the mount is the true one, and that the search finds the one that keeps the most pairs, are only tested.
 
 **Which pairs are kept**
 - The kept and rejected lists hold each input index exactly once, in ascending order, in a refusal too.
 - A pair is usable exactly when it's valid and both of its turns reach the minimum angle. Any other gets the first reason that applies, with the angle that was measured if it turned too little.
 - Without limits, and in every refusal, the kept pairs are exactly the usable ones.
-- With limits, a usable pair is kept exactly when its residual under the returned mount is within both, and a tie is within. Any other is rejected as disagreeing, with that residual.
+- With limits, a usable pair is rejected as disagreeing exactly when its residual under the returned mount is over either, and a tie isn't over. Any other is kept, or rejected as borderline. Both reasons hold that residual.
 - Taking out a pair that's invalid or turns too little, trusted or not, changes neither the mount, nor whether there is one, nor a refusal's cause.
 - A motion with a finite translation is valid if its quaternion is at least 0.001 long and has no part over 1,000 in size. A valid motion's quaternion is scaled to length 1 before it's used.
 - `MotionPair.between` gives an invalid motion if either station's pose is invalid.
@@ -132,7 +142,8 @@ The proofs cover which pairs are used, and what you're told about them. That the
 
 ## What's checked as it runs
 With limits, the search checks its answer before it returns it, and refuses if it finds none that passes. It's proved that no call skips that check, so whenever you get a mount:
-- Every usable pair that's trusted agrees with it, and is kept. A trusted pair is never rejected as disagreeing.
+- Every usable pair that's trusted agrees with it, and is kept. A trusted pair is never rejected as disagreeing or as borderline.
+- A pair that's rejected as borderline really is. Solving it and the kept pairs, in their order and without limits, gives a mount that it disagrees with.
 - More than half of the usable pairs are kept.
 - No pair that was set aside pulls the mount. Solving the kept pairs alone, without limits, gives the very same one, marked or not.
 
@@ -143,7 +154,7 @@ The offset is checked to be finite on every call, and a setting's range is check
 - That scaling a quaternion keeps its rotation, which other lengths are valid, and that a NaN or a zero quaternion isn't.
 - That the search for a second mount finds one when half turns allow it, and only then. Tests compare it with a rule from geometry.
 - That the search for pairs that agree finds a mount when some are wrong, that it sets aside exactly those in the case that it's made for, and how long it takes.
-- That the search favors the mount that more pairs agree with, and that it finds the one that the trusted pairs agree with. Both can fail in a long list where nearly all of the turns share an axis, giving a wrong mount or a refusal. REVIEWS.md has the cases.
+- That the search finds the mount that keeps the most pairs and all the trusted ones. Twelve pairs are compared with a model that tries every set of them, with a bumped camera or with pairs near a limit. Lists of up to 10,000 in which a few tilts decide the mount are drawn with a known answer, and the longest of those are in slow/long_lists.stet.
 - That without limits, one wrong pair among thirty good ones has the largest residual, and leaves the rotation within 15°.
 - That good pairs are solved and not refused as `ill_conditioned`, and that the mount is the true one, from exact pairs, noisy pairs and half turns.
 - That refining reaches the best fit nearby, and that neither the unit of length nor the order of the pairs matters.

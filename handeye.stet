@@ -25,9 +25,7 @@ import ./src/screening {
   Screening, Standard, belongs, is_usable, keeps_what_belongs, lists_each_once, reject_the_rest,
   screen,
 }
-import ./src/selection {
-  a_gap_makes_it_shorter, is_selection, narrowed, selects, selects_in_order,
-}
+import ./src/selection { a_gap_makes_it_shorter, is_selection, narrowed, selects, selects_in_order }
 import ./src/spread { has_separate_axes, is_new_axis, turn_about_separate_axes }
 import ./src/unit { is_unit, renormalized }
 
