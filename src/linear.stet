@@ -47,7 +47,10 @@ pub fn LeastSquares.solve(self) -> [F64; n]? {
 
 // Clears the entries below the diagonal, or returns none if a pivot isn't positive. The matrix is
 // symmetric, so with positive pivots that's stable without swapping rows.
-fn LeastSquares.triangular(self) -> LeastSquares<n>? {
+//
+// Only this file calls it. But if it's private, `stet prove` counts it as unused generic code, and
+// assumes that it breaks no rule.
+pub fn LeastSquares.triangular(self) -> LeastSquares<n>? {
   var matrix = copy @matrix, right_side = copy @right_side
   for i in 0..n {
     if not (matrix[i][i] > 0.0) { return none }
