@@ -5,13 +5,13 @@ import /tests/rig {
   with_scaled_quaternion, x_axis, y_axis, z_axis,
 }
 
-const bracket = Pose { ..turn(vec3(1.0, -2.0, 0.5), 100.0), at: vec3(0.04, -0.02, 0.11) }
+const skewed_mount = Pose { ..turn(vec3(1.0, -2.0, 0.5), 100.0), at: vec3(0.04, -0.02, 0.11) }
 
-fn move(axis: Vec3<F64>, degrees: F64) -> MotionPair {
-  observe(bracket, Pose { ..turn(axis, degrees), at: vec3(0.1, 0.2, -0.05) })
+fn exact_pair(axis: Vec3<F64>, degrees: F64) -> MotionPair {
+  observe(skewed_mount, Pose { ..turn(axis, degrees), at: vec3(0.1, 0.2, -0.05) })
 }
 
-fn outcome(pairs: [MotionPair], settings: Settings = Settings {}) -> Text {
+fn refusal_text(pairs: [MotionPair], settings: Settings = Settings {}) -> Text {
   _ = solve(pairs, settings) catch refusal { return "{refusal}" }
   "solved"
 }
@@ -47,40 +47,40 @@ test "a case worked by hand" {
 
 test "a quaternion's sign and length don't matter" {
   factor = each(-1.0, 0.999, -3.0)
-  (first, second) = (move(x_axis, 40.0), move(y_axis, 60.0))
+  (first, second) = (exact_pair(x_axis, 40.0), exact_pair(y_axis, 60.0))
   calibration = solve([
     MotionPair { ..first, flange: with_scaled_quaternion(first.flange, factor) },
     MotionPair { ..second, camera: with_scaled_quaternion(second.camera, factor) },
   ])
 
-  expect is_close(calibration.mount(), bracket)
+  expect is_close(calibration.mount(), skewed_mount)
   expect calibration.residuals.all(each => each is some(residual) and residual.distance < 1e-12)
 }
 
 test "the camera is placed rightly by a flange pose whose quaternion is 1% long" {
-  calibration = solve([move(x_axis, 40.0), move(y_axis, 60.0)])
+  calibration = solve([exact_pair(x_axis, 40.0), exact_pair(y_axis, 60.0)])
   flange = Pose { ..turn(x_axis, 120.0), at: vec3(0.5, 0.0, 0.3) }
   expect is_close(
     calibration.camera_pose(with_scaled_quaternion(flange, 1.01)),
-    flange.times(bracket),
+    flange.times(skewed_mount),
   )
 }
 
 test "a quaternion that's too short to square exactly doesn't skew the mount" {
   // These factors' squares are subnormal, so they have only a few correct digits.
   factor = each(1e-158, 1e-160, 1e-161)
-  (first, second) = (move(z_axis, 90.0), move(x_axis, 40.0))
+  (first, second) = (exact_pair(z_axis, 90.0), exact_pair(x_axis, 40.0))
   calibration = solve([
     MotionPair { ..first, flange: with_scaled_quaternion(first.flange, factor) },
     MotionPair { ..second, camera: with_scaled_quaternion(second.camera, factor) },
   ])
 
-  expect is_close(calibration.mount(), bracket, 1e-12)
+  expect is_close(calibration.mount(), skewed_mount, 1e-12)
 }
 
 test "pairs that are set aside don't move the mount by a bit" (seed: u32) {
   var rng = random.new(seed)
-  good = random_pairs(edit rng, bracket, 4)
+  good = random_pairs(edit rng, skewed_mount, 4)
   var mixed = copy good
   for _ in 0..6 {
     small = Pose {
@@ -104,11 +104,11 @@ test "pairs that are set aside don't move the mount by a bit" (seed: u32) {
 }
 
 test "every pair that can be read gets a residual" {
-  small = move(z_axis, 1.0)
+  small = exact_pair(z_axis, 1.0)
   shifted = MotionPair { ..small, camera: Pose { ..small.camera, at: small.camera.at + x_axis } }
   invalid = MotionPair { ..small, camera: with_scaled_quaternion(small.camera, 0.0) }
 
-  calibration = solve([shifted, move(x_axis, 40.0), invalid, move(y_axis, 40.0)])
+  calibration = solve([shifted, exact_pair(x_axis, 40.0), invalid, exact_pair(y_axis, 40.0)])
   expect calibration.kept == [1, 3]
   expect calibration.rejected.map(each => each.index) == [0, 2]
   expect calibration.residuals.map(each => each?.distance.round_to(9))
@@ -117,7 +117,7 @@ test "every pair that can be read gets a residual" {
 
 test "too few pairs are refused" {
   expect solve([]) fails Refusal { cause: :too_few_pairs, kept: [], rejected: [] }
-  expect solve([move(x_axis, 40.0), move(y_axis, 4.0)]) fails Refusal {
+  expect solve([exact_pair(x_axis, 40.0), exact_pair(y_axis, 4.0)]) fails Refusal {
     cause: :too_few_pairs,
     kept: [0],
     ..,
@@ -125,59 +125,62 @@ test "too few pairs are refused" {
 }
 
 test "a pair that's set aside doesn't count as a second axis" {
-  pairs = [move(z_axis, 40.0), move(x_axis, 4.0), move(z_axis, -70.0)]
-  expect outcome(pairs)
+  pairs = [exact_pair(z_axis, 40.0), exact_pair(x_axis, 4.0), exact_pair(z_axis, -70.0)]
+  expect refusal_text(pairs)
     == "the kept pairs turn about nearly the same axis, so add a turn about another (2 kept, 1 set aside)"
-  expect is_close(solve(pairs, Settings { min_angle: 3.0.to_radians() }).mount(), bracket)
+  expect is_close(solve(pairs, Settings { min_angle: 3.0.to_radians() }).mount(), skewed_mount)
 }
 
 test "the caller chooses how far apart the axes have to be" {
-  pairs = [move(z_axis, 40.0), move(vec3(0.1, 0.0, 1.0), 40.0)]
+  pairs = [exact_pair(z_axis, 40.0), exact_pair(vec3(0.1, 0.0, 1.0), 40.0)]
   expect solve(pairs) fails Refusal { cause: :axes_too_close, .. }
-  expect is_close(solve(pairs, Settings { axis_separation: 5.0.to_radians() }).mount(), bracket)
+  expect is_close(
+    solve(pairs, Settings { axis_separation: 5.0.to_radians() }).mount(),
+    skewed_mount,
+  )
 }
 
 test "numbers that floats can't resolve are refused" {
-  alike = [move(z_axis, 40.0), move(vec3(1e-9, 0.0, 1.0), 40.0)]
+  alike = [exact_pair(z_axis, 40.0), exact_pair(vec3(1e-9, 0.0, 1.0), 40.0)]
   expect solve(alike, Settings { axis_separation: 1e-10 }) fails Refusal {
     cause: :ill_conditioned,
     ..,
   }
 
-  pair = move(x_axis, 10.0)
+  pair = exact_pair(x_axis, 10.0)
   huge = MotionPair { ..pair, flange: Pose { ..pair.flange, at: z_axis * F64.max_value() } }
-  expect solve([huge, move(y_axis, 10.0)]) fails Refusal { cause: :ill_conditioned, .. }
+  expect solve([huge, exact_pair(y_axis, 10.0)]) fails Refusal { cause: :ill_conditioned, .. }
 }
 
 test "half turns that fit two mounts are refused" {
-  pairs: List<MotionPair> = [move(z_axis, 90.0), move(x_axis, 180.0)]
+  pairs: List<MotionPair> = [exact_pair(z_axis, 90.0), exact_pair(x_axis, 180.0)]
   expect solve(pairs) fails Refusal { cause: :ambiguous_half_turns, kept: [0, 1], .. }
 
-  calibration = solve(pairs + [move(y_axis, 30.0)])
-  expect calibration.kept == [0, 1, 2] and is_close(calibration.mount(), bracket)
+  calibration = solve(pairs + [exact_pair(y_axis, 30.0)])
+  expect calibration.kept == [0, 1, 2] and is_close(calibration.mount(), skewed_mount)
 }
 
 test "a refusal gives the first cause that applies, and its advice" {
   // This pair is too long to compute with, which only shows if no earlier cause applies.
-  huge = move(z_axis, 10.0)
+  huge = exact_pair(z_axis, 10.0)
   pairs: List<MotionPair> = [
     MotionPair { ..huge, flange: Pose { ..huge.flange, at: x_axis * F64.max_value() } },
   ]
 
-  expect outcome(pairs + [move(x_axis, 10.0)])
+  expect refusal_text(pairs + [exact_pair(x_axis, 10.0)])
     == "the lengths are too large, or the turns too small or too alike, to compute with (2 kept, 0 set aside)"
-  expect outcome(pairs + [move(x_axis, 180.0)])
+  expect refusal_text(pairs + [exact_pair(x_axis, 180.0)])
     == "the half turns fit two different mounts, so add a shorter turn about another axis (2 kept, 0 set aside)"
-  expect outcome(pairs + [move(z_axis, 180.0)])
+  expect refusal_text(pairs + [exact_pair(z_axis, 180.0)])
     == "the kept pairs turn about nearly the same axis, so add a turn about another (2 kept, 0 set aside)"
-  expect outcome(pairs + [move(z_axis, 1.0)])
+  expect refusal_text(pairs + [exact_pair(z_axis, 1.0)])
     == "fewer than two pairs can be used, so add larger turns (1 kept, 1 set aside)"
 }
 
 test "the unit of length doesn't change the mount" (seed: u32) {
   factor = each(1000.0, 1e-100, 1e100)
   var rng = random.new(seed)
-  pairs = with_noise(edit rng, random_pairs(edit rng, bracket, 6), 0.5, 0.001)
+  pairs = with_noise(edit rng, random_pairs(edit rng, skewed_mount, 6), 0.5, 0.001)
   scaled = solve(pairs.map(pair => MotionPair {
     flange: Pose { ..pair.flange, at: pair.flange.at * factor },
     camera: Pose { ..pair.camera, at: pair.camera.at * factor },

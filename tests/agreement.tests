@@ -1,27 +1,20 @@
 // Worked cases of the agreement limits. Lengths are in millimeters.
 
-import handeye { Calibration, MotionPair, Refusal, Rejection, Settings, solve }
+import handeye { AgreementLimits, MotionPair, Refusal, Rejection, Settings, solve }
 import vectors { Vec3, vec3 }
-import extra/space { Pose }
-import ./cell { bracket, disagree, indexes, limited, move, with_limits }
+import ./cell {
+  bracket, bracket_at, disagree, indexes, limited, move, other_mount, reasons, remounted, spun,
+}
 import ./rig { is_close, observe, turn, x_axis, y_axis, z_axis }
 
 fn four_turns(axis: Vec3<F64>) -> List<MotionPair> {
   [30.0, 45.0, 60.0, 75.0].map(degrees => move(axis, degrees))
 }
 
-const twelve = four_turns(x_axis) + four_turns(y_axis) + four_turns(z_axis)
-
-fn spun(pair: MotionPair, degrees: F64) -> MotionPair {
-  MotionPair { ..pair, camera: pair.camera.times(turn(z_axis, degrees)) }
-}
-
-fn reasons(calibration: Calibration) -> List<Text> {
-  calibration.rejected.map(each => "{each.index}: {each.reason}")
-}
+const four_per_axis = four_turns(x_axis) + four_turns(y_axis) + four_turns(z_axis)
 
 test "a pair that's 50 mm out is set aside, and no longer pulls the mount" {
-  var pairs = copy twelve
+  var pairs = copy four_per_axis
   pairs[4].camera.at.z += 50.0
   calibration = solve(pairs, limited)
   expect is_close(calibration.mount(), bracket)
@@ -37,7 +30,7 @@ test "a pair that's 50 mm out is set aside, and no longer pulls the mount" {
 }
 
 test "the other reasons come first, and all are listed in order" {
-  var pairs = copy twelve
+  var pairs = copy four_per_axis
   pairs[0] = spun(pairs[0], 180.0)
   pairs[2] = move(x_axis, 2.0)
   pairs[2].camera.at.z += 50.0
@@ -57,23 +50,15 @@ test "the other reasons come first, and all are listed in order" {
   expect calibration.residuals.map(each => each is none) == indexes(12).map(index => index == 9)
 }
 
-// The twelve, with some of them measured by a camera on another mount.
-fn remounted(wrong: [Int]) -> List<MotionPair> {
-  other = Pose { ..turn(x_axis, 20.0), at: vec3(90.0, 5.0, 140.0) }
-  var pairs = copy twelve
-  for index in wrong { pairs[index] = observe(other, twelve[index].flange) }
-  pairs
-}
-
 test "seven pairs outvote five from another mount" {
-  calibration = solve(remounted([1, 3, 5, 7, 9]), limited)
+  calibration = solve(remounted(four_per_axis, other_mount, [1, 3, 5, 7, 9]), limited)
   expect is_close(calibration.mount(), bracket)
   expect calibration.kept == [0, 2, 4, 6, 8, 10, 11]
   expect calibration.rejected.all(each => each.reason is :disagrees(_))
 }
 
 test "half isn't enough, and small turns don't vote" {
-  pairs = remounted([1, 3, 5, 7, 9, 11])
+  pairs = remounted(four_per_axis, other_mount, [1, 3, 5, 7, 9, 11])
   expect disagree(pairs)
   expect solve(pairs + List.filled(10, move(x_axis, 2.0)), limited) fails Refusal {
     cause: :pairs_disagree,
@@ -86,12 +71,13 @@ test "half isn't enough, and small turns don't vote" {
 }
 
 test "small turns don't count against a majority either" {
-  pairs = remounted([1, 3, 5, 7, 9]) + List.filled(10, spun(move(x_axis, 2.0), 90.0))
+  pairs = remounted(four_per_axis, other_mount, [1, 3, 5, 7, 9])
+    + List.filled(10, spun(move(x_axis, 2.0), 90.0))
   expect solve(pairs, limited).kept == [0, 2, 4, 6, 8, 10, 11]
 }
 
 test "a pair that's too wild to compute with is set aside like any other" {
-  var pairs = copy twelve
+  var pairs = copy four_per_axis
   pairs[0].camera.at = each(x_axis * 1e300, vec3(1.0, -1.0, 1.0) * F64.max_value())
   calibration = solve(pairs, limited)
   expect is_close(calibration.mount(), bracket)
@@ -109,11 +95,13 @@ test "two good pairs outvote a third" {
 
 test "strict rules on axes and half turns don't hold the search back" {
   settings = Settings { ..limited, axis_separation: 89.0.to_radians(), half_turn_margin: 2.0 }
-  expect solve(remounted([1, 5, 9]), settings).rejected.map(each => each.index) == [1, 5, 9]
+  expect solve(remounted(four_per_axis, other_mount, [1, 5, 9]), settings).rejected
+      .map(each => each.index)
+    == [1, 5, 9]
 }
 
 test "an error within the limits leaves the answer as it is without them" {
-  var pairs = copy twelve
+  var pairs = copy four_per_axis
   pairs[4].camera.at.z += 3.0
   calibration = solve(pairs, limited)
   expect calibration == solve(pairs) and calibration.kept == indexes(12)
@@ -121,7 +109,7 @@ test "an error within the limits leaves the answer as it is without them" {
 }
 
 test "a board in meters with an arm in millimeters is refused, with advice" {
-  var pairs = copy twelve
+  var pairs = copy four_per_axis
   for edit pair in pairs { pair.camera.at = pair.camera.at / 1000.0 }
   expect disagree(pairs)
 
@@ -162,9 +150,14 @@ test "a tie agrees, and the least bit more doesn't" {
   angle = max(residuals[0].angle, residuals[1].angle)
   distance = max(residuals[0].distance, residuals[1].distance)
 
-  expect solve(pairs, with_limits(angle, distance)) == solve(pairs)
-  expect solve(pairs, with_limits(angle.nextafter(0.0), distance)) fails Refusal { .. }
-  expect solve(pairs, with_limits(angle, distance.nextafter(0.0))) fails Refusal { .. }
+  tied = AgreementLimits { angle, distance }
+  expect solve(pairs, Settings { agreement_limits: tied }) == solve(pairs)
+
+  tighter = each(
+    AgreementLimits { ..tied, angle: angle.nextafter(0.0) },
+    AgreementLimits { ..tied, distance: distance.nextafter(0.0) },
+  )
+  expect solve(pairs, Settings { agreement_limits: tighter }) fails Refusal { .. }
 }
 
 test "a wrong pair is found in a long run about one axis, with one turn about another" {
@@ -177,17 +170,18 @@ test "a wrong pair is found in a long run about one axis, with one turn about an
 }
 
 // README.md warns of these two. Turns about z can't show how far along z the camera sits.
-const raised = Pose { ..bracket, at: bracket.at + z_axis * 60.0 }
+const sixty_higher = bracket_at(60.0, -25.0, 170.0)
 
 test "an error that no other pair contradicts goes into the mount" {
-  calibration = solve(four_turns(z_axis) + [observe(raised, twelve[0].flange)], limited)
-  expect calibration.rejected.is_empty() and is_close(calibration.mount(), raised)
+  calibration =
+    solve(four_turns(z_axis) + [observe(sixty_higher, four_per_axis[0].flange)], limited)
+  expect calibration.rejected.is_empty() and is_close(calibration.mount(), sixty_higher)
 }
 
 test "of two mounts that each have a majority, the one with more pairs wins" {
-  (more, fewer) = each((bracket, raised), (raised, bracket))
+  (more, fewer) = each((bracket, sixty_higher), (sixty_higher, bracket))
   others = [fewer, more, fewer, more, more]
-  pairs = List.filled_by(5, i => observe(others[i], twelve[i].flange)) + four_turns(z_axis)
+  pairs = List.filled_by(5, i => observe(others[i], four_per_axis[i].flange)) + four_turns(z_axis)
   calibration = solve(pairs, limited)
   expect calibration.rejected.map(each => each.index) == [0, 2]
   expect is_close(calibration.mount(), more)

@@ -1,22 +1,18 @@
 // Worked cases of a pair that's just inside the limits. Lengths are in millimeters.
 
-import handeye { Calibration, MotionPair, solve }
+import handeye { MotionPair, solve }
 import vectors { vec3 }
-import extra/space { Pose }
-import ./cell { bracket, disagree, disagreements, indexes, limited, move }
-import ./rig { is_close, observe, trusting, turn, x_axis, y_axis, z_axis }
+import ./cell {
+  bracket, disagree, disagreements, indexes, limited, move, other_mount, reasons, remounted, twelve,
+}
+import ./rig { is_close, trusting, turn, x_axis, y_axis, z_axis }
 
-// Twelve pairs, of which pair 7 misses the bracket by 0.5° and this distance.
+// The twelve, of which pair 7 misses the bracket by 0.5° and this distance.
 fn off_by(distance: F64) -> List<MotionPair> {
-  var pairs = List.filled_by(8, i => move(z_axis, 20.0 + 10.0 * F64(i)))
-    + [move(x_axis, 30.0), move(x_axis, 60.0), move(y_axis, 30.0), move(y_axis, 60.0)]
+  var pairs = copy twelve
   pairs[7].camera = pairs[7].camera.times(turn(y_axis, 0.5))
   pairs[7].camera.at.z -= distance
   pairs
-}
-
-fn reasons(calibration: Calibration) -> List<Text> {
-  calibration.rejected.map(each => "{each.index}: {each.reason}")
 }
 
 const too_near =
@@ -55,20 +51,12 @@ test "a pair that's a little closer is kept, and one that's a little farther dis
   expect disagreements(farther) == [(7, 0.5, 5.1)]
 }
 
-// The first `count` pairs were measured by a camera on another mount.
-fn remounted(count: Int) -> List<MotionPair> {
-  other = Pose { ..turn(x_axis, 20.0), at: vec3(90.0, 5.0, 140.0) }
-  var pairs = off_by(4.9)
-  for edit pair in pairs[..count] { pair = observe(other, pair.flange) }
-  pairs
-}
-
 test "a borderline pair counts toward the half as usable, and not as kept" {
-  calibration = solve(remounted(4), limited)
+  calibration = solve(remounted(off_by(4.9), other_mount, indexes(4)), limited)
   expect is_close(calibration.mount(), bracket)
   expect calibration.kept == [4, 5, 6, 8, 9, 10, 11]
   expect calibration.rejected[..4].all(each => each.reason is :disagrees(_))
   expect reasons(calibration)[4] == too_near
 
-  expect disagree(remounted(5))
+  expect disagree(remounted(off_by(4.9), other_mount, indexes(5)))
 }

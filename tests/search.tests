@@ -3,12 +3,10 @@
 
 import handeye { MotionPair, solve }
 import random
-import vectors { Vec3, vec3 }
+import vectors { Vec3 }
 import extra/space { Pose }
-import ./cell { bracket, disagreements, indexes, limited, move }
+import ./cell { bracket, bracket_at, disagreements, indexes, limited, move, raised }
 import ./rig { is_close, trusting, x_axis, y_axis, z_axis }
-
-fn bumped(x: F64, y: F64, z: F64) -> Pose<F64> { Pose { ..bracket, at: vec3(x, y, z) } }
 
 fn moves(axis: Vec3<F64>, turns: [F64], mount: Pose<F64> = bracket) -> List<MotionPair> {
   turns.map(degrees => move(axis, degrees, mount))
@@ -17,11 +15,11 @@ fn moves(axis: Vec3<F64>, turns: [F64], mount: Pose<F64> = bracket) -> List<Moti
 const four_bumped = moves(x_axis, [90.0, 120.0])
   + moves(y_axis, [45.0])
   + moves(z_axis, [45.0, 45.0, 90.0, 120.0, 120.0])
-  + moves(x_axis, [90.0, 120.0], bumped(60.0, -20.0, 150.0))
-  + moves(y_axis, [90.0, 120.0], bumped(60.0, -20.0, 150.0))
+  + moves(x_axis, [90.0, 120.0], bracket_at(60.0, -20.0, 150.0))
+  + moves(y_axis, [90.0, 120.0], bracket_at(60.0, -20.0, 150.0))
 
-const three_bumped = moves(x_axis, [45.0], bumped(65.0, -25.0, 160.0))
-  + moves(y_axis, [90.0, 90.0], bumped(65.0, -25.0, 160.0))
+const three_bumped = moves(x_axis, [45.0], bracket_at(65.0, -25.0, 160.0))
+  + moves(y_axis, [90.0, 90.0], bracket_at(65.0, -25.0, 160.0))
   + moves(x_axis, [45.0])
   + moves(y_axis, [45.0, 120.0])
   + moves(z_axis, [45.0, 45.0, 90.0, 120.0, 120.0, 120.0])
@@ -57,8 +55,7 @@ test "the bumped pairs are set aside in any order" (seed: u32) {
 // A thousand turns about z, with three good tilts and then a wrong one at `place`.
 fn four_tilts_at(place: Int) -> List<MotionPair> {
   common = List.filled(1_000, move(z_axis, 40.0))
-  tilts = moves(x_axis, [30.0, 60.0])
-    + [move(y_axis, 30.0), move(y_axis, 60.0, bumped(60.0, -25.0, 190.0))]
+  tilts = moves(x_axis, [30.0, 60.0]) + [move(y_axis, 30.0), move(y_axis, 60.0, raised)]
   common[..place] + tilts + common[place..]
 }
 
@@ -75,7 +72,7 @@ test "one trusted tilt overrules 71 that nearly agree with it, however long the 
   common = each(7_000, 10_000)
   pairs = List.filled(common, move(z_axis, 40.0))
     + [move(x_axis, 20.0)]
-    + List.filled_by(71, i => move(y_axis, 20.0 + F64(i), bumped(60.0, -25.0, 130.0)))
+    + List.filled_by(71, i => move(y_axis, 20.0 + F64(i), bracket_at(60.0, -25.0, 130.0)))
   calibration = solve(trusting(pairs, [common]), limited)
   expect is_close(calibration.mount(), bracket, 1e-6)
   expect calibration.kept == indexes(common + 1)
@@ -88,7 +85,7 @@ test "a trusted turn about z leads to the one good tilt among hundreds" {
   pairs = [move(z_axis, 120.0)]
     + List.filled(common, move(z_axis, 10.0))
     + [move(x_axis, 30.0)]
-    + List.filled(wrong, move(y_axis, 60.0, bumped(80.0, -25.0, 190.0)))
+    + List.filled(wrong, move(y_axis, 60.0, bracket_at(80.0, -25.0, 190.0)))
   calibration = solve(trusting(pairs, [0]), limited)
   expect is_close(calibration.mount(), bracket, 1e-6)
   expect disagreements(calibration) == List.filled_by(wrong, i => (common + 2 + i, 0.0, 82.4621))

@@ -6,12 +6,12 @@ import vectors { vec3 }
 import extra/space { Pose }
 import ./rig { is_close, observe, turn, x_axis, y_axis, z_axis }
 
-const bracket = Pose { ..turn(vec3(2.0, 1.0, -1.0), 70.0), at: vec3(0.05, 0.0, 0.12) }
+const true_mount = Pose { ..turn(vec3(2.0, 1.0, -1.0), 70.0), at: vec3(0.05, 0.0, 0.12) }
 
 fn outcome(moves: [Pose<F64>], settings: Settings) -> Text {
-  pairs = moves.map(move => observe(bracket, Pose { ..move, at: vec3(0.1, -0.2, 0.3) }))
+  pairs = moves.map(move => observe(true_mount, Pose { ..move, at: vec3(0.1, -0.2, 0.3) }))
   calibration = solve(pairs, settings) catch refusal { return refusal.cause.name }
-  if is_close(calibration.mount(), bracket) { "solved" } else { "solved wrongly" }
+  if is_close(calibration.mount(), true_mount) { "solved" } else { "solved wrongly" }
 }
 
 expect Settings {} == Settings {

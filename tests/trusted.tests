@@ -2,25 +2,14 @@
 
 import handeye { MotionPair, Refusal, Rejection, Settings, solve }
 import vectors { vec3 }
-import extra/space { Pose }
-import ./cell { bracket, disagree, disagreements, indexes, limited, move }
-import ./rig { is_close, observe, trusting, turn, x_axis, y_axis, z_axis }
-
-// Turns about z can't tell this mount from the bracket.
-const raised = Pose { ..bracket, at: vec3(60.0, -25.0, 190.0) }
-
-const twelve = List.filled_by(8, i => move(z_axis, 20.0 + 10.0 * F64(i)))
-  + [move(x_axis, 30.0), move(x_axis, 60.0), move(y_axis, 30.0), move(y_axis, 60.0)]
-
-// The twelve, with some of them measured by a camera on another mount.
-fn remounted(other: Pose<F64>, wrong: [Int]) -> List<MotionPair> {
-  var pairs = copy twelve
-  for index in wrong { pairs[index] = observe(other, twelve[index].flange) }
-  pairs
+import ./cell {
+  bracket, disagree, disagreements, indexes, limited, move, other_mount, raised, remounted, spun,
+  twelve,
 }
+import ./rig { is_close, trusting, x_axis, y_axis, z_axis }
 
 test "a trusted pair settles a tie between two mounts" {
-  pairs = remounted(raised, [9, 11])
+  pairs = remounted(twelve, raised, [9, 11])
   first = solve(trusting(pairs, [8]), limited)
   expect is_close(first.mount(), bracket)
   expect disagreements(first) == [(9, 0.0, 80.0), (11, 0.0, 80.0)]
@@ -31,21 +20,21 @@ test "a trusted pair settles a tie between two mounts" {
 }
 
 test "a trusted pair overrules a larger majority" {
-  calibration = solve(trusting(remounted(raised, [9, 10, 11]), [8]), limited)
+  calibration = solve(trusting(remounted(twelve, raised, [9, 10, 11]), [8]), limited)
   expect is_close(calibration.mount(), bracket)
   expect calibration.kept == indexes(9)
   expect disagreements(calibration) == [(9, 0.0, 80.0), (10, 0.0, 41.411), (11, 0.0, 80.0)]
 }
 
 test "one trusted pair tells two mounts apart in a long list" {
-  pairs = List.filled(1_000, move(z_axis, 40.0)) + remounted(raised, [9, 10, 11])[8..]
+  pairs = List.filled(1_000, move(z_axis, 40.0)) + remounted(twelve, raised, [9, 10, 11])[8..]
   calibration = solve(trusting(pairs, [1_000]), limited)
   expect is_close(calibration.mount(), bracket, 1e-6)
   expect calibration.rejected.map(each => each.index) == [1_001, 1_002, 1_003]
 }
 
 test "one trusted pair tells two mounts apart, among many that don't" {
-  (tilts, wrong) = (remounted(raised, [9, 10, 11])[8..], each(1, 60))
+  (tilts, wrong) = (remounted(twelve, raised, [9, 10, 11])[8..], each(1, 60))
   pairs =
     List.filled(2_000, move(z_axis, 40.0)) + tilts[..1] + List.filled(wrong, tilts[1]) + tilts[2..]
   calibration = solve(trusting(pairs, indexes(2_001)), limited)
@@ -56,7 +45,7 @@ test "one trusted pair tells two mounts apart, among many that don't" {
 // One move that's repeated also fits the mount that it carries the camera to.
 test "a trusted turn about the common axis tells two mounts apart" {
   common = move(z_axis, 40.0)
-  tilts = remounted(common.flange.times(bracket), [9, 10, 11])[8..]
+  tilts = remounted(twelve, common.flange.times(bracket), [9, 10, 11])[8..]
   pairs = List.filled(each(1_000, 2_000), common) + [move(z_axis, 90.0)] + tilts
   calibration = solve(trusting(pairs, [pairs.size - 5]), limited)
   expect is_close(calibration.mount(), bracket, 1e-6)
@@ -64,7 +53,7 @@ test "a trusted turn about the common axis tells two mounts apart" {
 }
 
 test "a trusted pair pulls the mount no more than any other" {
-  var pairs = remounted(raised, [9, 10, 11]) + [twelve[8]]
+  var pairs = remounted(twelve, raised, [9, 10, 11]) + [twelve[8]]
   pairs[8].camera.at.z += 2.0
   calibration = solve(trusting(pairs, [8]), limited)
   expect calibration.kept == indexes(9) + [12]
@@ -73,17 +62,17 @@ test "a trusted pair pulls the mount no more than any other" {
 
 // README.md warns of this.
 test "trusting a wrong pair can give a wrong mount" {
-  pairs = remounted(raised, [9])
+  pairs = remounted(twelve, raised, [9])
   expect is_close(solve(pairs, limited).mount(), bracket)
   expect is_close(solve(trusting(pairs, [9]), limited).mount(), raised)
 }
 
 test "trusted pairs that contradict each other are refused" {
-  expect disagree(trusting(remounted(raised, [9, 11]), [8, 9]))
+  expect disagree(trusting(remounted(twelve, raised, [9, 11]), [8, 9]))
 }
 
 test "trusting a pair that's kept anyway changes nothing" {
-  pairs = remounted(raised, [9, 10, 11])
+  pairs = remounted(twelve, raised, [9, 10, 11])
   calibration = solve(pairs, limited)
   expect is_close(calibration.mount(), raised)
   expect disagreements(calibration) == [(8, 0.0, 41.411)]
@@ -92,7 +81,7 @@ test "trusting a pair that's kept anyway changes nothing" {
 
 test "a pair that no mount explains is set aside, or brings a refusal if it's trusted" {
   var pairs = copy twelve
-  pairs[9].camera = pairs[9].camera.times(turn(z_axis, 20.0))
+  pairs[9] = spun(pairs[9], 20.0)
   calibration = solve(trusting(pairs, [0, 8]), limited)
   expect calibration == solve(pairs, limited)
   expect is_close(calibration.mount(), bracket)
@@ -101,12 +90,11 @@ test "a pair that no mount explains is set aside, or brings a refusal if it's tr
 }
 
 test "trusted pairs still need a majority" {
-  other = Pose { ..turn(x_axis, 20.0), at: vec3(90.0, 5.0, 140.0) }
-  expect disagree(trusting(remounted(other, indexes(7)), [7, 8, 9, 10, 11]))
+  expect disagree(trusting(remounted(twelve, other_mount, indexes(7)), [7, 8, 9, 10, 11]))
 }
 
 test "without limits, a mark changes nothing" {
-  pairs = remounted(raised, [9, 11])
+  pairs = remounted(twelve, raised, [9, 11])
   calibration = solve(trusting(pairs, [8]))
   expect calibration == solve(pairs) and calibration.kept == indexes(12)
   expect (calibration.offset - vec3(60.0, -25.0, 173.094)).length() < 1e-4
@@ -123,7 +111,7 @@ test "a trusted pair with an invalid motion is rejected" {
 
 // This pair misses the other mount by over the limit, so it would overrule that if it counted.
 test "a trusted pair that turns too little is rejected, and has no say" {
-  pairs = remounted(raised, [9, 10, 11]) + [move(x_axis, 4.9)]
+  pairs = remounted(twelve, raised, [9, 10, 11]) + [move(x_axis, 4.9)]
   settings = each(limited, Settings {})
   calibration = solve(trusting(pairs, [12]), settings)
   expect calibration == solve(pairs, settings)

@@ -8,7 +8,7 @@ import extra/space { Pose }
 import ./rig { is_close, observe, random_pose, random_vector, trusting, turn, with_noise, z_axis }
 
 const limits = AgreementLimits { angle: 1.0.to_radians(), distance: 0.005 }
-const limited = Settings { agreement_limits: limits }
+const limited_in_meters = Settings { agreement_limits: limits }
 
 type Fault = barely_turned | barely_shifted | upside_down | unrelated | far_out | remounted
 
@@ -76,7 +76,7 @@ test "exactly the wrong third is set aside, wherever it stands and however wrong
       misread(edit rng, mount, pairs[index].flange, faults[rng.below(faults.size)])
   }
 
-  calibration = solve(pairs, limited)
+  calibration = solve(pairs, limited_in_meters)
   expect calibration.rejected.map(each => each.index) == wrong
   expect is_close(calibration.mount(), mount, 0.005)
 }
@@ -93,8 +93,10 @@ test "a misread station spoils the two pairs that are made from it" (seed: u32) 
 
   wrong = rng.between(1, 13)
   stations[wrong].board = stations[wrong].board.times(turn(z_axis, 180.0))
-  calibration =
-    solve(List.filled_by(14, i => MotionPair.between(stations[i], stations[i + 1])), limited)
+  calibration = solve(
+    List.filled_by(14, i => MotionPair.between(stations[i], stations[i + 1])),
+    limited_in_meters,
+  )
   expect calibration.rejected.map(each => each.index) == [wrong - 1, wrong]
   expect is_close(calibration.mount(), mount)
 }
@@ -130,7 +132,7 @@ test "any answer follows the rules on agreement, however hard the case" (seed: u
   }
 
   usable = solve(pairs).kept catch refusal { refusal.kept }
-  calibration = solve(pairs, limited) catch refusal {
+  calibration = solve(pairs, limited_in_meters) catch refusal {
     expect refusal.kept == usable
     return
   }
@@ -147,7 +149,7 @@ test "any answer follows the rules on agreement, however hard the case" (seed: u
   })
 
   expect solve(calibration.kept.map(index => pairs[index])).mount() == calibration.mount()
-  expect solve(pairs, limited) == calibration
+  expect solve(pairs, limited_in_meters) == calibration
 }
 
 // The limits are the good pairs' own largest residuals. A mount that's fitted without the worst of
@@ -178,11 +180,11 @@ fn outvoted_cell(
   sound_tilts: Int,
   wrong_tilts: Int,
 ) -> List<MotionPair> {
-  raised = Pose { ..mount, at: mount.at + z_axis * (0.05 + 0.05 * rng.float()) }
+  higher = Pose { ..mount, at: mount.at + z_axis * (0.05 + 0.05 * rng.float()) }
   exact = List.filled_by(z_turns + sound_tilts + wrong_tilts, index => {
     axis = if index < z_turns { z_axis } else { random_vector(edit rng).cross(z_axis) }
     move = Pose { ..turn(axis, 30.0 + 60.0 * rng.float()), at: random_vector(edit rng) * 0.1 }
-    observe(if index < z_turns + sound_tilts { mount } else { raised }, move)
+    observe(if index < z_turns + sound_tilts { mount } else { higher }, move)
   })
 
   with_noise(edit rng, exact, 0.1, 0.1 * limits.distance)
@@ -201,7 +203,7 @@ test "one trusted tilt sets aside the wrong ones that tie with it or outvote it"
   var order = List.filled_by(cell.size, index => index)
   rng.shuffle(edit order)
 
-  calibration = solve(order.map(index => marked[index]), limited)
+  calibration = solve(order.map(index => marked[index]), limited_in_meters)
   expect calibration.kept.map(index => order[index]).sorted()
     == List.filled_by(8 + sound_tilts, index => index)
   expect is_close(calibration.mount(), mount, 0.01)
@@ -213,7 +215,7 @@ test "one trusted tilt is enough in a long and noisy list" {
   mount = random_pose(edit rng)
   cell = outvoted_cell(edit rng, mount, 1_000, 1, each(3, 900))
   sound = List.filled_by(1_001, index => index)
-  calibration = solve(trusting(cell, sound[each(0, 1_000)..]), limited)
+  calibration = solve(trusting(cell, sound[each(0, 1_000)..]), limited_in_meters)
   expect calibration.kept == sound and is_close(calibration.mount(), mount, 0.01)
 }
 
@@ -227,8 +229,8 @@ test "any answer follows the rules on marks, whichever pairs have them" (seed: u
   usable = solve(pairs).kept catch refusal { refusal.kept }
   trusted = marks.filter(index => usable.has(index))
 
-  plain = some(solve(pairs, limited)) catch _ { none }
-  marked = some(solve(trusting(pairs, marks), limited)) catch refusal {
+  plain = some(solve(pairs, limited_in_meters)) catch _ { none }
+  marked = some(solve(trusting(pairs, marks), limited_in_meters)) catch refusal {
     expect refusal.kept == usable
     none
   }
