@@ -30,6 +30,9 @@ pub fn move(axis: Vec3<F64>, degrees: F64, mount: Pose<F64> = bracket) -> Motion
 pub const twelve = List.filled_by(8, i => move(z_axis, 20.0 + 10.0 * F64(i)))
   + [move(x_axis, 30.0), move(x_axis, 60.0), move(y_axis, 30.0), move(y_axis, 60.0)]
 
+// The flange turned 40°, and the camera saw only 2° of it.
+pub const stalled = MotionPair { ..move(x_axis, 40.0), camera: move(x_axis, 2.0).camera }
+
 // The pairs, with those at the `wrong` indexes measured by a camera on another mount.
 pub fn remounted(pairs: [MotionPair], mount: Pose<F64>, wrong: [Int]) -> List<MotionPair> {
   var measured = copy pairs

@@ -3,8 +3,8 @@
 import handeye { MotionPair, Refusal, Rejection, Settings, solve }
 import vectors { vec3 }
 import ./cell {
-  bracket, disagree, disagreements, indexes, limited, move, other_mount, raised, remounted, spun,
-  twelve,
+  bracket, bracket_at, disagree, disagreements, indexes, limited, move, other_mount, raised,
+  reasons, remounted, spun, stalled, twelve,
 }
 import ./rig { is_close, trusting, x_axis, y_axis, z_axis }
 
@@ -67,6 +67,23 @@ test "trusting a wrong pair can give a wrong mount" {
   expect is_close(solve(trusting(pairs, [9]), limited).mount(), raised)
 }
 
+// The turns about z, a trusted tilt of this size, and a tilt from a camera that sits 25 mm higher.
+fn trusted_tilt_of(degrees: F64) -> List<MotionPair> {
+  tilts = [move(x_axis, degrees), move(y_axis, 30.0, bracket_at(60.0, -25.0, 135.0))]
+  trusting(twelve[..8] + tilts, [8])
+}
+
+// README.md warns of this too.
+test "a short trusted tilt doesn't hold the mount, and a large one does" {
+  short = solve(trusted_tilt_of(10.0), limited)
+  expect short.kept == indexes(10)
+  expect (short.offset - vec3(60.0, -25.0, 132.4538)).length() < 1e-4
+
+  large = solve(trusted_tilt_of(60.0), limited)
+  expect is_close(large.mount(), bracket)
+  expect disagreements(large) == [(9, 0.0, 12.941)]
+}
+
 test "trusted pairs that contradict each other are refused" {
   expect disagree(trusting(remounted(twelve, raised, [9, 11]), [8, 9]))
 }
@@ -118,6 +135,17 @@ test "a trusted pair that turns too little is rejected, and has no say" {
   expect calibration.rejected.last()
     is some(Rejection { index: 12, reason: :flange_turn_too_small(_) })
   expect calibration.residuals[12] is some(residual) and residual.distance > 5.0
+}
+
+test "a trusted pair whose camera stalled is rejected, and has no say" {
+  pairs = remounted(twelve, raised, [9, 10, 11]) + [stalled]
+  calibration = solve(trusting(pairs, [12]), limited)
+  expect calibration == solve(pairs, limited)
+  expect is_close(calibration.mount(), raised)
+  expect reasons(calibration) == [
+    "8: it disagrees with the mount by 0.00° and a distance of 41.411",
+    "12: the camera turned only 2.00°",
+  ]
 }
 
 test "marks don't lift a refusal as too few, for close axes or for half turns" {
