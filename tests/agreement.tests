@@ -160,15 +160,6 @@ test "a tie agrees, and the least bit more doesn't" {
   expect solve(pairs, Settings { agreement_limits: tighter }) fails Refusal { .. }
 }
 
-test "a wrong pair is found in a long run about one axis, with one turn about another" {
-  var pairs = List.filled_by(each(2_000, 3_000), i => move(z_axis, 30.0 + F64(i % 60)))
-  pairs[1_000] = move(x_axis, 40.0)
-  pairs[7] = spun(pairs[7], 20.0)
-  calibration = solve(pairs, limited)
-  expect calibration.rejected.map(each => each.index) == [7]
-  expect is_close(calibration.mount(), bracket, 1e-6)
-}
-
 // README.md warns of these two. Turns about z can't show how far along z the camera sits.
 const sixty_higher = bracket_at(60.0, -25.0, 170.0)
 

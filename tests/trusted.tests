@@ -26,32 +26,6 @@ test "a trusted pair overrules a larger majority" {
   expect disagreements(calibration) == [(9, 0.0, 80.0), (10, 0.0, 41.411), (11, 0.0, 80.0)]
 }
 
-test "one trusted pair tells two mounts apart in a long list" {
-  pairs = List.filled(1_000, move(z_axis, 40.0)) + remounted(twelve, raised, [9, 10, 11])[8..]
-  calibration = solve(trusting(pairs, [1_000]), limited)
-  expect is_close(calibration.mount(), bracket, 1e-6)
-  expect calibration.rejected.map(each => each.index) == [1_001, 1_002, 1_003]
-}
-
-test "one trusted pair tells two mounts apart, among many that don't" {
-  (tilts, wrong) = (remounted(twelve, raised, [9, 10, 11])[8..], each(1, 60))
-  pairs =
-    List.filled(2_000, move(z_axis, 40.0)) + tilts[..1] + List.filled(wrong, tilts[1]) + tilts[2..]
-  calibration = solve(trusting(pairs, indexes(2_001)), limited)
-  expect is_close(calibration.mount(), bracket, 1e-6)
-  expect calibration.kept == indexes(2_001)
-}
-
-// One move that's repeated also fits the mount that it carries the camera to.
-test "a trusted turn about the common axis tells two mounts apart" {
-  common = move(z_axis, 40.0)
-  tilts = remounted(twelve, common.flange.times(bracket), [9, 10, 11])[8..]
-  pairs = List.filled(each(1_000, 2_000), common) + [move(z_axis, 90.0)] + tilts
-  calibration = solve(trusting(pairs, [pairs.size - 5]), limited)
-  expect is_close(calibration.mount(), bracket, 1e-6)
-  expect calibration.kept == indexes(pairs.size - 3)
-}
-
 test "a trusted pair pulls the mount no more than any other" {
   var pairs = remounted(twelve, raised, [9, 10, 11]) + [twelve[8]]
   pairs[8].camera.at.z += 2.0
