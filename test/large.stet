@@ -1,28 +1,13 @@
 // Runs far more pairs than a calibration needs, and checks the mount and the time.
 
-import handeye { AgreementLimits, MotionPair, Settings }
+import handeye
 import random { Rng }
-import vectors { Vec3, vec3 }
-import extra/space { Pose, Quat }
+import vectors { vec3 }
+import /tests/rig { random_vector, with_limits }
+import ./support/pairs { noisy_pair, rig_mount, unrelated_pair }
+import ./support/timing { timed, usual_seconds }
 
 const count = 100_000
-
-const mount = Pose {
-  turn: Quat.from_rotation_vector(vec3(0.3, -1.1, 2.0)),
-  at: vec3(60.0, -25.0, 110.0),
-}
-
-pub fn random_vector(edit rng: Rng) -> Vec3<F64> { vec3(rng.normal(), rng.normal(), rng.normal()) }
-
-pub fn noisy_pair(edit rng: Rng, turn: Vec3<F64>) -> MotionPair {
-  flange = Pose { turn: Quat.from_rotation_vector(turn), at: random_vector(edit rng) * 200.0 }
-  error = Pose {
-    turn: Quat.from_rotation_vector(random_vector(edit rng) * 0.002),
-    at: random_vector(edit rng),
-  }
-
-  MotionPair { flange, camera: mount.inverse().times(flange).times(mount).times(error) }
-}
 
 fn finds_the_mount(edit rng: Rng) -> Bool {
   pairs = List.filled_by(count, _ => noisy_pair(edit rng, random_vector(edit rng)))
@@ -30,26 +15,8 @@ fn finds_the_mount(edit rng: Rng) -> Bool {
   calibration = handeye.solve(pairs)
   Console.print("solved {pairs.size} pairs in {Clock.monotonic() - started}")
 
-  error = mount.inverse().times(calibration.mount())
+  error = rig_mount.inverse().times(calibration.mount())
   error.turn.to_rotation_vector().length() < 1e-4 and error.at.length() < 0.05
-}
-
-// Returns how many seconds it takes, and "solved" or the refusal's cause.
-pub fn timed(pairs: [MotionPair], settings: Settings = Settings {}) -> (F64, Str) {
-  started = Clock.monotonic()
-  outcome = {
-    _ = handeye.solve(pairs, settings)
-    "solved"
-  } catch refusal {
-    refusal.cause.name
-  }
-
-  ((Clock.monotonic() - started).float_seconds(), outcome)
-}
-
-// A time is judged against that of ordinary pairs, so that a slow machine passes too.
-pub fn usual_seconds(edit rng: Rng) -> F64 {
-  timed(List.filled_by(count, _ => noisy_pair(edit rng, random_vector(edit rng)))).0
 }
 
 fn no_order_is_slow(edit rng: Rng, usual: F64) -> Bool {
@@ -74,23 +41,6 @@ fn no_order_is_slow(edit rng: Rng, usual: F64) -> Bool {
   }
 
   is_sound
-}
-
-pub fn with_limits(degrees: F64, distance: F64) -> Settings {
-  Settings { agreement_limits: AgreementLimits { angle: degrees.to_radians(), distance } }
-}
-
-// The camera's motion has nothing to do with the flange's.
-pub fn unrelated_pair(edit rng: Rng, turn: Vec3<F64>) -> MotionPair {
-  other = noisy_pair(edit rng, random_vector(edit rng))
-  MotionPair { ..noisy_pair(edit rng, turn), camera: other.camera }
-}
-
-// The pair as it's measured by a camera that has moved this far on the flange.
-pub fn bumped(pair: MotionPair, shift: Vec3<F64>) -> MotionPair {
-  var moved = copy pair
-  moved.flange.at += shift - pair.flange.turn.rotate(shift)
-  moved
 }
 
 fn sets_aside_the_wrong_third(edit rng: Rng, usual: F64) -> Bool {

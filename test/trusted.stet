@@ -3,9 +3,9 @@
 import handeye { MotionPair }
 import random { Rng }
 import vectors { vec3 }
-import ./large {
-  bumped, noisy_pair, random_vector, timed, unrelated_pair, usual_seconds, with_limits,
-}
+import /tests/rig { random_vector, with_limits }
+import ./support/pairs { bumped, noisy_pair, unrelated_pair }
+import ./support/timing { timed, usual_seconds }
 
 const z_turns = 9_996
 

@@ -2,7 +2,9 @@
 // up all of the search's fits.
 
 import random
-import ./large { random_vector, timed, unrelated_pair, usual_seconds, with_limits }
+import /tests/rig { random_vector, with_limits }
+import ./support/pairs { unrelated_pair }
+import ./support/timing { timed, usual_seconds }
 
 fn main() -> u8 {
   var rng = random.new(1), is_sound = true

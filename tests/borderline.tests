@@ -5,9 +5,9 @@ import vectors { vec3 }
 import extra/space { Pose }
 import ./cell {
   bracket, bracket_at, disagree, disagreements, indexes, limited, move, other_mount, reasons,
-  remounted, stalled, twelve, with_limits,
+  remounted, stalled, twelve,
 }
-import ./rig { is_close, trusting, turn, with_scaled_quaternion, x_axis, y_axis }
+import ./rig { is_close, trusting, turn, with_limits, with_scaled_quaternion, x_axis, y_axis }
 
 // The twelve, of which pair 7 misses the bracket by 0.5° and this distance.
 fn off_by(distance: F64) -> List<MotionPair> {

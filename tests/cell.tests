@@ -1,9 +1,9 @@
 // The cell that the worked cases of agreement limits share. Lengths are in millimeters.
 
-import handeye { AgreementLimits, Calibration, MotionPair, Refusal, Settings, solve }
+import handeye { Calibration, MotionPair, Refusal, solve }
 import vectors { Vec3, vec3 }
 import extra/space { Pose }
-import ./rig { observe, turn, x_axis, y_axis, z_axis }
+import ./rig { observe, turn, with_limits, x_axis, y_axis, z_axis }
 
 pub const bracket = Pose { ..turn(z_axis, 90.0), at: vec3(60.0, -25.0, 110.0) }
 
@@ -17,10 +17,6 @@ pub const raised = bracket_at(60.0, -25.0, 190.0)
 pub const other_mount = Pose { ..turn(x_axis, 20.0), at: vec3(90.0, 5.0, 140.0) }
 
 pub const limited = with_limits(1.0, 5.0)
-
-pub fn with_limits(degrees: F64, distance: F64) -> Settings {
-  Settings { agreement_limits: AgreementLimits { angle: degrees.to_radians(), distance } }
-}
 
 pub fn move(axis: Vec3<F64>, degrees: F64, mount: Pose<F64> = bracket) -> MotionPair {
   observe(mount, Pose { ..turn(axis, degrees), at: vec3(100.0, 50.0, -20.0) })

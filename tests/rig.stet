@@ -1,9 +1,10 @@
-// A simulated robot and camera, which the other tests share.
+// A simulated robot and camera, which the tests share. It isn't a .tests file, so that the scripts
+// in test/ can import it too.
 
+import handeye { AgreementLimits, MotionPair, Settings }
 import random { Rng }
 import vectors { Vec3, vec3 }
 import extra/space { Pose, Quat }
-import /src/motion { MotionPair }
 
 pub const x_axis: Vec3<F64> = vec3(1.0, 0.0, 0.0)
 pub const y_axis: Vec3<F64> = vec3(0.0, 1.0, 0.0)
@@ -25,6 +26,10 @@ pub fn random_pose(edit rng: Rng) -> Pose<F64> {
 // What a camera on this mount measures when the flange makes this move.
 pub fn observe(mount: Pose<F64>, flange: Pose<F64>) -> MotionPair {
   MotionPair { flange, camera: mount.inverse().times(flange).times(mount) }
+}
+
+pub fn with_limits(degrees: F64, distance: F64) -> Settings {
+  Settings { agreement_limits: AgreementLimits { angle: degrees.to_radians(), distance } }
 }
 
 pub fn trusting(pairs: [MotionPair], indexes: [Int]) -> List<MotionPair> {
