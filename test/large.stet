@@ -1,6 +1,6 @@
 // Runs far more pairs than a calibration needs, and checks the mount and the time.
 
-import handeye
+import handeye { Cause, MotionPair }
 import random { Rng }
 import vectors { vec3 }
 import /tests/rig { random_vector, with_limits }
@@ -11,9 +11,7 @@ const count = 100_000
 
 fn finds_the_mount(edit rng: Rng) -> Bool {
   pairs = List.filled_by(count, _ => noisy_pair(edit rng, random_vector(edit rng)))
-  started = Clock.monotonic()
-  calibration = handeye.solve(pairs)
-  Console.print("solved {pairs.size} pairs in {Clock.monotonic() - started}")
+  calibration = timed("{count} pairs", pairs).calibration else return false
 
   error = rig_mount.inverse().times(calibration.mount())
   error.turn.to_rotation_vector().length() < 1e-4 and error.at.length() < 0.05
@@ -28,16 +26,17 @@ fn no_order_is_slow(edit rng: Rng, usual: F64) -> Bool {
   )
   across = noisy_pair(edit rng, axis.cross(random_vector(edit rng)).normalize_or_zero())
 
+  cases: List<(Text, List<MotionPair>, Cause?)> = [
+    ("one axis", one_axis, :axes_too_close),
+    ("a second axis first", [across] + one_axis, none),
+    ("a second axis halfway", one_axis[..count / 2] + [across] + one_axis[count / 2..], none),
+    ("a second axis last", one_axis + [across], none),
+  ]
+
   var is_sound = true
-  for (name, pairs, expected) in [
-    ("one axis", one_axis, "axes_too_close"),
-    ("a second axis first", [across] + one_axis, "solved"),
-    ("a second axis halfway", one_axis[..count / 2] + [across] + one_axis[count / 2..], "solved"),
-    ("a second axis last", one_axis + [across], "solved"),
-  ] {
-    (seconds, outcome) = timed(pairs)
-    Console.print("{name}: {outcome} in {seconds.to_fixed(2)} s")
-    if outcome != expected or seconds > 10.0 * usual { is_sound = false }
+  for (name, pairs, cause) in cases {
+    run = timed(name, pairs)
+    if run.cause != cause or run.seconds > 10.0 * usual { is_sound = false }
   }
 
   is_sound
@@ -49,11 +48,8 @@ fn sets_aside_the_wrong_third(edit rng: Rng, usual: F64) -> Bool {
     if index < 3_333 { unrelated_pair(edit rng, turn) } else { noisy_pair(edit rng, turn) }
   })
 
-  started = Clock.monotonic()
-  kept = handeye.solve(pairs, with_limits(2.0, 10.0)).kept
-  seconds = (Clock.monotonic() - started).float_seconds()
-  Console.print("a third wrong: kept {kept.size} in {seconds.to_fixed(2)} s")
-  kept == List.filled_by(6_667, i => 3_333 + i) and seconds <= 10.0 * usual
+  run = timed("a third wrong", pairs, with_limits(2.0, 10.0))
+  run.calibration?.kept == List.filled_by(6_667, i => 3_333 + i) and run.seconds <= 10.0 * usual
 }
 
 fn no_disagreement_is_slow(edit rng: Rng, usual: F64) -> Bool {
@@ -73,9 +69,8 @@ fn no_disagreement_is_slow(edit rng: Rng, usual: F64) -> Bool {
     ("limits within the noise", sound, with_limits(0.2, 1.6)),
     ("only close axes agree", close_axes + unrelated, with_limits(2.0, 10.0)),
   ] {
-    (seconds, outcome) = timed(pairs, settings)
-    Console.print("{name}: {outcome} in {seconds.to_fixed(2)} s")
-    if outcome != "pairs_disagree" or seconds > 20.0 * usual { is_sound = false }
+    run = timed(name, pairs, settings)
+    if run.cause != :pairs_disagree or run.seconds > 20.0 * usual { is_sound = false }
   }
 
   is_sound

@@ -21,13 +21,9 @@ fn one_tilt_overrules_three(edit rng: Rng, first_trusted: Int, usual: F64) -> Bo
   for edit pair in pairs[first_trusted..] { pair.trusted = true }
   for _ in 0..3 { pairs.push(raised_tilt(edit rng)) }
 
-  started = Clock.monotonic()
-  kept = handeye.solve(pairs, with_limits(2.0, 10.0)).kept
-  seconds = (Clock.monotonic() - started).float_seconds()
-  Console.print(
-    "{z_turns + 1 - first_trusted} trusted: kept {kept.size} in {seconds.to_fixed(2)} s"
-  )
-  kept == List.filled_by(z_turns + 1, index => index) and seconds <= 20.0 * usual
+  run = timed("{z_turns + 1 - first_trusted} trusted", pairs, with_limits(2.0, 10.0))
+  run.calibration?.kept == List.filled_by(z_turns + 1, index => index)
+    and run.seconds <= 20.0 * usual
 }
 
 // Both searches run in vain, on pairs that are the slowest to fit.
@@ -37,9 +33,8 @@ fn refusing_is_quick(edit rng: Rng, trusted_count: Int, usual: F64) -> Bool {
     trusted: index < trusted_count,
   })
 
-  (seconds, outcome) = timed(pairs, with_limits(2.0, 10.0))
-  Console.print("unrelated, {trusted_count} trusted: {outcome} in {seconds.to_fixed(2)} s")
-  outcome == "pairs_disagree" and seconds <= 20.0 * usual
+  run = timed("unrelated, {trusted_count} trusted", pairs, with_limits(2.0, 10.0))
+  run.cause == :pairs_disagree and run.seconds <= 20.0 * usual
 }
 
 fn main() -> u8 {

@@ -11,9 +11,8 @@ fn main() -> u8 {
   usual = usual_seconds(edit rng)
   pairs = List.filled_by(10_000, _ => unrelated_pair(edit rng, random_vector(edit rng)))
   for (degrees, distance) in [(2.0, 10.0), (120.0, 400.0)] {
-    (seconds, outcome) = timed(pairs, with_limits(degrees, distance))
-    Console.print("limits of {degrees}° and {distance}: {outcome} in {seconds.to_fixed(2)} s")
-    if outcome != "pairs_disagree" or seconds > 20.0 * usual { is_sound = false }
+    run = timed("limits of {degrees}° and {distance}", pairs, with_limits(degrees, distance))
+    if run.cause != :pairs_disagree or run.seconds > 20.0 * usual { is_sound = false }
   }
 
   if is_sound { 0 } else { 1 }
