@@ -164,12 +164,13 @@ pub fn solve(pairs: [MotionPair], settings: Settings = Settings {}) -> Calibrati
 
   // The usable pairs and their marks, and nothing else, decide whether there's a mount and what it
   // is.
-  spec only_usable = screen(pairs, settings.min_angle).kept_pairs
+  spec only_usable = screen(pairs, settings.min_angle).usable_pairs
   spec their_marks = screen(pairs, settings.min_angle).marks
   claim if choose_trusted_mount(only_usable, their_marks, settings) returns found {
     succeeds
       and identical(result.mount(), found.mount)
-      and result.kept == found.kept.map(place => screen(pairs, settings.min_angle).kept[place])
+      and result.kept
+        == found.places.map(place => screen(pairs, settings.min_angle).usable_indexes[place])
   } else {
     fails
   }
@@ -222,27 +223,29 @@ pub fn solve(pairs: [MotionPair], settings: Settings = Settings {}) -> Calibrati
     any pair in only_usable { is_near_half_turn(pair.flange, settings.half_turn_margin) }
   }
 
-  usable = screen(pairs, settings.min_angle)
-  found = choose_trusted_mount(usable.kept_pairs, usable.marks, settings) catch cause {
-    proof separate_axes_are_listed(pairs, usable.kept, usable.kept_pairs, settings.axis_separation)
-    fail Refusal { cause, kept: usable.kept, rejected: usable.rejected }
+  screening = screen(pairs, settings.min_angle)
+  found = choose_trusted_mount(screening.usable_pairs, screening.marks, settings) catch cause {
+    proof separate_axes_are_listed(
+      pairs, screening.usable_indexes, screening.usable_pairs, settings.axis_separation,
+    )
+    fail Refusal { cause, kept: screening.usable_indexes, rejected: screening.unusable }
   }
 
   mount = found.mount
-  kept = narrowed(usable.kept, found.kept)
-  spec members = found.kept.map(place => usable.kept_pairs[place])
-  proof selects_in_order(usable.kept, pairs.size, found.kept)
+  kept = narrowed(screening.usable_indexes, found.places)
+  spec members = found.places.map(place => screening.usable_pairs[place])
+  proof selects_in_order(screening.usable_indexes, pairs.size, found.places)
   prove identical(kept.map(index => as_fitted(pairs[index])), members)
   prove fit_mount(members, settings) returns again and identical(again, mount)
   prove solve_rotation(members, settings.half_turn_margin) is not none
   proof separate_axes_are_listed(pairs, kept, members, settings.axis_separation)
 
   rejected = if settings.agreement_limits is some(limits) {
-    proof the_rules_hold_of_the_input(pairs, usable, found, limits, settings)
+    proof the_rules_hold_of_the_input(pairs, screening, found, limits, settings)
     reject_the_rest(pairs, kept, settings.min_angle, Standard { mount, limits })
   } else {
-    prove kept == usable.kept
-    usable.rejected
+    prove kept == screening.usable_indexes
+    screening.unusable
   }
 
   prove every rejection in rejected {
@@ -266,19 +269,20 @@ spec fn standard_of(mount: Pose<F64>, settings: Settings) -> Standard? {
 // The search numbers only the usable pairs. This puts its rules in terms of the caller's indexes.
 proof fn the_rules_hold_of_the_input(
   pairs: [MotionPair],
-  usable: Screening,
+  screening: Screening,
   found: Consensus,
   limits: AgreementLimits,
   settings: Settings,
 ) {
-  require identical(usable, screen(pairs, settings.min_angle)), usable.kept.size >= 2
+  require identical(screening, screen(pairs, settings.min_angle)),
+    screening.usable_indexes.size >= 2
   require is_allowed(
     found,
-    Problem { pairs: usable.kept_pairs, marks: usable.marks, limits },
+    Problem { pairs: screening.usable_pairs, marks: screening.marks, limits },
     chosen => mount_of(chosen, settings),
   )
 
-  spec kept = found.kept.map(place => usable.kept[place])
+  spec kept = found.places.map(place => screening.usable_indexes[place])
   spec standard = Standard { mount: found.mount, limits }
   claim every index in kept {
     0 <= index < pairs.size and belongs(pairs[index], settings.min_angle, standard)
@@ -299,20 +303,20 @@ proof fn the_rules_hold_of_the_input(
     }
   }
 
-  selects_in_order(usable.kept, pairs.size, found.kept)
+  selects_in_order(screening.usable_indexes, pairs.size, found.places)
   prove every index, pair in pairs {
-    is_usable(pair, settings.min_angle) == usable.kept.has(index)
+    is_usable(pair, settings.min_angle) == screening.usable_indexes.has(index)
   }
 
-  prove every place, index in usable.kept {
+  prove every place, index in screening.usable_indexes {
     belongs(pairs[index], settings.min_angle, standard)
-      == is_within(residual_of(usable.kept_pairs[place], found.mount), limits)
+      == is_within(residual_of(screening.usable_pairs[place], found.mount), limits)
   }
 
-  prove every place, index in usable.kept {
+  prove every place, index in screening.usable_indexes {
     if spoils_its_own_fit(
-      usable.kept_pairs,
-      found.kept,
+      screening.usable_pairs,
+      found.places,
       place,
       limits,
       chosen => mount_of(chosen, settings),
@@ -328,9 +332,9 @@ proof fn the_rules_hold_of_the_input(
   } by {
     spoiling_carries_over(
       pairs.map(as_fitted),
-      usable.kept,
-      usable.kept_pairs,
-      found.kept,
+      screening.usable_indexes,
+      screening.usable_pairs,
+      found.places,
       place,
       limits,
       settings,
@@ -422,13 +426,13 @@ fn choose_trusted_mount(usable: [MotionPair], marks: [Bool], settings: Settings)
   }
 
   claim if succeeds {
-    is_selection(result.kept, usable.size)
-      and fit_mount(result.kept.map(place => usable[place]), settings) returns again
+    is_selection(result.places, usable.size)
+      and fit_mount(result.places.map(place => usable[place]), settings) returns again
       and identical(again, result.mount)
   }
 
   claim if succeeds and settings.agreement_limits is none {
-    result.kept == range_list(0, usable.size)
+    result.places == range_list(0, usable.size)
   }
 
   claim if succeeds {
@@ -441,7 +445,7 @@ fn choose_trusted_mount(usable: [MotionPair], marks: [Bool], settings: Settings)
 
   // Marks only matter if the search without them fails, or doesn't keep each pair that has one.
   claim if choose_mount(usable, settings) returns found {
-    if every index, mark in marks { not mark or found.kept.has(index) } {
+    if every index, mark in marks { not mark or found.places.has(index) } {
       succeeds and identical(result, found)
     } else {
       succeeds or fails :pairs_disagree
@@ -468,18 +472,18 @@ fn choose_trusted_mount(usable: [MotionPair], marks: [Bool], settings: Settings)
 
   // The search without marks goes first, so that marks which its mount meets change nothing.
   plain = some(choose_mount(usable, settings)) catch :pairs_disagree { none }
-  if plain is some(found) and keeps_the_marked(found.kept, marks) { return found }
+  if plain is some(found) and keeps_the_marked(found.places, marks) { return found }
 
   search(Problem { pairs: usable, marks, limits }, plain?.mount, settings)
 }
 
-fn keeps_the_marked(kept: [Int], marks: [Bool]) -> Bool {
-  proved require is_selection(kept, marks.size)
+fn keeps_the_marked(places: [Int], marks: [Bool]) -> Bool {
+  proved require is_selection(places, marks.size)
 
-  claim result == every index, mark in marks { not mark or kept.has(index) }
+  claim result == every place, mark in marks { not mark or places.has(place) }
 
-  for index, mark in marks {
-    if mark and not selects(kept, index) { return false }
+  for place, mark in marks {
+    if mark and not selects(places, place) { return false }
   }
 
   true
@@ -501,12 +505,12 @@ internal fn choose_mount(usable: [MotionPair], settings: Settings) -> Consensus 
 
   all = List.filled_by(usable.size, index => index)
   limits = settings.agreement_limits
-    else return Consensus { mount: fit_mount(usable, settings), kept: all }
+    else return Consensus { mount: fit_mount(usable, settings), places: all }
 
   // One wild pair can defeat the floats, and the others may still agree.
   overall = some(fit_mount(usable, settings)) catch :ill_conditioned { none }
   if overall is some(mount) and usable.all(pair => agrees(pair, mount, limits)) {
-    return Consensus { mount, kept: all }
+    return Consensus { mount, places: all }
   }
 
   no_marks = List.filled(usable.size, false)

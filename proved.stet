@@ -9,8 +9,8 @@ import ./src/motion { as_fitted, normalized, turn_angle, unmarked }
 import ./src/residual { residual_of }
 import ./src/rotation { solve_rotation }
 import ./src/screening {
-  Standard, belongs, is_usable, keeps_what_belongs, kept_among, lists_each_once, marks_among,
-  screen, usable_among,
+  Standard, belongs, is_usable, keeps_what_belongs, usable_indexes_among, lists_each_once,
+  marks_among, screen, usable_pairs_among,
 }
 import ./src/selection { selects_in_order }
 
@@ -40,8 +40,8 @@ pub proof fn a_pair_set_aside_has_no_effect(
   }
 
   prove identical(
-    screen(pairs, settings.min_angle).kept_pairs,
-    screen(others, settings.min_angle).kept_pairs,
+    screen(pairs, settings.min_angle).usable_pairs,
+    screen(others, settings.min_angle).usable_pairs,
   )
 
   prove identical(marks_among(pairs, settings.min_angle), marks_among(others, settings.min_angle))
@@ -82,7 +82,7 @@ proof fn usable_pairs_all_belong(pairs: [MotionPair], valid: [MotionPair], min_a
     is_usable(pair, min_angle) and identical(pair.normalized().map(unmarked), some(valid[i]))
   }
 
-  claim identical(usable_among(pairs, min_angle), valid)
+  claim identical(usable_pairs_among(pairs, min_angle), valid)
 
   if pairs.size > 0 {
     usable_pairs_all_belong(pairs[..pairs.size - 1], valid[..valid.size - 1], min_angle)
@@ -151,16 +151,22 @@ pub proof fn limits_that_every_usable_pair_meets_change_nothing(
       and plain.kept.all(
         index => plain.residuals[index] is some(residual) and is_within(residual, limits)
       ) {
-    usable = screen(pairs, settings.min_angle)
-    prove plain.kept == usable.kept
-    prove every pair in usable.kept_pairs { is_within(residual_of(pair, plain.mount()), limits) }
-    prove choose_mount(usable.kept_pairs, settings) returns found
+    screening = screen(pairs, settings.min_angle)
+    prove plain.kept == screening.usable_indexes
+    prove every pair in screening.usable_pairs {
+      is_within(residual_of(pair, plain.mount()), limits)
+    }
+
+    prove choose_mount(screening.usable_pairs, settings) returns found
       and identical(found.mount, plain.mount())
-      and found.kept == range_list(0, usable.kept.size)
-    prove every place in 0..usable.kept.size { range_list(0, usable.kept.size).has(place) }
+      and found.places == range_list(0, screening.usable_indexes.size)
+    prove every place in 0..screening.usable_indexes.size {
+      range_list(0, screening.usable_indexes.size).has(place)
+    }
+
     prove solve(pairs, settings) returns limited
       and identical(limited.mount(), plain.mount())
-      and limited.kept == usable.kept
+      and limited.kept == screening.usable_indexes
   }
 }
 
@@ -188,17 +194,18 @@ pub proof fn marks_on_pairs_that_are_kept_anyway_change_nothing(
   claim solve(pairs, settings) returns marked and identical(marked, plain)
 
   screening_ignores_marks(pairs, bare, settings.min_angle)
-  usable = screen(pairs, settings.min_angle)
-  bare_usable = screen(bare, settings.min_angle)
-  prove identical(usable.kept_pairs, bare_usable.kept_pairs) and usable.kept == bare_usable.kept
-  prove every mark in bare_usable.marks { not mark }
+  screening = screen(pairs, settings.min_angle)
+  bare_screening = screen(bare, settings.min_angle)
+  prove identical(screening.usable_pairs, bare_screening.usable_pairs)
+    and screening.usable_indexes == bare_screening.usable_indexes
+  prove every mark in bare_screening.marks { not mark }
 
-  prove choose_mount(usable.kept_pairs, settings) returns _
-  if choose_mount(usable.kept_pairs, settings) returns found {
+  prove choose_mount(screening.usable_pairs, settings) returns _
+  if choose_mount(screening.usable_pairs, settings) returns found {
     prove identical(found.mount, plain.mount())
-      and plain.kept == found.kept.map(place => usable.kept[place])
-    selects_in_order(usable.kept, pairs.size, found.kept)
-    prove every place, mark in usable.marks { not mark or found.kept.has(place) }
+      and plain.kept == found.places.map(place => screening.usable_indexes[place])
+    selects_in_order(screening.usable_indexes, pairs.size, found.places)
+    prove every place, mark in screening.marks { not mark or found.places.has(place) }
   }
 
   prove solve(pairs, settings) returns marked
@@ -268,8 +275,8 @@ spec fn differ_only_in_marks(a: [MotionPair], b: [MotionPair]) -> Bool {
 proof fn screening_ignores_marks(a: [MotionPair], b: [MotionPair], min_angle: F64) {
   require differ_only_in_marks(a, b)
 
-  claim identical(usable_among(a, min_angle), usable_among(b, min_angle))
-  claim identical(kept_among(a, min_angle), kept_among(b, min_angle))
+  claim identical(usable_pairs_among(a, min_angle), usable_pairs_among(b, min_angle))
+  claim identical(usable_indexes_among(a, min_angle), usable_indexes_among(b, min_angle))
 
   if a.size > 0 {
     screening_ignores_marks(a[..a.size - 1], b[..b.size - 1], min_angle)

@@ -50,7 +50,7 @@ pub fn find_consensus(
 
     // A few wrong pairs that barely agree can drag a good guess away, so it gets a second try.
     for reach in [1.0, well_inside] {
-      chosen = problem.nearest_majority(guess.mount, reach).indexes
+      chosen = problem.nearest_majority(guess.mount, reach).places
       found = settle(problem, chosen, edit progress, fit) else continue
       best = better(best, found)
       break
@@ -88,7 +88,7 @@ fn fits_for_variations(count: Int) -> Int {
 // A slow fit counts as several, but only where there are enough pairs for its time to matter.
 fn slow_fit_cost(count: Size) -> Int { count.ceil_div(500).clamp(1, 8) }
 
-fn count_of(found: Consensus?) -> Int { found?.kept.size else 0 }
+fn count_of(found: Consensus?) -> Int { found?.places.size else 0 }
 
 fn better(take best: Consensus?, take found: Consensus?) -> Consensus? {
   if count_of(found) > count_of(best) { found } else { best }
@@ -112,16 +112,16 @@ fn settle(
     if progress.fits_left <= 0 or not progress.tried_sets.add(chosen) { return none }
     progress.tried_pairs.extend(chosen)
 
-    members = chosen.map(index => pairs[index])
+    members = chosen.map(place => pairs[place])
     mount = try progress.pay_for_fit(members, fit)
     if not problem.is_near_the_trusted(mount) { return none }
 
     support = members.count(pair => agrees(pair, mount, limits))
     progress.leads.push(Lead { chosen, mount, support })
-    found = Consensus { mount, kept: chosen }
+    found = Consensus { mount, places: chosen }
     if may_return(problem, found, edit progress, fit) { return found }
 
-    chosen = problem.nearest_majority(mount).indexes
+    chosen = problem.nearest_majority(mount).places
   }
 
   none
@@ -134,45 +134,45 @@ fn may_return(
   edit progress: Progress,
   fit: pure fn([MotionPair]) -> Pose<F64>?,
 ) -> Bool {
-  proved require is_selection(found.kept, problem.pairs.size)
-  proved require identical(fit(found.kept.map(index => problem.pairs[index])), some(found.mount))
+  proved require is_selection(found.places, problem.pairs.size)
+  proved require identical(fit(found.places.map(place => problem.pairs[place])), some(found.mount))
 
   claim if result { is_allowed(found, problem, fit) }
 
-  if 2 * found.kept.size <= problem.pairs.size { return false }
-  outsiders = agreeing_outsiders(problem, found.kept, found.mount) else return false
+  if 2 * found.places.size <= problem.pairs.size { return false }
+  outsiders = agreeing_outsiders(problem, found.places, found.mount) else return false
   if outsiders.size > max(progress.fits_left, 0) { return false }
 
-  for done, index in outsiders {
+  for done, place in outsiders {
     invariant every each in outsiders[..done] {
-      spoils_its_own_fit(problem.pairs, found.kept, each, problem.limits, fit)
+      spoils_its_own_fit(problem.pairs, found.places, each, problem.limits, fit)
     }
 
-    if not is_borderline(problem, found.kept, index, edit progress, fit) { return false }
+    if not is_borderline(problem, found.places, place, edit progress, fit) { return false }
   }
 
   true
 }
 
-// The pair at `index` agrees with the mount of the kept pairs, and isn't one of them.
+// The pair at `place` agrees with the mount of the kept pairs, and isn't one of them.
 fn is_borderline(
   problem: Problem,
-  kept: [Int],
-  index: Int,
+  places: [Int],
+  place: Int,
   edit progress: Progress,
   fit: pure fn([MotionPair]) -> Pose<F64>?,
 ) -> Bool {
-  proved require is_selection(kept, problem.pairs.size)
-  proved require 0 <= index < problem.pairs.size and not kept.has(index)
+  proved require is_selection(places, problem.pairs.size)
+  proved require 0 <= place < problem.pairs.size and not places.has(place)
 
-  claim result == spoils_its_own_fit(problem.pairs, kept, index, problem.limits, fit)
+  claim result == spoils_its_own_fit(problem.pairs, places, place, problem.limits, fit)
 
-  proof a_gap_makes_it_shorter(kept, problem.pairs.size, index)
-  pair = problem.pairs[index]
-  members = kept.map(each => problem.pairs[each])
-  place = kept.count(each => each < index)
+  proof a_gap_makes_it_shorter(places, problem.pairs.size, place)
+  pair = problem.pairs[place]
+  members = places.map(each => problem.pairs[each])
+  earlier = places.count(each => each < place)
   together =
-    progress.pay_for_fit(members[..place] + [pair] + members[place..], fit) else return false
+    progress.pay_for_fit(members[..earlier] + [pair] + members[earlier..], fit) else return false
   not agrees(pair, together, problem.limits)
 }
 
@@ -196,7 +196,7 @@ fn Progress.pay_for_fit(
 // new witness.
 fn Progress.take_best_guess(self, edit guesses: List<Guess>) -> Guess? {
   guesses.remove(try guesses.find_min_by(guess => {
-    was_heard = guess.witness is some(index) and @tried_pairs.has(index)
+    was_heard = guess.witness is some(place) and @tried_pairs.has(place)
     (guess.reach, guess.witness is none, was_heard, -guess.count)
   }))
 }

@@ -19,7 +19,7 @@ const anchor_count = 16
 const trusted_anchor_count = 2
 
 // A mount, with its nearest majority's reach and counts. If it's what one pair says, together with
-// an anchor, then `witness` is that pair's index.
+// an anchor, then `witness` is that pair's place.
 pub data Guess { mount: Pose<F64>, witness: Int?, reach: F64, count: Size, near_count: Int }
 
 // `start` is a mount to add to them. Those that are far from a trusted pair are left out.
@@ -36,8 +36,8 @@ pub fn guess_mounts(problem: Problem, start: Pose<F64>?) -> List<Guess> {
 fn rated(problem: Problem, mount: Pose<F64>, witness: Int?) -> Guess? {
   if not problem.is_near_the_trusted(mount) { return none }
 
-  Majority { indexes, reach, near_count } = problem.nearest_majority(mount)
-  Guess { mount, witness, reach, count: indexes.size, near_count }
+  Majority { places, reach, near_count } = problem.nearest_majority(mount)
+  Guess { mount, witness, reach, count: places.size, near_count }
 }
 
 // A sample can draw a pair twice, which lets two good pairs out of three be found. It needn't pass
@@ -57,19 +57,19 @@ fn sampled_mounts(edit rng: Rng, pairs: [MotionPair]) -> List<Pose<F64>> {
 
 // If nearly all of the good pairs turn about one axis, every sample may miss the few that don't. So
 // each pair gets its say, together with each of a few anchors, unless an earlier guess from that
-// anchor already explains it. Returns each mount with that pair's index.
+// anchor already explains it. Returns each mount with that pair's place.
 fn anchored_mounts(edit rng: Rng, problem: Problem) -> List<(Pose<F64>, Int)> {
   pairs = problem.pairs
   anchors = rng.sample(problem.trusted(), trusted_anchor_count) + rng.sample(pairs, anchor_count)
   var mounts = List<(Pose<F64>, Int)>()
   for anchor in anchors {
     var is_explained = List.filled(pairs.size, false)
-    for index in widest_first(pairs, anchor) {
-      if is_explained[index] { continue }
+    for place in widest_first(pairs, anchor) {
+      if is_explained[place] { continue }
       if mounts.size >= max_anchored(pairs.size) { return mounts }
 
-      mount = mount_of_two(problem, anchor, pairs[index]) else continue
-      mounts.push((mount, index))
+      mount = mount_of_two(problem, anchor, pairs[place]) else continue
+      mounts.push((mount, place))
       for other, pair in pairs {
         if not is_explained[other] and problem.miss(pair, mount) <= 1.0 {
           is_explained[other] = true
@@ -91,7 +91,7 @@ fn max_anchored(count: Int) -> Int {
 // Orders the pairs by how far they turn across the anchor's axis. The farthest give the best
 // guesses.
 fn widest_first(pairs: [MotionPair], anchor: MotionPair) -> List<Int> {
-  claim every index in result { 0 <= index < pairs.size }
+  claim every place in result { 0 <= place < pairs.size }
 
   axis = anchor.flange.turn.to_rotation_vector()
   widths = pairs.map(pair => pair.flange.turn.to_rotation_vector().cross(axis).length())

@@ -7,8 +7,9 @@ import ./problem { Problem }
 import ./residual { residual_of }
 import ./selection { is_selection, selects }
 
-// A mount, and the indexes of the pairs that it keeps.
-pub data Consensus { mount: Pose<F64>, kept: List<Int> }
+// A mount, and the places of the pairs that it keeps. A place is a position among the usable pairs,
+// and an index is one in the caller's list.
+pub data Consensus { mount: Pose<F64>, places: List<Int> }
 
 // The kept pairs are a majority, give the mount by themselves and agree with it. Each other pair
 // isn't trusted, and either disagrees with the mount or is borderline.
@@ -18,33 +19,33 @@ pub spec fn is_allowed(
   fit: pure fn([MotionPair]) -> Pose<F64>?,
 ) -> Bool {
   Problem { pairs, marks, limits } = problem
-  is_selection(found.kept, pairs.size)
-    and 2 * found.kept.size > pairs.size
-    and identical(fit(found.kept.map(index => pairs[index])), some(found.mount))
-    and every index, pair in pairs {
+  is_selection(found.places, pairs.size)
+    and 2 * found.places.size > pairs.size
+    and identical(fit(found.places.map(place => pairs[place])), some(found.mount))
+    and every place, pair in pairs {
       does_agree = is_within(residual_of(pair, found.mount), limits)
-      if found.kept.has(index) {
+      if found.places.has(place) {
         does_agree
       } else {
-        not marks[index]
-          and (not does_agree or spoils_its_own_fit(pairs, found.kept, index, limits, fit))
+        not marks[place]
+          and (not does_agree or spoils_its_own_fit(pairs, found.places, place, limits, fit))
       }
     }
 }
 
-// The pair at `index` disagrees with the mount that it and the kept pairs give, in their order.
+// The pair at `place` disagrees with the mount that it and the kept pairs give, in their order.
 pub spec fn spoils_its_own_fit(
   pairs: [MotionPair],
-  kept: [Int],
-  index: Int,
+  places: [Int],
+  place: Int,
   limits: AgreementLimits,
   fit: pure fn([MotionPair]) -> Pose<F64>?,
 ) -> Bool {
-  is_selection(kept, pairs.size) and 0 <= index < pairs.size and kept.size < pairs.size and {
-    members = kept.map(each => pairs[each])
-    place = kept.count(each => each < index)
-    fit(members[..place] + [pairs[index]] + members[place..]) is some(together)
-      and not is_within(residual_of(pairs[index], together), limits)
+  is_selection(places, pairs.size) and 0 <= place < pairs.size and places.size < pairs.size and {
+    members = places.map(each => pairs[each])
+    earlier = places.count(each => each < place)
+    fit(members[..earlier] + [pairs[place]] + members[earlier..]) is some(together)
+      and not is_within(residual_of(pairs[place], together), limits)
   }
 }
 
@@ -54,25 +55,25 @@ pub fn agreeing_outsiders(problem: Problem, chosen: [Int], mount: Pose<F64>) -> 
   proved require is_selection(chosen, problem.pairs.size)
 
   claim if result is some(outsiders) {
-    every index in outsiders { 0 <= index < problem.pairs.size and not chosen.has(index) }
-      and every index, pair in problem.pairs {
+    every place in outsiders { 0 <= place < problem.pairs.size and not chosen.has(place) }
+      and every place, pair in problem.pairs {
         does_agree = is_within(residual_of(pair, mount), problem.limits)
-        if chosen.has(index) {
+        if chosen.has(place) {
           does_agree
         } else {
-          not problem.marks[index] and (not does_agree or outsiders.has(index))
+          not problem.marks[place] and (not does_agree or outsiders.has(place))
         }
       }
   }
 
   var outsiders = List<Int>()
-  for index, pair in problem.pairs {
+  for place, pair in problem.pairs {
     does_agree = agrees(pair, mount, problem.limits)
-    if selects(chosen, index) {
+    if selects(chosen, place) {
       if not does_agree { return none }
     } else {
-      if problem.marks[index] { return none }
-      if does_agree { outsiders.push(index) }
+      if problem.marks[place] { return none }
+      if does_agree { outsiders.push(place) }
     }
   }
 

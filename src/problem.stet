@@ -20,23 +20,23 @@ pub data Problem { pairs: [MotionPair], marks: [Bool], limits: AgreementLimits }
 
 // The pairs that miss a mount by at most `reach` times the limits. `near_count` is how many of all
 // the pairs agree with the mount or nearly do, which is the most that refitting is likely to keep.
-pub data Majority { indexes: List<Int>, reach: F64, near_count: Int }
+pub data Majority { places: List<Int>, reach: F64, near_count: Int }
 
 // Returns the pairs within `least_reach` times the limits. A rough guess may have too few of those,
 // and then the reach grows until it takes in more than half, and all of the trusted ones.
 pub fn Problem.nearest_majority(self, mount: Pose<F64>, least_reach: F64 = 1.0) -> Majority {
-  claim is_selection(result.indexes, @pairs.size)
+  claim is_selection(result.places, @pairs.size)
 
   misses = @pairs.map(pair => @miss(pair, mount))
   var ranked = copy misses
   select_nth(edit ranked, @pairs.size / 2, (a, b) => a < b)
   var reach = max(least_reach, ranked[@pairs.size / 2])
-  for index, miss in misses {
-    if @marks[index] { reach = max(reach, miss) }
+  for place, miss in misses {
+    if @marks[place] { reach = max(reach, miss) }
   }
 
-  indexes = indexes_of(misses.map(miss => miss <= reach))
-  Majority { indexes, reach, near_count: misses.count(miss => miss <= near_miss) }
+  places = indexes_of(misses.map(miss => miss <= reach))
+  Majority { places, reach, near_count: misses.count(miss => miss <= near_miss) }
 }
 
 // Returns sets that are worth fitting after `chosen` gave this mount. A pair that was only just
@@ -46,24 +46,24 @@ pub fn Problem.variations(self, chosen: [Int], mount: Pose<F64>) -> List<List<In
   claim every set in result { is_selection(set, @pairs.size) }
 
   // A pair's margin is the factor by which it would have to change to cross the limits.
-  margins = List.filled_by(@pairs.size, index => {
-    miss = @miss(@pairs[index], mount)
-    if selects(chosen, index) { 1.0 / miss } else { miss }
+  margins = List.filled_by(@pairs.size, place => {
+    miss = @miss(@pairs[place], mount)
+    if selects(chosen, place) { 1.0 / miss } else { miss }
   })
 
-  doubtful = margins.sorted_indexes((a, b) => a < b).filter(index => margins[index] <= near_miss)
+  doubtful = margins.sorted_indexes((a, b) => a < b).filter(place => margins[place] <= near_miss)
 
-  var sets: List<List<Int>> = [@nearest_majority(mount, near_miss).indexes]
+  var sets: List<List<Int>> = [@nearest_majority(mount, near_miss).places]
   for changed in doubtful.first_items(changes_per_set) {
     sets.push(
-      indexes_of(List.filled_by(@pairs.size, index => selects(chosen, index) != (index == changed)))
+      indexes_of(List.filled_by(@pairs.size, place => selects(chosen, place) != (place == changed)))
     )
   }
 
   sets
 }
 
-pub fn Problem.trusted(self) -> List<MotionPair> { indexes_of(@marks).map(index => @pairs[index]) }
+pub fn Problem.trusted(self) -> List<MotionPair> { indexes_of(@marks).map(place => @pairs[place]) }
 
 // If it isn't, reaching them would take in the wrong pairs too, and those are the slowest to fit.
 pub fn Problem.is_near_the_trusted(self, mount: Pose<F64>) -> Bool {

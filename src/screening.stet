@@ -40,14 +40,14 @@ pub data Rejection { index: Int, reason: Reason }
 // A mount that a pair has to agree with to be kept, and how closely.
 pub data Standard { mount: Pose<F64>, limits: AgreementLimits }
 
-// `kept` holds the indexes of the usable pairs, and `kept_pairs` holds those pairs, normalized.
-// Their marks are kept apart, so that no fit can give a trusted pair extra weight. Any other's mark
-// is ignored, since a pair that's set aside has to have no effect.
+// The first three lists have an item for each usable pair, in the order of the input. The pairs are
+// normalized, and their marks are held apart, so that no fit can give a trusted pair extra weight.
+// An unusable pair's mark is ignored, since such a pair has to have no effect.
 pub data Screening {
-  kept: List<Int>,
-  rejected: List<Rejection>,
-  kept_pairs: List<MotionPair>,
+  usable_indexes: List<Int>,
+  usable_pairs: List<MotionPair>,
   marks: List<Bool>,
+  unusable: List<Rejection>,
 }
 
 // Returns none for a pair that's usable, and meets the standard if there is one.
@@ -68,33 +68,34 @@ pub fn reason_to_reject(pair: MotionPair, min_angle: F64, standard: Standard? = 
 }
 
 pub fn screen(pairs: [MotionPair], min_angle: F64) -> Screening {
-  claim lists_each_once(result.kept, result.rejected, pairs.size)
-  claim is_selection(result.kept, pairs.size)
-  claim keeps_what_belongs(result.kept, result.rejected, pairs, min_angle, none)
-  claim identical(result.kept_pairs, usable_among(pairs, min_angle))
+  claim lists_each_once(result.usable_indexes, result.unusable, pairs.size)
+  claim is_selection(result.usable_indexes, pairs.size)
+  claim keeps_what_belongs(result.usable_indexes, result.unusable, pairs, min_angle, none)
+  claim identical(result.usable_pairs, usable_pairs_among(pairs, min_angle))
   claim identical(result.marks, marks_among(pairs, min_angle))
-  claim identical(result.kept, kept_among(pairs, min_angle))
-  claim result.kept.size == pairs.count(pair => is_usable(pair, min_angle))
-  claim result.kept_pairs.size == result.kept.size and result.marks.size == result.kept.size
-  claim every i, index in result.kept {
-    identical(pairs[index].normalized().map(unmarked), some(result.kept_pairs[i]))
+  claim identical(result.usable_indexes, usable_indexes_among(pairs, min_angle))
+  claim result.usable_indexes.size == pairs.count(pair => is_usable(pair, min_angle))
+  claim result.usable_pairs.size == result.usable_indexes.size
+    and result.marks.size == result.usable_indexes.size
+  claim every i, index in result.usable_indexes {
+    identical(pairs[index].normalized().map(unmarked), some(result.usable_pairs[i]))
       and result.marks[i] == pairs[index].trusted
   }
 
-  var kept = List<Int>(), rejected = List<Rejection>()
-  var kept_pairs = List<MotionPair>(), marks = List<Bool>()
+  var usable_indexes = List<Int>(), unusable = List<Rejection>()
+  var usable_pairs = List<MotionPair>(), marks = List<Bool>()
   for index, pair in pairs {
     if reason_to_reject(pair, min_angle) is some(reason) {
-      rejected.push(Rejection { index, reason })
+      unusable.push(Rejection { index, reason })
     } else {
-      kept.push(index)
+      usable_indexes.push(index)
       valid = pair.normalized() else panic("a pair with no reason against it is valid")
-      kept_pairs.push(unmarked(valid))
+      usable_pairs.push(unmarked(valid))
       marks.push(pair.trusted)
     }
   }
 
-  Screening { kept, rejected, kept_pairs, marks }
+  Screening { usable_indexes, usable_pairs, marks, unusable }
 }
 
 // Lists each pair that isn't kept under this standard, with its reason.
@@ -137,14 +138,14 @@ pub fn reason_left_out(pair: MotionPair, min_angle: F64, standard: Standard) -> 
   :borderline(residual_of(valid, standard.mount))
 }
 
-pub spec fn kept_among(pairs: [MotionPair], min_angle: F64) -> [Int] {
+pub spec fn usable_indexes_among(pairs: [MotionPair], min_angle: F64) -> [Int] {
   last = pairs.last() else return []
-  earlier = kept_among(pairs[..pairs.size - 1], min_angle)
+  earlier = usable_indexes_among(pairs[..pairs.size - 1], min_angle)
   if is_usable(last, min_angle) { earlier + [pairs.size - 1] } else { earlier }
 }
 
 // The usable pairs, normalized, unmarked and in their order.
-pub spec fn usable_among(pairs: [MotionPair], min_angle: F64) -> [MotionPair] {
+pub spec fn usable_pairs_among(pairs: [MotionPair], min_angle: F64) -> [MotionPair] {
   pairs.flat_map(pair => if is_usable(pair, min_angle) and pair.normalized() is some(valid) {
     [unmarked(valid)]
   } else {

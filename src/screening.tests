@@ -8,14 +8,14 @@ fn pair_turning(flange_degrees: F64, camera_degrees: F64) -> MotionPair {
 
 fn verdict(flange_degrees: F64, camera_degrees: F64) -> Text {
   pair = pair_turning(flange_degrees, camera_degrees)
-  reason = reason_to_reject(pair, five_degrees) else return "kept"
+  reason = reason_to_reject(pair, five_degrees) else return "usable"
   "{reason}"
 }
 
 test verdict {
-  30.0, 30.0   => "kept"
-  5.01, -5.01  => "kept"
-  180.0, 180.0 => "kept"
+  30.0, 30.0   => "usable"
+  5.01, -5.01  => "usable"
+  180.0, 180.0 => "usable"
   4.99, 30.0   => "the flange turned only 4.99°"
   30.0, 4.99   => "the camera turned only 4.99°"
   1.0, 2.0     => "the flange turned only 1.00°"
@@ -47,10 +47,10 @@ test verdict_on {
   :small, :small     => "the flange turned only 2.00°"
   :small, :sound     => "the flange turned only 2.00°"
   :sound, :small     => "the camera turned only 2.00°"
-  :sound, :sound     => "kept"
+  :sound, :sound     => "usable"
 }
 
-test "a turn of exactly the minimum angle is kept" {
+test "a turn of exactly the minimum angle is usable" {
   pose = turn(x_axis, 20.0)
   angle = turn_angle(normalized(pose) else panic("the pose is valid"))
   pair = MotionPair { flange: pose, camera: pose }
@@ -76,15 +76,16 @@ test "each pair is listed once, in order, with its reason" {
   ]
 
   screening = screen(pairs, five_degrees)
-  expect screening.kept == [1, 4]
-  expect screening.rejected.map(each => "{each.index}: {each.reason}") == [
+  expect screening.usable_indexes == [1, 4]
+  expect screening.unusable.map(each => "{each.index}: {each.reason}") == [
     "0: the flange turned only 0.00°",
     "2: the flange's motion isn't a finite rotation and translation",
     "3: the camera's motion isn't a finite rotation and translation",
   ]
 }
 
-expect screen([], five_degrees) == Screening { kept: [], rejected: [], kept_pairs: [], marks: [] }
+expect screen([], five_degrees)
+  == Screening { usable_indexes: [], usable_pairs: [], marks: [], unusable: [] }
 
 test "a disagreement's distance can be read in meters too" {
   reason = Reason.disagrees(Residual { angle: 1.5.to_radians(), distance: 0.004321 })
