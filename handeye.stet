@@ -9,16 +9,14 @@ pub module
 
 must only panic explicitly
 
-import math { pi }
 import vectors { Vec3 }
 import extra/space { Pose, Quat }
 import ./src/agreement { agrees, is_within }
 import ./src/consensus { find_consensus }
+import ./src/fit { defeats_floats, fit_mount, fit_or_none }
 import ./src/keeping { Consensus, is_allowed, spoils_its_own_fit }
 import ./src/motion { as_fitted, normalized_or_nan, unmarked }
-import ./src/offset { solve_offset }
 import ./src/problem { Problem }
-import ./src/refine { refine }
 import ./src/residual { residual_of }
 import ./src/rotation { is_near_half_turn, solve_rotation }
 import ./src/screening {
@@ -26,15 +24,18 @@ import ./src/screening {
   screen,
 }
 import ./src/selection { a_gap_makes_it_shorter, is_selection, narrowed, selects, selects_in_order }
+import ./src/settings
 import ./src/spread { has_separate_axes, is_new_axis, turn_about_separate_axes }
-import ./src/unit { is_unit, renormalized }
+import ./src/unit { is_unit }
 
 pub type Station = motion.Station
 pub type MotionPair = motion.MotionPair
+pub type Settings = settings.Settings
+pub type AgreementLimits = agreement.AgreementLimits
+pub type Cause = fit.Cause
 pub type Reason = screening.Reason
 pub type Rejection = screening.Rejection
 pub type Residual = residual.Residual
-pub type AgreementLimits = agreement.AgreementLimits
 
 // The squares of a returned rotation's four parts add up to 1, to within this.
 pub const unit_tolerance = unit.unit_tolerance
@@ -45,21 +46,8 @@ pub type TurnAngle = motion.TurnAngle
 // A finite length above zero.
 pub type Distance = agreement.Distance
 
-// No two lines are more than a right angle apart.
-pub type AxisAngle = F64 where 0.0 < it < pi / 2.0
-
-pub data Settings {
-  // A pair is set aside if its flange or its camera turns by less than this.
-  min_angle: TurnAngle = 5.0.to_radians(),
-  // Two kept pairs have to turn about axes that are more than this far apart.
-  axis_separation: AxisAngle = 10.0.to_radians(),
-  // A half turn looks the same in both directions, which can leave two possible mounts. Some pair
-  // has to tell them apart by more than this, so keep it at several times the camera's noise.
-  half_turn_margin: TurnAngle = 5.0.to_radians(),
-  // If these are given, a pair is set aside unless its residual is within them, and more than half
-  // of the usable pairs have to be kept, including each one that's trusted.
-  agreement_limits: AgreementLimits? = none,
-}
+// An angle above zero, and less than a right angle.
+pub type AxisAngle = settings.AxisAngle
 
 // A point `p` in the camera's frame is at `rotation.rotate(p) + offset` in the flange's.
 pub data Calibration {
@@ -80,14 +68,6 @@ pub fn Calibration.mount(self) -> Pose<F64> { Pose { turn: @rotation, at: @offse
 // flange's pose is invalid.
 pub fn Calibration.camera_pose(self, flange: Pose<F64>) -> Pose<F64> {
   normalized_or_nan(flange).times(@mount())
-}
-
-pub table Cause        | advice: Str {
-  too_few_pairs        | "fewer than two pairs can be used, so add larger turns"
-  axes_too_close       | "the kept pairs turn about nearly the same axis, so add a turn about another"
-  ambiguous_half_turns | "the half turns fit two different mounts, so add a shorter turn about another axis"
-  ill_conditioned      | "the lengths are too large, or the turns too small or too alike, to compute with"
-  pairs_disagree       | "the pairs don't agree on a mount, so check the units, which way round the poses are, and the limits"
 }
 
 // Why there's no calibration. It has the same lists, so that a tool can still show them.
@@ -138,7 +118,7 @@ pub fn solve(pairs: [MotionPair], settings: Settings = Settings {}) -> Calibrati
             result.kept,
             rejection.index,
             given,
-            chosen => mount_of(chosen, settings),
+            chosen => fit_or_none(chosen, settings),
           )
       }
     }
@@ -279,7 +259,7 @@ proof fn the_rules_hold_of_the_input(
   require is_allowed(
     found,
     Problem { pairs: screening.usable_pairs, marks: screening.marks, limits },
-    chosen => mount_of(chosen, settings),
+    chosen => fit_or_none(chosen, settings),
   )
 
   spec kept = found.places.map(place => screening.usable_indexes[place])
@@ -297,7 +277,7 @@ proof fn the_rules_hold_of_the_input(
             kept,
             index,
             limits,
-            chosen => mount_of(chosen, settings),
+            chosen => fit_or_none(chosen, settings),
           )
         }
     }
@@ -319,14 +299,14 @@ proof fn the_rules_hold_of_the_input(
       found.places,
       place,
       limits,
-      chosen => mount_of(chosen, settings),
+      chosen => fit_or_none(chosen, settings),
     ) {
       spoils_its_own_fit(
         pairs.map(as_fitted),
         kept,
         index,
         limits,
-        chosen => mount_of(chosen, settings),
+        chosen => fit_or_none(chosen, settings),
       )
     }
   } by {
@@ -355,13 +335,19 @@ proof fn spoiling_carries_over(
   require every i, index in indexes { identical(usable[i], all[index]) }
   require is_selection(kept, usable.size), 0 <= place < usable.size
 
-  claim if spoils_its_own_fit(usable, kept, place, limits, chosen => mount_of(chosen, settings)) {
+  claim if spoils_its_own_fit(
+    usable,
+    kept,
+    place,
+    limits,
+    chosen => fit_or_none(chosen, settings),
+  ) {
     spoils_its_own_fit(
       all,
       kept.map(each => indexes[each]),
       indexes[place],
       limits,
-      chosen => mount_of(chosen, settings),
+      chosen => fit_or_none(chosen, settings),
     )
   }
 
@@ -401,13 +387,6 @@ proof fn separate_axes_are_listed(
     == any later in 0..kept_pairs.size { is_new_axis(kept_pairs, later, separation) }
 }
 
-// The offset can't be solved, or the refined mount has lost its numbers.
-spec fn defeats_floats(usable: [MotionPair], turn: Quat<F64>) -> Bool {
-  at = solve_offset(usable, turn) else return true
-  refined = refine(usable, Pose { turn, at })
-  not refined.at.is_finite() or renormalized(refined.turn) is none
-}
-
 // `marks` says of each usable pair whether it's trusted.
 fn choose_trusted_mount(usable: [MotionPair], marks: [Bool], settings: Settings) -> Consensus
     fails Cause {
@@ -421,7 +400,7 @@ fn choose_trusted_mount(usable: [MotionPair], marks: [Bool], settings: Settings)
       and is_allowed(
         result,
         Problem { pairs: usable, marks, limits: given },
-        chosen => mount_of(chosen, settings),
+        chosen => fit_or_none(chosen, settings),
       )
   }
 
@@ -499,7 +478,7 @@ internal fn choose_mount(usable: [MotionPair], settings: Settings) -> Consensus 
       and is_allowed(
         result,
         Problem { pairs: usable, marks: List.filled(usable.size, false), limits: given },
-        chosen => mount_of(chosen, settings),
+        chosen => fit_or_none(chosen, settings),
       )
   }
 
@@ -518,24 +497,5 @@ internal fn choose_mount(usable: [MotionPair], settings: Settings) -> Consensus 
 }
 
 fn search(problem: Problem, start: Pose<F64>?, settings: Settings) -> Consensus fails Cause {
-  find_consensus(problem, start, chosen => mount_of(chosen, settings)) else fail :pairs_disagree
-}
-
-fn mount_of(chosen: [MotionPair], settings: Settings) -> Pose<F64>? {
-  some(fit_mount(chosen, settings)) catch _ { none }
-}
-
-fn fit_mount(usable: [MotionPair], settings: Settings) -> Pose<F64> fails Cause {
-  claim if succeeds {
-    is_unit(result.turn) and result.turn.parts[3] >= 0.0 and result.at.is_finite()
-  }
-
-  if usable.size < 2 { fail :too_few_pairs }
-  if not has_separate_axes(usable, settings.axis_separation) { fail :axes_too_close }
-
-  turn = solve_rotation(usable, settings.half_turn_margin) else fail :ambiguous_half_turns
-  at = solve_offset(usable, turn) else fail :ill_conditioned
-  refined = refine(usable, Pose { turn, at })
-  if not refined.at.is_finite() { fail :ill_conditioned }
-  Pose { turn: renormalized(refined.turn) else fail :ill_conditioned, at: refined.at }
+  find_consensus(problem, start, chosen => fit_or_none(chosen, settings)) else fail :pairs_disagree
 }
