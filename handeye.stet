@@ -13,7 +13,7 @@ import vectors { Vec3 }
 import extra/space { Pose, Quat }
 import ./src/agreement { agrees, is_within }
 import ./src/consensus { find_consensus }
-import ./src/fit { defeats_floats, fit_mount, fit_or_none }
+import ./src/fit { defeats_floats, fit_mount }
 import ./src/keeping { Consensus, is_allowed, spoils_its_own_fit }
 import ./src/motion { as_fitted, normalized_or_nan, unmarked }
 import ./src/problem { Problem }
@@ -118,7 +118,7 @@ pub fn solve(pairs: [MotionPair], settings: Settings = Settings {}) -> Calibrati
             result.kept,
             rejection.index,
             given,
-            chosen => fit_or_none(chosen, settings),
+            settings,
           )
       }
     }
@@ -256,11 +256,12 @@ proof fn the_rules_hold_of_the_input(
 ) {
   require identical(screening, screen(pairs, settings.min_angle)),
     screening.usable_indexes.size >= 2
-  require is_allowed(
-    found,
-    Problem { pairs: screening.usable_pairs, marks: screening.marks, limits },
-    chosen => fit_or_none(chosen, settings),
-  )
+  require is_allowed(found, Problem {
+    pairs: screening.usable_pairs,
+    marks: screening.marks,
+    limits,
+    settings,
+  })
 
   spec kept = found.places.map(place => screening.usable_indexes[place])
   spec standard = Standard { mount: found.mount, limits }
@@ -272,13 +273,7 @@ proof fn the_rules_hold_of_the_input(
     if is_usable(pair, settings.min_angle) and not kept.has(index) {
       not pair.trusted
         and if belongs(pair, settings.min_angle, standard) {
-          spoils_its_own_fit(
-            pairs.map(as_fitted),
-            kept,
-            index,
-            limits,
-            chosen => fit_or_none(chosen, settings),
-          )
+          spoils_its_own_fit(pairs.map(as_fitted), kept, index, limits, settings)
         }
     }
   }
@@ -294,20 +289,8 @@ proof fn the_rules_hold_of_the_input(
   }
 
   prove every place, index in screening.usable_indexes {
-    if spoils_its_own_fit(
-      screening.usable_pairs,
-      found.places,
-      place,
-      limits,
-      chosen => fit_or_none(chosen, settings),
-    ) {
-      spoils_its_own_fit(
-        pairs.map(as_fitted),
-        kept,
-        index,
-        limits,
-        chosen => fit_or_none(chosen, settings),
-      )
+    if spoils_its_own_fit(screening.usable_pairs, found.places, place, limits, settings) {
+      spoils_its_own_fit(pairs.map(as_fitted), kept, index, limits, settings)
     }
   } by {
     spoiling_carries_over(
@@ -335,20 +318,8 @@ proof fn spoiling_carries_over(
   require every i, index in indexes { identical(usable[i], all[index]) }
   require is_selection(kept, usable.size), 0 <= place < usable.size
 
-  claim if spoils_its_own_fit(
-    usable,
-    kept,
-    place,
-    limits,
-    chosen => fit_or_none(chosen, settings),
-  ) {
-    spoils_its_own_fit(
-      all,
-      kept.map(each => indexes[each]),
-      indexes[place],
-      limits,
-      chosen => fit_or_none(chosen, settings),
-    )
+  claim if spoils_its_own_fit(usable, kept, place, limits, settings) {
+    spoils_its_own_fit(all, kept.map(each => indexes[each]), indexes[place], limits, settings)
   }
 
   a_gap_makes_it_shorter(indexes, all.size, 0)
@@ -397,11 +368,7 @@ fn choose_trusted_mount(usable: [MotionPair], marks: [Bool], settings: Settings)
 
   claim if succeeds and settings.agreement_limits is some(given) {
     usable.size >= 2
-      and is_allowed(
-        result,
-        Problem { pairs: usable, marks, limits: given },
-        chosen => fit_or_none(chosen, settings),
-      )
+      and is_allowed(result, Problem { pairs: usable, marks, limits: given, settings })
   }
 
   claim if succeeds {
@@ -453,7 +420,7 @@ fn choose_trusted_mount(usable: [MotionPair], marks: [Bool], settings: Settings)
   plain = some(choose_mount(usable, settings)) catch :pairs_disagree { none }
   if plain is some(found) and keeps_the_marked(found.places, marks) { return found }
 
-  search(Problem { pairs: usable, marks, limits }, plain?.mount, settings)
+  search(Problem { pairs: usable, marks, limits, settings }, plain?.mount, settings)
 }
 
 fn keeps_the_marked(places: [Int], marks: [Bool]) -> Bool {
@@ -474,12 +441,12 @@ internal fn choose_mount(usable: [MotionPair], settings: Settings) -> Consensus 
   claim terminates
 
   claim if succeeds and settings.agreement_limits is some(given) {
-    usable.size >= 2
-      and is_allowed(
-        result,
-        Problem { pairs: usable, marks: List.filled(usable.size, false), limits: given },
-        chosen => fit_or_none(chosen, settings),
-      )
+    usable.size >= 2 and is_allowed(result, Problem {
+      pairs: usable,
+      marks: List.filled(usable.size, false),
+      limits: given,
+      settings,
+    })
   }
 
   all = List.filled_by(usable.size, index => index)
@@ -493,9 +460,9 @@ internal fn choose_mount(usable: [MotionPair], settings: Settings) -> Consensus 
   }
 
   no_marks = List.filled(usable.size, false)
-  search(Problem { pairs: usable, marks: no_marks, limits }, overall, settings)
+  search(Problem { pairs: usable, marks: no_marks, limits, settings }, overall, settings)
 }
 
 fn search(problem: Problem, start: Pose<F64>?, settings: Settings) -> Consensus fails Cause {
-  find_consensus(problem, start, chosen => fit_or_none(chosen, settings)) else fail :pairs_disagree
+  find_consensus(problem, start) else fail :pairs_disagree
 }

@@ -4,12 +4,14 @@
 
 import extra/space { Pose }
 import ./agreement { agrees }
+import ./fit { fit_or_none }
 import ./guesses { Guess, guess_mounts }
 import ./keeping { Consensus, agreeing_outsiders, is_allowed, spoils_its_own_fit }
 import ./motion { MotionPair }
 import ./problem { Problem }
 import ./residual { residual_of }
 import ./selection { a_gap_makes_it_shorter, is_selection }
+import ./settings { Settings }
 
 // Pairs that contradict each other by this much are slow to fit, and close axes are slow to refuse.
 const slow_angle = 20.0.to_radians()
@@ -29,14 +31,9 @@ type Progress {
   leads: List<Lead> = [],
 }
 
-// `fit` solves some of the pairs, or returns none if it refuses them. `start` is a mount to try
-// with the guesses.
-pub fn find_consensus(
-  problem: Problem,
-  start: Pose<F64>?,
-  fit: pure fn([MotionPair]) -> Pose<F64>?,
-) -> Consensus? {
-  claim if result is some(found) { is_allowed(found, problem, fit) }
+// `start` is a mount to try with the guesses.
+pub fn find_consensus(problem: Problem, start: Pose<F64>?) -> Consensus? {
+  claim if result is some(found) { is_allowed(found, problem) }
 
   // The first mount to settle needn't be the best, however good its guess looked.
   var best: Consensus? = none
@@ -51,7 +48,7 @@ pub fn find_consensus(
     // A few wrong pairs that barely agree can drag a good guess away, so it gets a second try.
     for reach in [1.0, well_inside] {
       chosen = problem.nearest_majority(guess.mount, reach).places
-      found = settle(problem, chosen, edit progress, fit) else continue
+      found = settle(problem, chosen, edit progress) else continue
       best = better(best, found)
       break
     }
@@ -64,7 +61,7 @@ pub fn find_consensus(
     lead = progress.take_best_lead() else break
     for chosen in problem.variations(lead.chosen, lead.mount) {
       if chosen.size <= count_of(best) { continue }
-      best = better(best, settle(problem, chosen, edit progress, fit))
+      best = better(best, settle(problem, chosen, edit progress))
     }
   }
 
@@ -96,15 +93,10 @@ fn better(take best: Consensus?, take found: Consensus?) -> Consensus? {
 
 // Refits until the pairs that were fitted are the ones that their mount keeps. It gives up at a set
 // of pairs that was tried before, as that would lead where it did then.
-fn settle(
-  problem: Problem,
-  first: [Int],
-  edit progress: Progress,
-  fit: pure fn([MotionPair]) -> Pose<F64>?,
-) -> Consensus? {
+fn settle(problem: Problem, first: [Int], edit progress: Progress) -> Consensus? {
   proved require is_selection(first, problem.pairs.size)
 
-  claim if result is some(found) { is_allowed(found, problem, fit) }
+  claim if result is some(found) { is_allowed(found, problem) }
 
   Problem { pairs, limits, .. } = problem
   var chosen = copy first
@@ -113,13 +105,13 @@ fn settle(
     progress.tried_pairs.extend(chosen)
 
     members = chosen.map(place => pairs[place])
-    mount = try progress.pay_for_fit(members, fit)
+    mount = try progress.pay_for_fit(members, problem.settings)
     if not problem.is_near_the_trusted(mount) { return none }
 
     support = members.count(pair => agrees(pair, mount, limits))
     progress.leads.push(Lead { chosen, mount, support })
     found = Consensus { mount, places: chosen }
-    if may_return(problem, found, edit progress, fit) { return found }
+    if may_return(problem, found, edit progress) { return found }
 
     chosen = problem.nearest_majority(mount).places
   }
@@ -128,16 +120,14 @@ fn settle(
 }
 
 // Checks an answer against the rules. It also says no if there are too few fits left to tell.
-fn may_return(
-  problem: Problem,
-  found: Consensus,
-  edit progress: Progress,
-  fit: pure fn([MotionPair]) -> Pose<F64>?,
-) -> Bool {
+fn may_return(problem: Problem, found: Consensus, edit progress: Progress) -> Bool {
   proved require is_selection(found.places, problem.pairs.size)
-  proved require identical(fit(found.places.map(place => problem.pairs[place])), some(found.mount))
+  proved require identical(
+    fit_or_none(found.places.map(place => problem.pairs[place]), problem.settings),
+    some(found.mount),
+  )
 
-  claim if result { is_allowed(found, problem, fit) }
+  claim if result { is_allowed(found, problem) }
 
   if 2 * found.places.size <= problem.pairs.size { return false }
   outsiders = agreeing_outsiders(problem, found.places, found.mount) else return false
@@ -145,45 +135,37 @@ fn may_return(
 
   for done, place in outsiders {
     invariant every each in outsiders[..done] {
-      spoils_its_own_fit(problem.pairs, found.places, each, problem.limits, fit)
+      spoils_its_own_fit(problem.pairs, found.places, each, problem.limits, problem.settings)
     }
 
-    if not is_borderline(problem, found.places, place, edit progress, fit) { return false }
+    if not is_borderline(problem, found.places, place, edit progress) { return false }
   }
 
   true
 }
 
 // The pair at `place` agrees with the mount of the kept pairs, and isn't one of them.
-fn is_borderline(
-  problem: Problem,
-  places: [Int],
-  place: Int,
-  edit progress: Progress,
-  fit: pure fn([MotionPair]) -> Pose<F64>?,
-) -> Bool {
+fn is_borderline(problem: Problem, places: [Int], place: Int, edit progress: Progress) -> Bool {
   proved require is_selection(places, problem.pairs.size)
   proved require 0 <= place < problem.pairs.size and not places.has(place)
 
-  claim result == spoils_its_own_fit(problem.pairs, places, place, problem.limits, fit)
+  claim result == spoils_its_own_fit(problem.pairs, places, place, problem.limits, problem.settings)
 
   proof a_gap_makes_it_shorter(places, problem.pairs.size, place)
   pair = problem.pairs[place]
   members = places.map(each => problem.pairs[each])
   earlier = places.count(each => each < place)
-  together =
-    progress.pay_for_fit(members[..earlier] + [pair] + members[earlier..], fit) else return false
+  together = progress.pay_for_fit(
+    members[..earlier] + [pair] + members[earlier..],
+    problem.settings,
+  ) else return false
   not agrees(pair, together, problem.limits)
 }
 
-fn Progress.pay_for_fit(
-  edit self,
-  pairs: [MotionPair],
-  fit: pure fn([MotionPair]) -> Pose<F64>?,
-) -> Pose<F64>? {
-  claim identical(result, fit(pairs))
+fn Progress.pay_for_fit(edit self, pairs: [MotionPair], settings: Settings) -> Pose<F64>? {
+  claim identical(result, fit_or_none(pairs, settings))
 
-  fitted = fit(pairs)
+  fitted = fit_or_none(pairs, settings)
   is_quick =
     fitted is some(mount) and pairs.all(pair => residual_of(pair, mount).angle <= slow_angle)
   @fits_left -= if is_quick { 1 } else { slow_fit_cost(pairs.size) }

@@ -2,10 +2,12 @@
 
 import extra/space { Pose }
 import ./agreement { AgreementLimits, agrees, is_within }
+import ./fit { fit_or_none }
 import ./motion { MotionPair }
 import ./problem { Problem }
 import ./residual { residual_of }
 import ./selection { is_selection, selects }
+import ./settings { Settings }
 
 // A mount, and the places of the pairs that it keeps. A place is a position among the usable pairs,
 // and an index is one in the caller's list.
@@ -13,22 +15,18 @@ pub data Consensus { mount: Pose<F64>, places: List<Int> }
 
 // The kept pairs are a majority, give the mount by themselves and agree with it. Each other pair
 // isn't trusted, and either disagrees with the mount or is borderline.
-pub spec fn is_allowed(
-  found: Consensus,
-  problem: Problem,
-  fit: pure fn([MotionPair]) -> Pose<F64>?,
-) -> Bool {
-  Problem { pairs, marks, limits } = problem
+pub spec fn is_allowed(found: Consensus, problem: Problem) -> Bool {
+  Problem { pairs, marks, limits, settings } = problem
   is_selection(found.places, pairs.size)
     and 2 * found.places.size > pairs.size
-    and identical(fit(found.places.map(place => pairs[place])), some(found.mount))
+    and identical(fit_or_none(found.places.map(place => pairs[place]), settings), some(found.mount))
     and every place, pair in pairs {
       does_agree = is_within(residual_of(pair, found.mount), limits)
       if found.places.has(place) {
         does_agree
       } else {
         not marks[place]
-          and (not does_agree or spoils_its_own_fit(pairs, found.places, place, limits, fit))
+          and (not does_agree or spoils_its_own_fit(pairs, found.places, place, limits, settings))
       }
     }
 }
@@ -39,12 +37,13 @@ pub spec fn spoils_its_own_fit(
   places: [Int],
   place: Int,
   limits: AgreementLimits,
-  fit: pure fn([MotionPair]) -> Pose<F64>?,
+  settings: Settings,
 ) -> Bool {
   is_selection(places, pairs.size) and 0 <= place < pairs.size and places.size < pairs.size and {
     members = places.map(each => pairs[each])
     earlier = places.count(each => each < place)
-    fit(members[..earlier] + [pairs[place]] + members[earlier..]) is some(together)
+    fit_or_none(members[..earlier] + [pairs[place]] + members[earlier..], settings)
+        is some(together)
       and not is_within(residual_of(pairs[place], together), limits)
   }
 }

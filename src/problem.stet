@@ -7,6 +7,7 @@ import ./agreement { AgreementLimits }
 import ./motion { MotionPair }
 import ./residual { residual_of }
 import ./selection { indexes_of, is_selection, selects }
+import ./settings { Settings }
 
 // A good pair can look this many times the limits out, from a mount that was fitted without it.
 const near_miss = 3.0
@@ -14,8 +15,9 @@ const near_miss = 3.0
 // How many pairs are put in or taken out, one at a time, to vary a set that was fitted.
 const changes_per_set = 6
 
-// The pairs are normalized, and `marks` says of each whether it's trusted.
-pub data Problem { pairs: [MotionPair], marks: [Bool], limits: AgreementLimits }
+// The pairs are normalized, and `marks` says of each whether it's trusted. `limits` are the ones in
+// `settings`, which a search always has.
+pub data Problem { pairs: [MotionPair], marks: [Bool], limits: AgreementLimits, settings: Settings }
   where pairs.size >= 2 and marks.size == pairs.size
 
 // The pairs that miss a mount by at most `reach` times the limits. `near_count` is how many of all
