@@ -11,8 +11,8 @@ must only panic explicitly
 
 import vectors { Vec3 }
 import extra/space { Pose, Quat }
-import ./src/agreement { agrees, is_within }
-import ./src/consensus { find_consensus }
+import ./src/agreement { is_within }
+import ./src/choice { choose_mount }
 import ./src/fit { defeats_floats, fit_mount }
 import ./src/keeping { Consensus, is_allowed, spoils_its_own_fit }
 import ./src/motion { as_fitted, normalized_or_nan, unmarked }
@@ -146,7 +146,7 @@ pub fn solve(pairs: [MotionPair], settings: Settings = Settings {}) -> Calibrati
   // is.
   spec only_usable = screen(pairs, settings.min_angle).usable_pairs
   spec their_marks = screen(pairs, settings.min_angle).marks
-  claim if choose_trusted_mount(only_usable, their_marks, settings) returns found {
+  claim if choose_mount(only_usable, their_marks, settings) returns found {
     succeeds
       and identical(result.mount(), found.mount)
       and result.kept
@@ -156,7 +156,7 @@ pub fn solve(pairs: [MotionPair], settings: Settings = Settings {}) -> Calibrati
   }
 
   claim if fails Refusal { cause, .. } {
-    choose_trusted_mount(only_usable, their_marks, settings) fails fit_cause and fit_cause == cause
+    choose_mount(only_usable, their_marks, settings) fails fit_cause and fit_cause == cause
   }
 
   // The mount is the one that the kept pairs give, so they pass the rule on half turns by
@@ -204,7 +204,7 @@ pub fn solve(pairs: [MotionPair], settings: Settings = Settings {}) -> Calibrati
   }
 
   screening = screen(pairs, settings.min_angle)
-  found = choose_trusted_mount(screening.usable_pairs, screening.marks, settings) catch cause {
+  found = choose_mount(screening.usable_pairs, screening.marks, settings) catch cause {
     proof separate_axes_are_listed(
       pairs, screening.usable_indexes, screening.usable_pairs, settings.axis_separation,
     )
@@ -356,113 +356,4 @@ proof fn separate_axes_are_listed(
 
   claim keeps_separate_axes(kept, pairs, separation)
     == any later in 0..kept_pairs.size { is_new_axis(kept_pairs, later, separation) }
-}
-
-// `marks` says of each usable pair whether it's trusted.
-fn choose_trusted_mount(usable: [MotionPair], marks: [Bool], settings: Settings) -> Consensus
-    fails Cause {
-  require marks.size == usable.size
-
-  claim never panics
-  claim terminates
-
-  claim if succeeds and settings.agreement_limits is some(given) {
-    usable.size >= 2
-      and is_allowed(result, Problem { pairs: usable, marks, limits: given, settings })
-  }
-
-  claim if succeeds {
-    is_selection(result.places, usable.size)
-      and fit_mount(result.places.map(place => usable[place]), settings) returns again
-      and identical(again, result.mount)
-  }
-
-  claim if succeeds and settings.agreement_limits is none {
-    result.places == range_list(0, usable.size)
-  }
-
-  claim if succeeds {
-    is_unit(result.mount.turn) and result.mount.turn.parts[3] >= 0.0 and result.mount.at.is_finite()
-  }
-
-  claim if succeeds {
-    solve_rotation(usable, settings.half_turn_margin) is not none
-  }
-
-  // Marks only matter if the search without them fails, or doesn't keep each pair that has one.
-  claim if choose_mount(usable, settings) returns found {
-    if every index, mark in marks { not mark or found.places.has(index) } {
-      succeeds and identical(result, found)
-    } else {
-      succeeds or fails :pairs_disagree
-    }
-  }
-
-  claim if choose_mount(usable, settings) fails plain_cause {
-    (fails cause and cause == plain_cause) or (succeeds and plain_cause == :pairs_disagree)
-  }
-
-  claim if fails :pairs_disagree {
-    settings.agreement_limits is not none
-      and if fit_mount(usable, settings) fails cause { cause == :ill_conditioned }
-  }
-
-  claim if fails cause and cause != :pairs_disagree {
-    fit_mount(usable, settings) fails fit_cause
-      and fit_cause == cause
-      and (cause != :ill_conditioned or settings.agreement_limits is none)
-  }
-
-  limits = settings.agreement_limits else return choose_mount(usable, settings)
-  if not marks.has(true) { return choose_mount(usable, settings) }
-
-  // The search without marks goes first, so that marks which its mount meets change nothing.
-  plain = some(choose_mount(usable, settings)) catch :pairs_disagree { none }
-  if plain is some(found) and keeps_the_marked(found.places, marks) { return found }
-
-  search(Problem { pairs: usable, marks, limits, settings }, plain?.mount, settings)
-}
-
-fn keeps_the_marked(places: [Int], marks: [Bool]) -> Bool {
-  proved require is_selection(places, marks.size)
-
-  claim result == every place, mark in marks { not mark or places.has(place) }
-
-  for place, mark in marks {
-    if mark and not selects(places, place) { return false }
-  }
-
-  true
-}
-
-// Returns the mount of all the usable pairs, or with limits, of just those that it keeps.
-internal fn choose_mount(usable: [MotionPair], settings: Settings) -> Consensus fails Cause {
-  claim never panics
-  claim terminates
-
-  claim if succeeds and settings.agreement_limits is some(given) {
-    usable.size >= 2 and is_allowed(result, Problem {
-      pairs: usable,
-      marks: List.filled(usable.size, false),
-      limits: given,
-      settings,
-    })
-  }
-
-  all = List.filled_by(usable.size, index => index)
-  limits = settings.agreement_limits
-    else return Consensus { mount: fit_mount(usable, settings), places: all }
-
-  // One wild pair can defeat the floats, and the others may still agree.
-  overall = some(fit_mount(usable, settings)) catch :ill_conditioned { none }
-  if overall is some(mount) and usable.all(pair => agrees(pair, mount, limits)) {
-    return Consensus { mount, places: all }
-  }
-
-  no_marks = List.filled(usable.size, false)
-  search(Problem { pairs: usable, marks: no_marks, limits, settings }, overall, settings)
-}
-
-fn search(problem: Problem, start: Pose<F64>?, settings: Settings) -> Consensus fails Cause {
-  find_consensus(problem, start) else fail :pairs_disagree
 }

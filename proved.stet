@@ -1,10 +1,9 @@
 // Rules that aren't about just one call. This file has no "pub module" line, so users can't import
 // it.
 
-import ./handeye {
-  Calibration, MotionPair, Reason, Refusal, Rejection, Settings, choose_mount, solve,
-}
+import ./handeye { Calibration, MotionPair, Refusal, Rejection, Settings, solve }
 import ./src/agreement { is_within }
+import ./src/choice { choose_mount }
 import ./src/motion { as_fitted, normalized, turn_angle, unmarked }
 import ./src/residual { residual_of }
 import ./src/rotation { solve_rotation }
@@ -157,7 +156,7 @@ pub proof fn limits_that_every_usable_pair_meets_change_nothing(
       is_within(residual_of(pair, plain.mount()), limits)
     }
 
-    prove choose_mount(screening.usable_pairs, settings) returns found
+    prove choose_mount(screening.usable_pairs, screening.marks, settings) returns found
       and identical(found.mount, plain.mount())
       and found.places == range_list(0, screening.usable_indexes.size)
     prove every place in 0..screening.usable_indexes.size {
@@ -200,8 +199,8 @@ pub proof fn marks_on_pairs_that_are_kept_anyway_change_nothing(
     and screening.usable_indexes == bare_screening.usable_indexes
   prove every mark in bare_screening.marks { not mark }
 
-  prove choose_mount(screening.usable_pairs, settings) returns _
-  if choose_mount(screening.usable_pairs, settings) returns found {
+  prove choose_mount(screening.usable_pairs, bare_screening.marks, settings) returns _
+  if choose_mount(screening.usable_pairs, bare_screening.marks, settings) returns found {
     prove identical(found.mount, plain.mount())
       and plain.kept == found.places.map(place => screening.usable_indexes[place])
     selects_in_order(screening.usable_indexes, pairs.size, found.places)

@@ -13,6 +13,10 @@ import ./settings { Settings }
 // and an index is one in the caller's list.
 pub data Consensus { mount: Pose<F64>, places: List<Int> }
 
+pub fn Consensus.of_all(count: Size, mount: Pose<F64>) -> Consensus {
+  Consensus { mount, places: List.filled_by(count, place => place) }
+}
+
 // The kept pairs are a majority, give the mount by themselves and agree with it. Each other pair
 // isn't trusted, and either disagrees with the mount or is borderline.
 pub spec fn is_allowed(found: Consensus, problem: Problem) -> Bool {
