@@ -8,6 +8,7 @@ import ./fit { fit_or_none }
 import ./guesses { Guess, guess_mounts }
 import ./keeping { Consensus, agreeing_outsiders, is_allowed, spoils_its_own_fit }
 import ./motion { MotionPair }
+import ./nearness { is_near_the_trusted, nearest_majority, variations }
 import ./problem { Problem }
 import ./residual { residual_of }
 import ./selection { a_gap_makes_it_shorter, is_selection }
@@ -47,7 +48,7 @@ pub fn find_consensus(problem: Problem, start: Pose<F64>?) -> Consensus? {
 
     // A few wrong pairs that barely agree can drag a good guess away, so it gets a second try.
     for reach in [1.0, well_inside] {
-      chosen = problem.nearest_majority(guess.mount, reach).places
+      chosen = nearest_majority(problem, guess.mount, reach).places
       found = settle(problem, chosen, edit progress) else continue
       best = better(best, found)
       break
@@ -59,7 +60,7 @@ pub fn find_consensus(problem: Problem, start: Pose<F64>?) -> Consensus? {
     if progress.fits_left <= 0 { break }
 
     lead = progress.take_best_lead() else break
-    for chosen in problem.variations(lead.chosen, lead.mount) {
+    for chosen in variations(problem, lead.chosen, lead.mount) {
       if chosen.size <= count_of(best) { continue }
       best = better(best, settle(problem, chosen, edit progress))
     }
@@ -106,14 +107,14 @@ fn settle(problem: Problem, first: [Int], edit progress: Progress) -> Consensus?
 
     members = chosen.map(place => pairs[place])
     mount = try progress.pay_for_fit(members, problem.settings)
-    if not problem.is_near_the_trusted(mount) { return none }
+    if not is_near_the_trusted(problem, mount) { return none }
 
     support = members.count(pair => agrees(pair, mount, limits))
     progress.leads.push(Lead { chosen, mount, support })
     found = Consensus { mount, places: chosen }
     if may_return(problem, found, edit progress) { return found }
 
-    chosen = problem.nearest_majority(mount).places
+    chosen = nearest_majority(problem, mount).places
   }
 
   none

@@ -3,8 +3,9 @@
 import random { Rng }
 import extra/space { Pose }
 import ./motion { MotionPair }
+import ./nearness { Majority, is_near_the_trusted, miss_of, nearest_majority }
 import ./offset { solve_offset }
-import ./problem { Majority, Problem }
+import ./problem { Problem }
 import ./refine { refine }
 import ./rotation { best_rotation, rough_rotation }
 
@@ -34,9 +35,9 @@ pub fn guess_mounts(problem: Problem, start: Pose<F64>?) -> List<Guess> {
 }
 
 fn rated(problem: Problem, mount: Pose<F64>, witness: Int?) -> Guess? {
-  if not problem.is_near_the_trusted(mount) { return none }
+  if not is_near_the_trusted(problem, mount) { return none }
 
-  Majority { places, reach, near_count } = problem.nearest_majority(mount)
+  Majority { places, reach, near_count } = nearest_majority(problem, mount)
   Guess { mount, witness, reach, count: places.size, near_count }
 }
 
@@ -71,7 +72,7 @@ fn anchored_mounts(edit rng: Rng, problem: Problem) -> List<(Pose<F64>, Int)> {
       mount = mount_of_two(problem, anchor, pairs[place]) else continue
       mounts.push((mount, place))
       for other, pair in pairs {
-        if not is_explained[other] and problem.miss(pair, mount) <= 1.0 {
+        if not is_explained[other] and miss_of(pair, mount, problem.limits) <= 1.0 {
           is_explained[other] = true
         }
       }
@@ -103,5 +104,9 @@ fn mount_of_two(problem: Problem, first: MotionPair, second: MotionPair) -> Pose
   both = [first, second]
   turn = try rough_rotation(first, second)
   rough = Pose { turn, at: try solve_offset(both, turn) }
-  if both.all(pair => problem.miss(pair, rough) <= 1.0) { refine(both, rough) } else { none }
+  if both.all(pair => miss_of(pair, rough, problem.limits) <= 1.0) {
+    refine(both, rough)
+  } else {
+    none
+  }
 }
