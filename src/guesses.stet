@@ -2,6 +2,7 @@
 
 import random { Rng }
 import extra/space { Pose }
+import ./budget { max_anchored_guesses }
 import ./motion { MotionPair }
 import ./nearness { Majority, is_near_the_trusted, miss_of, nearest_majority }
 import ./offset { solve_offset }
@@ -67,7 +68,7 @@ fn anchored_mounts(edit rng: Rng, problem: Problem) -> List<(Pose<F64>, Int)> {
     var is_explained = List.filled(pairs.size, false)
     for place in widest_first(pairs, anchor) {
       if is_explained[place] { continue }
-      if mounts.size >= max_anchored(pairs.size) { return mounts }
+      if mounts.size >= max_anchored_guesses(pairs.size, sample_count) { return mounts }
 
       mount = mount_of_two(problem, anchor, pairs[place]) else continue
       mounts.push((mount, place))
@@ -80,13 +81,6 @@ fn anchored_mounts(edit rng: Rng, problem: Problem) -> List<(Pose<F64>, Int)> {
   }
 
   mounts
-}
-
-// Each guess is measured against every pair, so a long list gets fewer.
-fn max_anchored(count: Int) -> Int {
-  require count >= 2
-
-  max(6_000_000 / count, sample_count)
 }
 
 // Orders the pairs by how far they turn across the anchor's axis. The farthest give the best
