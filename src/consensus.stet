@@ -27,6 +27,21 @@ type History {
   leads: List<Lead> = [],
 }
 
+// Guesses are tried from the lowest rank up, and these fields are compared in this order.
+type Rank {
+  // The guess that a majority is nearest goes first. All those that a majority agrees with tie.
+  reach: F64,
+  // Many guesses may split the difference between two mounts, have the most pairs and lead nowhere.
+  // So that they don't use up the fits, one that has a witness goes before one that doesn't.
+  lacks_witness: Bool,
+  // A new witness goes before one that has already been fitted.
+  witness_was_tried: Bool,
+  // Last, the guess that leaves the fewest pairs out of its majority goes first.
+  left_out: Int,
+}
+
+Rank is Ordered
+
 // `start` is a mount to try with the guesses.
 pub fn find_consensus(problem: Problem, start: Pose<F64>?) -> Consensus? {
   claim if result is some(found) { is_allowed(found, problem) }
@@ -164,15 +179,17 @@ fn is_borderline(problem: Problem, places: [Int], place: Int, edit budget: Budge
   not agrees(pair, together, problem.limits)
 }
 
-// The best guess is the one that a majority is nearest, and then the one that most pairs agree
-// with. But many guesses may split the difference between two mounts, have the most pairs and lead
-// nowhere. So that they don't use up the fits, a guess with a witness goes first, and above all a
-// new witness.
+fn History.rank_of(self, guess: Guess) -> Rank {
+  Rank {
+    reach: guess.reach,
+    lacks_witness: guess.witness is none,
+    witness_was_tried: guess.witness is some(place) and @tried_pairs.has(place),
+    left_out: guess.left_out,
+  }
+}
+
 fn History.take_best_guess(self, edit guesses: List<Guess>) -> Guess? {
-  guesses.remove(try guesses.find_min_by(guess => {
-    was_heard = guess.witness is some(place) and @tried_pairs.has(place)
-    (guess.reach, guess.witness is none, was_heard, -guess.count)
-  }))
+  guesses.remove(try guesses.find_min_by(guess => @rank_of(guess)))
 }
 
 fn History.take_best_lead(edit self) -> Lead? {

@@ -20,9 +20,15 @@ const sample_count = 200
 const anchor_count = 16
 const trusted_anchor_count = 2
 
-// A mount, with its nearest majority's reach and counts. If it's what one pair says, together with
-// an anchor, then `witness` is that pair's place.
-pub data Guess { mount: Pose<F64>, witness: Int?, reach: F64, count: Size, near_count: Int }
+pub data Guess {
+  mount: Pose<F64>,
+  // If the mount is what one pair says, together with an anchor, this is that pair's place.
+  witness: Int?,
+  // These are from its nearest majority, and `left_out` is how many pairs aren't in that.
+  reach: F64,
+  left_out: Int,
+  near_count: Int,
+}
 
 // `start` is a mount to add to them. Those that are far from a trusted pair are left out.
 pub fn guess_mounts(problem: Problem, start: Pose<F64>?) -> List<Guess> {
@@ -39,7 +45,7 @@ fn rated(problem: Problem, mount: Pose<F64>, witness: Int?) -> Guess? {
   if not is_near_the_trusted(problem, mount) { return none }
 
   Majority { places, reach, near_count } = nearest_majority(problem, mount)
-  Guess { mount, witness, reach, count: places.size, near_count }
+  Guess { mount, witness, reach, left_out: problem.pairs.size - places.size, near_count }
 }
 
 // A sample can draw a pair twice, which lets two good pairs out of three be found. It needn't pass
