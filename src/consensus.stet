@@ -5,12 +5,11 @@
 import extra/space { Pose }
 import ./agreement { agrees }
 import ./budget { Budget }
-import ./fit { fit_or_none }
 import ./guesses { Guess, guess_mounts }
-import ./keeping { Consensus, agreeing_outsiders, is_allowed, spoils_its_own_fit }
+import ./keeping { Consensus, checked_consensus, is_allowed }
 import ./nearness { is_near_the_trusted, nearest_majority, variations }
 import ./problem { Problem }
-import ./selection { a_gap_makes_it_shorter, is_selection }
+import ./selection { is_selection }
 
 // A pair within this share of the limits is clear of them.
 const well_inside = 0.5
@@ -129,54 +128,12 @@ fn settle(
 
     support = members.count(pair => agrees(pair, mount, limits))
     history.leads.push(Lead { chosen, mount, support })
-    found = Consensus { mount, places: chosen }
-    if may_return(problem, found, edit budget) { return found }
+    if checked_consensus(problem, chosen, mount, edit budget) is some(found) { return found }
 
     chosen = nearest_majority(problem, mount).places
   }
 
   none
-}
-
-// Checks an answer against the rules. It also says no if there are too few fits left to tell.
-fn may_return(problem: Problem, found: Consensus, edit budget: Budget) -> Bool {
-  proved require is_selection(found.places, problem.pairs.size)
-  proved require identical(
-    fit_or_none(found.places.map(place => problem.pairs[place]), problem.settings),
-    some(found.mount),
-  )
-
-  claim if result { is_allowed(found, problem) }
-
-  if 2 * found.places.size <= problem.pairs.size { return false }
-  outsiders = agreeing_outsiders(problem, found.places, found.mount) else return false
-  if outsiders.size > budget.fits_left { return false }
-
-  for done, place in outsiders {
-    invariant every each in outsiders[..done] {
-      spoils_its_own_fit(problem.pairs, found.places, each, problem.limits, problem.settings)
-    }
-
-    if not is_borderline(problem, found.places, place, edit budget) { return false }
-  }
-
-  true
-}
-
-// The pair at `place` agrees with the mount of the kept pairs, and isn't one of them.
-fn is_borderline(problem: Problem, places: [Int], place: Int, edit budget: Budget) -> Bool {
-  proved require is_selection(places, problem.pairs.size)
-  proved require 0 <= place < problem.pairs.size and not places.has(place)
-
-  claim result == spoils_its_own_fit(problem.pairs, places, place, problem.limits, problem.settings)
-
-  proof a_gap_makes_it_shorter(places, problem.pairs.size, place)
-  pair = problem.pairs[place]
-  members = places.map(each => problem.pairs[each])
-  earlier = places.count(each => each < place)
-  together =
-    budget.fit(members[..earlier] + [pair] + members[earlier..], problem.settings) else return false
-  not agrees(pair, together, problem.limits)
 }
 
 fn History.rank_of(self, guess: Guess) -> Rank {
