@@ -15,17 +15,16 @@ import ./src/agreement { is_within }
 import ./src/choice { choose_mount }
 import ./src/fit { defeats_floats, fit_mount }
 import ./src/keeping { Consensus, is_allowed, spoils_its_own_fit }
+import ./src/listing { covers_the_agreeing, is_rightly_rejected, list_rejected }
 import ./src/motion { as_fitted, normalized_or_nan, unmarked }
 import ./src/problem { Problem }
+import ./src/reason { lists_each_once }
 import ./src/residual { residual_of }
 import ./src/rotation { is_near_half_turn, solve_rotation }
-import ./src/screening {
-  Screening, Standard, belongs, is_usable, keeps_what_belongs, lists_each_once, reject_the_rest,
-  screen,
-}
-import ./src/selection { a_gap_makes_it_shorter, is_selection, narrowed, selects, selects_in_order }
+import ./src/screening { Screening, is_usable, screen, splits_by_usability }
+import ./src/selection { a_gap_makes_it_shorter, is_selection, narrowed, selects_in_order }
 import ./src/settings
-import ./src/spread { has_separate_axes, is_new_axis, turn_about_separate_axes }
+import ./src/spread { is_new_axis, turn_about_separate_axes }
 import ./src/unit { is_unit }
 
 pub type Station = motion.Station
@@ -33,8 +32,8 @@ pub type MotionPair = motion.MotionPair
 pub type Settings = settings.Settings
 pub type AgreementLimits = agreement.AgreementLimits
 pub type Cause = fit.Cause
-pub type Reason = screening.Reason
-pub type Rejection = screening.Rejection
+pub type Reason = reason.Reason
+pub type Rejection = reason.Rejection
 pub type Residual = residual.Residual
 
 // The squares of a returned rotation's four parts add up to 1, to within this.
@@ -86,13 +85,10 @@ pub fn solve(pairs: [MotionPair], settings: Settings = Settings {}) -> Calibrati
 
   claim if succeeds {
     lists_each_once(result.kept, result.rejected, pairs.size)
-      and keeps_what_belongs(
-        result.kept,
-        result.rejected,
-        pairs,
-        settings.min_angle,
-        standard_of(result.mount(), settings),
-      )
+      and every index in result.kept { is_rightly_kept(pairs[index], result.mount(), settings) }
+      and every each in result.rejected {
+        is_rightly_rejected(each, pairs, result.kept, result.mount(), settings)
+      }
   }
 
   // A trusted pair is kept if it's usable, and is never set aside as disagreeing or as borderline.
@@ -105,22 +101,6 @@ pub fn solve(pairs: [MotionPair], settings: Settings = Settings {}) -> Calibrati
   claim if succeeds {
     every rejection in result.rejected {
       if rejection.reason is :disagrees(_) | :borderline(_) { not pairs[rejection.index].trusted }
-    }
-  }
-
-  // A pair that's rejected as borderline would disagree with the mount if it were kept too.
-  claim if succeeds {
-    every rejection in result.rejected {
-      if rejection.reason is :borderline(_) {
-        settings.agreement_limits is some(given)
-          and spoils_its_own_fit(
-            pairs.map(as_fitted),
-            result.kept,
-            rejection.index,
-            given,
-            settings,
-          )
-      }
     }
   }
 
@@ -139,7 +119,7 @@ pub fn solve(pairs: [MotionPair], settings: Settings = Settings {}) -> Calibrati
 
   claim if fails Refusal { kept: refused_kept, rejected: refused_rejected, .. } {
     lists_each_once(refused_kept, refused_rejected, pairs.size)
-      and keeps_what_belongs(refused_kept, refused_rejected, pairs, settings.min_angle, none)
+      and splits_by_usability(refused_kept, refused_rejected, pairs, settings.min_angle)
   }
 
   // The usable pairs and their marks, and nothing else, decide whether there's a mount and what it
@@ -222,28 +202,23 @@ pub fn solve(pairs: [MotionPair], settings: Settings = Settings {}) -> Calibrati
 
   rejected = if settings.agreement_limits is some(limits) {
     proof the_rules_hold_of_the_input(pairs, screening, found, limits, settings)
-    reject_the_rest(pairs, kept, settings.min_angle, Standard { mount, limits })
+    borderline = narrowed(screening.usable_indexes, found.borderline)
+    list_rejected(pairs, kept, borderline, mount, settings)
   } else {
     prove kept == screening.usable_indexes
     screening.unusable
-  }
-
-  prove every rejection in rejected {
-    if rejection.reason is :borderline(_) {
-      0 <= rejection.index < pairs.size
-        and not kept.has(rejection.index)
-        and settings.agreement_limits is some(limits)
-        and belongs(pairs[rejection.index], settings.min_angle, Standard { mount, limits })
-    }
   }
 
   residuals = pairs.map(pair => pair.normalized().map(valid => residual_of(valid, mount)))
   Calibration { rotation: mount.turn, offset: mount.at, kept, rejected, residuals }
 }
 
-// What a usable pair has to agree with to be kept, if there are limits.
-spec fn standard_of(mount: Pose<F64>, settings: Settings) -> Standard? {
-  settings.agreement_limits.map(limits => Standard { mount, limits })
+// The pair is usable, and agrees with the mount if there are limits.
+spec fn is_rightly_kept(pair: MotionPair, mount: Pose<F64>, settings: Settings) -> Bool {
+  is_usable(pair, settings.min_angle)
+    and if settings.agreement_limits is some(limits) {
+      pair.normalized() is some(valid) and is_within(residual_of(valid, mount), limits)
+    }
 }
 
 // The search numbers only the usable pairs. This puts its rules in terms of the caller's indexes.
@@ -256,6 +231,7 @@ proof fn the_rules_hold_of_the_input(
 ) {
   require identical(screening, screen(pairs, settings.min_angle)),
     screening.usable_indexes.size >= 2
+  require identical(settings.agreement_limits, some(limits))
   require is_allowed(found, Problem {
     pairs: screening.usable_pairs,
     marks: screening.marks,
@@ -264,34 +240,31 @@ proof fn the_rules_hold_of_the_input(
   })
 
   spec kept = found.places.map(place => screening.usable_indexes[place])
-  spec standard = Standard { mount: found.mount, limits }
+  spec borderline = found.borderline.map(place => screening.usable_indexes[place])
+  claim is_selection(borderline, pairs.size)
+  claim covers_the_agreeing(pairs, kept, borderline, found.mount, settings)
   claim every index in kept {
-    0 <= index < pairs.size and belongs(pairs[index], settings.min_angle, standard)
+    0 <= index < pairs.size and is_rightly_kept(pairs[index], found.mount, settings)
   }
 
   claim every index, pair in pairs {
-    if is_usable(pair, settings.min_angle) and not kept.has(index) {
-      not pair.trusted
-        and if belongs(pair, settings.min_angle, standard) {
-          spoils_its_own_fit(pairs.map(as_fitted), kept, index, limits, settings)
-        }
-    }
+    if pair.trusted and is_usable(pair, settings.min_angle) { kept.has(index) }
   }
 
   selects_in_order(screening.usable_indexes, pairs.size, found.places)
+  selects_in_order(screening.usable_indexes, pairs.size, found.borderline)
   prove every index, pair in pairs {
     is_usable(pair, settings.min_angle) == screening.usable_indexes.has(index)
   }
 
-  prove every place, index in screening.usable_indexes {
-    belongs(pairs[index], settings.min_angle, standard)
-      == is_within(residual_of(screening.usable_pairs[place], found.mount), limits)
-  }
-
-  prove every place, index in screening.usable_indexes {
-    if spoils_its_own_fit(screening.usable_pairs, found.places, place, limits, settings) {
-      spoils_its_own_fit(pairs.map(as_fitted), kept, index, limits, settings)
-    }
+  prove every place in found.borderline {
+    spoils_its_own_fit(
+      pairs.map(as_fitted),
+      kept,
+      screening.usable_indexes[place],
+      limits,
+      settings,
+    )
   } by {
     spoiling_carries_over(
       pairs.map(as_fitted),

@@ -4,13 +4,12 @@
 import ./handeye { Calibration, MotionPair, Refusal, Rejection, Settings, solve }
 import ./src/agreement { is_within }
 import ./src/choice { choose_mount }
+import ./src/listing { is_rightly_rejected }
 import ./src/motion { as_fitted, normalized, turn_angle, unmarked }
+import ./src/reason { lists_each_once }
 import ./src/residual { residual_of }
 import ./src/rotation { solve_rotation }
-import ./src/screening {
-  Standard, belongs, is_usable, keeps_what_belongs, usable_indexes_among, lists_each_once,
-  marks_among, screen, usable_pairs_among,
-}
+import ./src/screening { is_usable, marks_among, screen, usable_indexes_among, usable_pairs_among }
 import ./src/selection { selects_in_order }
 
 // The tolerance that callers are given is the one that `is_unit` holds the rotation to.
@@ -211,10 +210,7 @@ pub proof fn marks_on_pairs_that_are_kept_anyway_change_nothing(
     and identical(marked.mount(), plain.mount())
     and marked.kept == plain.kept
   if solve(pairs, settings) returns marked {
-    standard = settings.agreement_limits.map(limits => Standard { mount: plain.mount(), limits })
-    same_rejections(
-      pairs, bare, plain.kept, marked.rejected, plain.rejected, settings.min_angle, standard,
-    )
+    same_rejections(pairs, bare, plain, marked.rejected, settings)
     prove identical(marked.residuals, plain.residuals)
   }
 }
@@ -223,20 +219,24 @@ pub proof fn marks_on_pairs_that_are_kept_anyway_change_nothing(
 proof fn same_rejections(
   pairs: [MotionPair],
   bare: [MotionPair],
-  kept: [Int],
-  a: [Rejection],
-  b: [Rejection],
-  min_angle: F64,
-  standard: Standard?,
+  plain: Calibration,
+  rejected: [Rejection],
+  settings: Settings,
 ) {
   require differ_only_in_marks(pairs, bare)
-  require lists_each_once(kept, a, pairs.size), lists_each_once(kept, b, pairs.size)
-  require keeps_what_belongs(kept, a, pairs, min_angle, standard)
-  require keeps_what_belongs(kept, b, bare, min_angle, standard)
+  require lists_each_once(plain.kept, rejected, pairs.size)
+  require lists_each_once(plain.kept, plain.rejected, pairs.size)
+  require every each in rejected {
+    is_rightly_rejected(each, pairs, plain.kept, plain.mount(), settings)
+  }
 
-  claim identical(a, b)
+  require every each in plain.rejected {
+    is_rightly_rejected(each, bare, plain.kept, plain.mount(), settings)
+  }
 
-  same_indexes(kept, a, b, pairs.size)
+  claim identical(rejected, plain.rejected)
+
+  same_indexes(plain.kept, rejected, plain.rejected, pairs.size)
 }
 
 proof fn same_indexes(kept: [Int], a: [Rejection], b: [Rejection], count: Int) {

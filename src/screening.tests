@@ -8,7 +8,7 @@ fn pair_turning(flange_degrees: F64, camera_degrees: F64) -> MotionPair {
 
 fn verdict(flange_degrees: F64, camera_degrees: F64) -> Text {
   pair = pair_turning(flange_degrees, camera_degrees)
-  reason = reason_to_reject(pair, five_degrees) else return "usable"
+  reason = why_unusable(pair, five_degrees) else return "usable"
   "{reason}"
 }
 
@@ -54,14 +54,14 @@ test "a turn of exactly the minimum angle is usable" {
   pose = turn(x_axis, 20.0)
   angle = turn_angle(normalized(pose) else panic("the pose is valid"))
   pair = MotionPair { flange: pose, camera: pose }
-  expect reason_to_reject(pair, angle) is none
-  expect reason_to_reject(pair, angle.nextafter(4.0)) == :flange_turn_too_small(angle)
+  expect why_unusable(pair, angle) is none
+  expect why_unusable(pair, angle.nextafter(4.0)) == :flange_turn_too_small(angle)
 }
 
 test "a long quaternion doesn't make a small turn look larger" {
   pair = pair_turning(4.0, 30.0)
   scaled = MotionPair { ..pair, flange: with_scaled_quaternion(pair.flange, each(10.0, -10.0)) }
-  expect reason_to_reject(scaled, five_degrees) is some(:flange_turn_too_small(_))
+  expect why_unusable(scaled, five_degrees) is some(:flange_turn_too_small(_))
 }
 
 test "each pair is listed once, in order, with its reason" {
@@ -86,8 +86,3 @@ test "each pair is listed once, in order, with its reason" {
 
 expect screen([], five_degrees)
   == Screening { usable_indexes: [], usable_pairs: [], marks: [], unusable: [] }
-
-test "a disagreement's distance can be read in meters too" {
-  reason = Reason.disagrees(Residual { angle: 1.5.to_radians(), distance: 0.004321 })
-  expect "{reason}" == "it disagrees with the mount by 1.50° and a distance of 0.0043"
-}
