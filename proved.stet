@@ -44,6 +44,16 @@ pub proof fn a_pair_set_aside_has_no_effect(
 
   prove identical(marks_among(pairs, settings.min_angle), marks_among(others, settings.min_angle))
   prove identical(screen(pairs, settings.min_angle).marks, screen(others, settings.min_angle).marks)
+
+  screening = screen(pairs, settings.min_angle)
+  prove if solve(others, settings) returns _ {
+    choose_mount(screening.usable_pairs, screening.marks, settings) returns _
+  }
+
+  if choose_mount(screening.usable_pairs, screening.marks, settings) returns found {
+    handeye.the_choice_holds_of_the_input(pairs, screening, found, settings)
+    prove solve(pairs, settings) returns _
+  }
 }
 
 spec fn turns_less_than(pair: MotionPair, angle: F64) -> Bool {

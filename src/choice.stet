@@ -6,6 +6,7 @@ import ./fit { Cause, fit_mount }
 import ./keeping { Consensus, is_allowed }
 import ./motion { MotionPair }
 import ./problem { Problem }
+import ./rotation { solve_rotation }
 import ./selection { is_selection, selects }
 import ./settings { Settings }
 
@@ -30,6 +31,11 @@ pub fn choose_mount(usable: [MotionPair], marks: [Bool], settings: Settings) -> 
     } else {
       result.places == range_list(0, usable.size)
     }
+  }
+
+  // Leaving pairs out never settles half turns that fit two mounts.
+  claim if succeeds {
+    solve_rotation(usable, settings.half_turn_margin) is not none
   }
 
   // If all the pairs together are refused for a cause that stands, that's the refusal. Otherwise,

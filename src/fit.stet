@@ -24,6 +24,8 @@ pub fn fit_mount(pairs: [MotionPair], settings: Settings) -> Pose<F64> fails Cau
     is_unit(result.turn) and result.turn.parts[3] >= 0.0 and result.at.is_finite()
   }
 
+  claim if succeeds { solve_rotation(pairs, settings.half_turn_margin) is not none }
+
   if pairs.size < 2 { fail :too_few_pairs }
   if not has_separate_axes(pairs, settings.axis_separation) { fail :axes_too_close }
 
