@@ -1,8 +1,12 @@
-// Rules that aren't about just one call. This file has no "pub module" line, so users can't import
-// it.
+// The promises that aren't about just one call. Their lemmas are in proofs/promises.stet. This file
+// has no "pub module" line, so users can't import it.
 
-import ./handeye { Calibration, MotionPair, Refusal, Rejection, Settings, solve }
-import ./src/agreement { is_within }
+part proofs/promises
+
+import ./handeye {
+  Calibration, MotionPair, Refusal, Rejection, Settings, solve, the_choice_holds_of_the_input,
+}
+import ./src/agreement { AgreementLimits, is_within }
 import ./src/choice { choose_mount }
 import ./src/listing { is_rightly_rejected }
 import ./src/motion { as_fitted, normalized, turn_angle, unmarked }
@@ -17,7 +21,7 @@ pub proof fn the_stated_tolerance_is_the_proved_one() { claim handeye.unit_toler
 
 // Taking out a pair that's invalid or turns too little changes neither the mount, nor whether there
 // is one, nor the cause of a refusal.
-pub proof fn a_pair_set_aside_has_no_effect(
+pub proof fn an_unusable_pair_has_no_effect(
   pairs: [MotionPair],
   index: Int,
   others: [MotionPair],
@@ -37,28 +41,8 @@ pub proof fn a_pair_set_aside_has_no_effect(
     solve(others, settings) fails Refusal { cause: other_cause, .. } and other_cause == cause
   }
 
-  prove identical(
-    screen(pairs, settings.min_angle).usable_pairs,
-    screen(others, settings.min_angle).usable_pairs,
-  )
-
-  prove identical(marks_among(pairs, settings.min_angle), marks_among(others, settings.min_angle))
-  prove identical(screen(pairs, settings.min_angle).marks, screen(others, settings.min_angle).marks)
-
-  screening = screen(pairs, settings.min_angle)
-  prove if solve(others, settings) returns _ {
-    choose_mount(screening.usable_pairs, screening.marks, settings) returns _
-  }
-
-  if choose_mount(screening.usable_pairs, screening.marks, settings) returns found {
-    handeye.the_choice_holds_of_the_input(pairs, screening, found, settings)
-    prove solve(pairs, settings) returns _
-  }
-}
-
-spec fn turns_less_than(pair: MotionPair, angle: F64) -> Bool {
-  (normalized(pair.flange) is some(flange) and turn_angle(flange) < angle)
-    or (normalized(pair.camera) is some(camera) and turn_angle(camera) < angle)
+  screening_skips_an_unusable_pair(pairs, index, others, settings.min_angle)
+  solve_returns_once_a_mount_is_chosen(pairs, settings)
 }
 
 // No pair that was set aside pulls the mount, whatever its reason. The kept pairs give the very
@@ -77,24 +61,11 @@ pub proof fn the_kept_pairs_alone_give_the_mount(
     and identical(alone.mount(), calibration.mount())
     and alone.rejected.is_empty()
 
-  usable_pairs_all_belong(
+  screening_drops_no_usable_pair(
     kept_pairs,
     calibration.kept.map(index => as_fitted(pairs[index])),
     settings.min_angle,
   )
-}
-
-proof fn usable_pairs_all_belong(pairs: [MotionPair], valid: [MotionPair], min_angle: F64) {
-  require valid.size == pairs.size
-  require every i, pair in pairs {
-    is_usable(pair, min_angle) and identical(pair.normalized().map(unmarked), some(valid[i]))
-  }
-
-  claim identical(usable_pairs_among(pairs, min_angle), valid)
-
-  if pairs.size > 0 {
-    usable_pairs_all_belong(pairs[..pairs.size - 1], valid[..valid.size - 1], min_angle)
-  }
 }
 
 // A pair that's rejected as borderline agrees with the mount, and isn't trusted. `together` holds
@@ -130,16 +101,13 @@ pub proof fn a_borderline_pair_disagrees_once_it_is_fitted(
     and joint.residuals[place] is some(after)
     and not is_within(after, limits)
 
-  all = pairs.map(as_fitted)
-  members = kept.map(index => all[index])
-  valid = members[..place] + [all[rejection.index]] + members[place..]
-  prove every index in indexes {
-    0 <= index < pairs.size and is_usable(pairs[index], settings.min_angle)
-  }
-
-  usable_pairs_all_belong(together, valid, settings.min_angle)
+  a_usable_pair_joins_the_kept_ones(pairs, kept, rejection.index, together, settings.min_angle)
+  prove is_rightly_rejected(rejection, pairs, kept, calibration.mount(), settings)
+  solve_returns_once_a_mount_is_chosen(together, without_limits(settings))
 }
 
+// If every usable pair agrees with the mount that they give together, limits keep them all, and
+// leave that mount as it is.
 pub proof fn limits_that_every_usable_pair_meets_change_nothing(
   pairs: [MotionPair],
   settings: Settings,
@@ -155,29 +123,12 @@ pub proof fn limits_that_every_usable_pair_meets_change_nothing(
   }
 
   if settings.agreement_limits is some(limits)
-      and solve(pairs, without_limits(settings)) returns plain
-      and plain.kept.all(
-        index => plain.residuals[index] is some(residual) and is_within(residual, limits)
-      ) {
-    screening = screen(pairs, settings.min_angle)
-    prove plain.kept == screening.usable_indexes
-    prove every pair in screening.usable_pairs {
-      is_within(residual_of(pair, plain.mount()), limits)
-    }
-
-    prove choose_mount(screening.usable_pairs, screening.marks, settings) returns found
-      and identical(found.mount, plain.mount())
-      and found.places == range_list(0, screening.usable_indexes.size)
-    prove every place in 0..screening.usable_indexes.size {
-      range_list(0, screening.usable_indexes.size).has(place)
-    }
-
-    prove solve(pairs, settings) returns limited
-      and identical(limited.mount(), plain.mount())
-      and limited.kept == screening.usable_indexes
+      and solve(pairs, without_limits(settings)) returns plain {
+    a_mount_that_all_agree_with_is_chosen(pairs, settings, limits, plain)
   }
 }
 
+// A refusal as too few, for close axes or for half turns stands with limits too.
 pub proof fn limits_only_lift_an_ill_conditioned_refusal(pairs: [MotionPair], settings: Settings) {
   claim if solve(pairs, without_limits(settings)) fails Refusal { cause, .. }
       and cause != :ill_conditioned {
@@ -201,63 +152,11 @@ pub proof fn marks_on_pairs_that_are_kept_anyway_change_nothing(
 
   claim solve(pairs, settings) returns marked and identical(marked, plain)
 
-  screening_ignores_marks(pairs, bare, settings.min_angle)
-  screening = screen(pairs, settings.min_angle)
-  bare_screening = screen(bare, settings.min_angle)
-  prove identical(screening.usable_pairs, bare_screening.usable_pairs)
-    and screening.usable_indexes == bare_screening.usable_indexes
-  prove every mark in bare_screening.marks { not mark }
-
-  prove choose_mount(screening.usable_pairs, bare_screening.marks, settings) returns _
-  if choose_mount(screening.usable_pairs, bare_screening.marks, settings) returns found {
-    prove identical(found.mount, plain.mount())
-      and plain.kept == found.places.map(place => screening.usable_indexes[place])
-    selects_in_order(screening.usable_indexes, pairs.size, found.places)
-    prove every place, mark in screening.marks { not mark or found.places.has(place) }
-  }
-
-  prove solve(pairs, settings) returns marked
-    and identical(marked.mount(), plain.mount())
-    and marked.kept == plain.kept
+  marks_that_are_met_change_no_choice(pairs, bare, settings, plain)
   if solve(pairs, settings) returns marked {
     same_rejections(pairs, bare, plain, marked.rejected, settings)
     prove identical(marked.residuals, plain.residuals)
   }
-}
-
-// Which pairs are kept decides which are rejected, and a pair has only one first reason.
-proof fn same_rejections(
-  pairs: [MotionPair],
-  bare: [MotionPair],
-  plain: Calibration,
-  rejected: [Rejection],
-  settings: Settings,
-) {
-  require differ_only_in_marks(pairs, bare)
-  require lists_each_once(plain.kept, rejected, pairs.size)
-  require lists_each_once(plain.kept, plain.rejected, pairs.size)
-  require every each in rejected {
-    is_rightly_rejected(each, pairs, plain.kept, plain.mount(), settings)
-  }
-
-  require every each in plain.rejected {
-    is_rightly_rejected(each, bare, plain.kept, plain.mount(), settings)
-  }
-
-  claim identical(rejected, plain.rejected)
-
-  same_indexes(plain.kept, rejected, plain.rejected, pairs.size)
-}
-
-proof fn same_indexes(kept: [Int], a: [Rejection], b: [Rejection], count: Int) {
-  require lists_each_once(kept, a, count), lists_each_once(kept, b, count)
-
-  claim every i in 0..a.size { a[i].index == b[i].index }
-
-  (in_a, in_b) = (a.map(each => each.index), b.map(each => each.index))
-  prove every rejection in a { not kept.has(rejection.index) and in_b.has(rejection.index) }
-  prove every rejection in b { not kept.has(rejection.index) and in_a.has(rejection.index) }
-  same_members_sorted(in_a, in_b, (x, y) => x < y)
 }
 
 // The only refusal that marks can lift is that the pairs disagree.
@@ -275,27 +174,6 @@ pub proof fn marks_leave_the_other_refusals(
   screening_ignores_marks(pairs, remarked, settings.min_angle)
 }
 
-spec fn differ_only_in_marks(a: [MotionPair], b: [MotionPair]) -> Bool {
-  a.size == b.size and every index, pair in a {
-    identical(pair.flange, b[index].flange) and identical(pair.camera, b[index].camera)
-  }
-}
-
-proof fn screening_ignores_marks(a: [MotionPair], b: [MotionPair], min_angle: F64) {
-  require differ_only_in_marks(a, b)
-
-  claim identical(usable_pairs_among(a, min_angle), usable_pairs_among(b, min_angle))
-  claim identical(usable_indexes_among(a, min_angle), usable_indexes_among(b, min_angle))
-
-  if a.size > 0 {
-    screening_ignores_marks(a[..a.size - 1], b[..b.size - 1], min_angle)
-  }
-}
-
-spec fn without_limits(settings: Settings) -> Settings {
-  Settings { ..settings, agreement_limits: none }
-}
-
 // Whether half turns leave two mounts follows from how the flange moved. Nothing that the camera
 // measured, rightly or wrongly, can settle it.
 pub proof fn the_camera_never_settles_half_turns(
@@ -307,4 +185,19 @@ pub proof fn the_camera_never_settles_half_turns(
   require every index, pair in pairs { identical(remeasured[index].flange, pair.flange) }
 
   claim (solve_rotation(pairs, margin) is none) == (solve_rotation(remeasured, margin) is none)
+}
+
+spec fn without_limits(settings: Settings) -> Settings {
+  Settings { ..settings, agreement_limits: none }
+}
+
+spec fn turns_less_than(pair: MotionPair, angle: F64) -> Bool {
+  (normalized(pair.flange) is some(flange) and turn_angle(flange) < angle)
+    or (normalized(pair.camera) is some(camera) and turn_angle(camera) < angle)
+}
+
+spec fn differ_only_in_marks(a: [MotionPair], b: [MotionPair]) -> Bool {
+  a.size == b.size and every index, pair in a {
+    identical(pair.flange, b[index].flange) and identical(pair.camera, b[index].camera)
+  }
 }

@@ -60,7 +60,7 @@ pub fn choose_mount(usable: [MotionPair], marks: [Bool], settings: Settings) -> 
 }
 
 // Returns none if the pairs don't agree on a mount, and fails if leaving some out couldn't help.
-pub fn choose_ignoring_marks(
+fn choose_ignoring_marks(
   usable: [MotionPair],
   limits: AgreementLimits,
   settings: Settings,
