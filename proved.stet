@@ -14,7 +14,6 @@ import ./src/reason { lists_each_once }
 import ./src/residual { residual_of }
 import ./src/rotation { solve_rotation }
 import ./src/screening { is_usable, marks_among, screen, usable_indexes_among, usable_pairs_among }
-import ./src/selection { selects_in_order }
 
 // The tolerance that callers are given is the one that `is_unit` holds the rotation to.
 pub proof fn the_stated_tolerance_is_the_proved_one() { claim handeye.unit_tolerance == 1e-12 }

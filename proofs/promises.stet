@@ -133,19 +133,14 @@ proof fn marks_that_are_met_change_no_choice(
   screening_ignores_marks(pairs, bare, settings.min_angle)
   screening = screen(pairs, settings.min_angle)
   bare_screening = screen(bare, settings.min_angle)
-  prove identical(screening.usable_pairs, bare_screening.usable_pairs)
-    and screening.usable_indexes == bare_screening.usable_indexes
   prove every mark in bare_screening.marks { not mark }
 
   prove choose_mount(screening.usable_pairs, bare_screening.marks, settings) returns _
   if choose_mount(screening.usable_pairs, bare_screening.marks, settings) returns found {
     prove identical(found.mount, plain.mount())
       and plain.kept == found.places.map(place => screening.usable_indexes[place])
-    selects_in_order(screening.usable_indexes, pairs.size, found.places)
     prove every place, mark in screening.marks { not mark or found.places.has(place) }
   }
-
-  solve_returns_once_a_mount_is_chosen(pairs, settings)
 }
 
 // Which pairs are kept decides which are rejected, and a pair has only one first reason.

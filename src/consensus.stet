@@ -119,6 +119,9 @@ fn settle(
   Problem { pairs, limits, .. } = problem
   var chosen = copy first
   for _ in 0..budget.fits_left {
+    // Refitting only ever chooses among the problem's own pairs.
+    invariant is_selection(chosen, pairs.size)
+
     if budget.is_spent() or not history.tried_sets.add(chosen) { return none }
     history.tried_pairs.extend(chosen)
 

@@ -81,6 +81,7 @@ pub fn checked_consensus(
   if outsiders.size > budget.fits_left { return none }
 
   for done, place in outsiders {
+    // Each outsider so far has been shown to be borderline.
     invariant every each in outsiders[..done] {
       spoils_its_own_fit(problem.pairs, chosen, each, problem.limits, problem.settings)
     }

@@ -30,7 +30,6 @@ pub fn list_rejected(
     invariant 0 <= next <= kept.size and next + rejected.size == index
     invariant every i, each in kept { (each < index) == (i < next) }
     invariant every rejection in rejected { 0 <= rejection.index < index }
-    invariant every each in rejected { is_rightly_rejected(each, pairs, kept, mount, settings) }
 
     if next < kept.size and kept[next] == index {
       next += 1

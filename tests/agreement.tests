@@ -5,7 +5,7 @@ import vectors { Vec3, vec3 }
 import ./cell {
   bracket, bracket_at, disagree, indexes, limited, move, other_mount, reasons, remounted, spun,
 }
-import ./rig { is_close, observe, turn, x_axis, y_axis, z_axis }
+import ./rig { is_close, observe, x_axis, y_axis, z_axis }
 
 fn four_turns(axis: Vec3<F64>) -> List<MotionPair> {
   [30.0, 45.0, 60.0, 75.0].map(degrees => move(axis, degrees))
