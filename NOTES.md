@@ -23,9 +23,9 @@ None.
 - Half turns that allow two mounts are refused even if the translations would favor one.
 - `half_turn_margin` is applied to the rotation that best fits the half turns read the other way. One near it may fit every pair to within the margin, or even half of it where a move is repeated many times, and isn't looked for.
 - Refining weighs angles against lengths by how large each kind of residual was before it began. If it runs out of steps, it returns the best mount so far.
-- To tell whether a pair is borderline, it's solved with the kept pairs. If together they give no mount, it isn't borderline.
+- To tell whether a pair is borderline, it's solved with the kept pairs in the order of the input. If together they give no mount, it isn't borderline.
 - Each pair is judged by itself, so of two identical pairs near a limit, one may be kept and the other be borderline.
 - A disagreement or a borderline pair prints its angle in degrees to two places, and its distance to at most four.
 - A pair isn't trusted by default, nor when it's made from two stations. A trusted pair counts once toward the half, like any other.
 - The search gives up after about 300 fits, or fewer for a long list, down to about 48 for 10,000 pairs or more. In a long list, a fit of pairs that contradict each other counts as up to eight. If it finds no mount that keeps the trusted pairs, a second search looks only for those, and gets as many fits again.
-- A setting that's out of range is the caller's mistake, and panics. `TurnAngle.of`, `AxisAngle.of` and `Distance.of` check one that a user typed.
+- Each setting is above zero. An angle is at most a half turn, `axis_separation` is less than a right angle, and the distance is finite. One that's out of range is the caller's mistake, and panics where it's set. `TurnAngle.of`, `AxisAngle.of` and `Distance.of` check one that a user typed.

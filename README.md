@@ -1,163 +1,211 @@
 # handeye
 
-A Stet package that finds how a camera is mounted on a robot's flange. You give it pairs of motions: how the flange moved, from the controller, and how the camera moved, from a target board. It solves the mounting rotation and then the offset, and refines both. It returns them with each pair's residual, and with the pairs that it set aside and why.
+This Stet package finds how a camera is mounted on a robot's flange, so that the arm can reach what the camera sees. You give it pairs of motions: how the flange moved, from the controller, and how the camera moved, from a target board. It returns the *mount*, which is the camera's rotation and offset in the flange's frame. It also says how well each pair fits, and which pairs it set aside and why.
 
-## Using it
-Add this folder to your program with `stet add FOLDER robots/handeye`.
+## A first calibration
+Fix a board in place, and move the arm to several *stations* from which the camera sees it. At each one, record the flange's pose in the robot's base frame and the board's pose in the camera's frame. Make large turns about very different axes. Six stations will do for this example, but a real calibration should have 20 or more pairs.
+
+From the folder that holds this package, make a program and add the package to it:
+
+```sh
+stet new calibrate tool empty
+cd calibrate
+stet add ../handeye robots/handeye
+```
+
+Put this in its src/main.stet. The same program is in demo/main.stet.
 
 ```stet
-import robots/handeye { Calibration, MotionPair, Settings, Station }
+// Calibrates from six stations, as a tool would log them. Lengths are in millimeters.
 
-// At each station, record the flange's pose in the base frame and the board's in the camera's.
-pub fn calibrate(stations: [Station]) -> Calibration {
-  var pairs = List<MotionPair>()
-  for i in 1..stations.size { pairs.push(MotionPair.between(stations[i - 1], stations[i])) }
+import robots/handeye { MotionPair, Station }
+import vectors { vec3 }
+import extra/space { Pose, Quat }
 
-  calibration = handeye.solve(pairs, Settings { min_angle: 8.0.to_radians() })
-  for each in calibration.rejected { Log.line("pair {each.index} was set aside: {each.reason}") }
-  calibration
+// A position, and then a quaternion with its real part last.
+fn pose(at: [F64; 3], parts: [F64; 4]) -> Pose<F64> {
+  Pose { turn: Quat { parts }, at: vec3(at[0], at[1], at[2]) }
+}
+
+const stations: List<Station> = [
+  Station {
+    flange: pose([610.00, -70.00, 510.00], [0.70711, 0.70711, -0.00000, 0.00000]),
+    board: pose([15.10, -9.97, 400.03], [-1.00000, -0.00016, -0.00022, 0.00002]),
+  },
+  Station {
+    flange: pose([639.94, -266.75, 415.15], [0.62654, 0.74882, 0.15285, -0.15285]),
+    board: pose([15.09, -10.09, 380.05], [-0.97259, -0.08648, 0.00000, -0.21584]),
+  },
+  Station {
+    flange: pose([828.97, -113.01, 469.79], [0.79703, 0.55390, -0.17019, -0.17019]),
+    board: pose([15.08, -9.87, 420.14], [-0.95522, 0.17189, 0.24084, 0.00014]),
+  },
+  Station {
+    flange: pose([798.01, -117.33, 415.84], [0.80193, 0.54678, -0.16403, -0.17618]),
+    board: pose([15.03, -10.00, 360.13], [-0.95367, 0.18032, 0.24065, -0.00885]),
+  },
+  Station {
+    flange: pose([626.52, 161.05, 488.32], [0.44751, 0.86951, -0.17483, 0.11454]),
+    board: pose([14.95, -10.09, 400.20], [-0.93132, -0.29827, 0.04261, 0.20461]),
+  },
+  Station {
+    flange: pose([357.95, 7.98, 498.85], [0.77380, 0.59084, 0.12807, 0.18905]),
+    board: pose([15.18, -9.82, 440.01], [-0.96507, 0.12913, -0.22386, 0.04303]),
+  },
+]
+
+fn main() {
+  pairs = List.filled_by(stations.size - 1, i => MotionPair.between(stations[i], stations[i + 1]))
+  calibration = handeye.solve(pairs)  // If it refuses, the program logs why and exits with 1.
+
+  parts = calibration.rotation.parts.map(part => part.to_fixed(4))
+  offset = calibration.offset
+  Console.print("rotation: x {parts[0]}, y {parts[1]}, z {parts[2]}, w {parts[3]}")
+  Console.print("offset: {offset.x.to_fixed(1)}, {offset.y.to_fixed(1)}, {offset.z.to_fixed(1)} mm")
+
+  for index in calibration.kept {
+    residual = calibration.residuals[index] else panic("a kept pair has a residual")
+    degrees = residual.angle.to_degrees()
+    Console.print(
+      "pair {index}: off by {degrees.to_fixed(2)}° and {residual.distance.to_fixed(2)} mm"
+    )
+  }
+
+  for rejection in calibration.rejected {
+    Console.print("pair {rejection.index}: set aside, as {rejection.reason}")
+  }
 }
 ```
 
-demo/main.stet is a whole program with sample measurements. Build it with `stet build demo/main.stet -o tmp/demo`, and run `tmp/demo`.
+Then `stet run src/main.stet` prints:
 
-Poses are extra/space's `Pose<F64>`, whose quaternions have their real part last. Angles are in radians, and lengths are in any one unit. If you already have motions, build `MotionPair { flange, camera }`, where each pose is where that part ended up, in the frame that it had before the move.
+```text
+rotation: x 0.0000, y -0.0003, z 0.7070, w 0.7072
+offset: 60.1, -25.0, 109.8 mm
+pair 0: off by 0.05° and 0.20 mm
+pair 1: off by 0.01° and 0.20 mm
+pair 3: off by 0.01° and 0.19 mm
+pair 4: off by 0.06° and 0.12 mm
+pair 2: set aside, as the flange turned only 1.40°
+```
 
-| A `Calibration` has | Which is |
+So this camera is turned 90° about z. Each "off by" is a pair's *residual*, which is how far its two motions disagree under the mount. Look at the residuals before you trust a mount, since a large one points to a wrong measurement.
+
+Angles are in radians, and lengths are in any one unit. If you already have motions, build `MotionPair { flange, camera }`, where each pose is where that part ended up, in the frame that it had before the move.
+
+## The answer and the settings
+A pair is *usable* if both of its motions are valid and turn by at least `min_angle`. A motion with a NaN or a zero quaternion isn't valid. By default, just the usable pairs are kept.
+
+| Field of a `Calibration` | What it holds |
 |-|-|
-| `rotation`, `offset` | The camera's pose in the flange's frame. `mount()` returns both as a pose, and `camera_pose(flange)` puts it in the base frame. |
-| `kept` | The indexes of the pairs that were used. |
-| `rejected` | The index of each other pair, with its reason: the flange or the camera turned too little, its motion is invalid, as with a NaN or a zero quaternion, or the pair disagrees with the mount or is too near the limits to keep. |
-| `residuals` | For each input pair, the `angle` and `distance` by which its two motions disagree under this mount. An invalid pair has none. |
+| `rotation`, `offset` | These are the mount. `mount()` returns them as a pose, and `camera_pose(flange)` puts the camera in the base frame. |
+| `kept` | This has the indexes of the pairs that gave the mount. |
+| `rejected` | This has the index of each other pair, with its reason. |
+| `residuals` | This has an `angle` and a `distance` for each input pair, or none for an invalid one. |
 
-Look at the residuals before you trust a mount. Without `agreement_limits`, a pair that was measured wrongly is still used if it turns far enough, and its residual is how you find it. That takes enough good pairs to outweigh it, so give 20 or more. Small residuals only show that the pairs agree, with or without limits, so use large turns about very different axes too. A weakly determined mount is returned like any other, with no error estimate.
+To change a setting, call `solve(pairs, handeye.Settings { min_angle: 8.0.to_radians() })`.
 
 | Setting | Default | Meaning |
 |-|-|-|
 | `min_angle` | 5° | A pair that turns less is set aside. |
 | `axis_separation` | 10° | Two kept pairs have to turn about axes that are more than this far apart. |
 | `half_turn_margin` | 5° | A turn of 180° looks the same in both directions, which can leave two possible mounts. Some pair has to tell them apart by more than this. |
-| `agreement_limits` | none | An `angle` and a `distance`. A pair whose residual is over either is set aside, as described below. |
+| `agreement_limits` | none | These set aside wrong measurements, as the next section shows. |
 
-When `solve` can't give a mount, it fails with a `Refusal`, which has the same two lists and a cause: `too_few_pairs`, `axes_too_close`, `ambiguous_half_turns`, or `ill_conditioned` for numbers that floats can't resolve. With limits, `pairs_disagree` takes the place of the last.
+When `solve` can't give a mount, it fails with a `Refusal`. That lists the usable pairs as `kept` and the others as `rejected`, and its `cause` is the first of these that applies:
+1. `too_few_pairs`: Fewer than two pairs are usable.
+2. `axes_too_close`: No two usable pairs have axes far enough apart.
+3. `ambiguous_half_turns`: The flange's moves allow a second mount.
+4. `ill_conditioned`: There are no limits, and floats can't resolve the numbers.
+5. `pairs_disagree`: There are limits, and no mount was found that meets them. Check the units, which way round the poses are, and the limits.
 
-Keep `axis_separation` well above zero. Even with exact pairs, rounding costs the offset two more digits each time the axes are ten times closer. With turns of 40° it's good to about five digits at 0.001°, and axes under about 0.0001° apart are refused.
+## Setting aside wrong measurements
+Suppose that the last board was misread, and change its `440.01` to `490.01`. That pulls the offset 9 mm out. Now replace the call of `solve` with these lines:
 
-Solving 100,000 pairs takes about 0.25 s, or twice that if some are near a half turn. Refusing them for `axes_too_close` is quicker, if the flange's axes are within about a degree of each other. If they're spread wider, but still too close, every two pairs are compared, which takes about 0.3 s for 10,000.
-
-## Setting aside pairs that disagree
-```stet
-import robots/handeye { AgreementLimits, Calibration, MotionPair, Settings }
-
-// The pairs are in millimeters.
-pub fn calibrate_without_misreads(pairs: [MotionPair]) -> Calibration {
-  limits = AgreementLimits { angle: 1.0.to_radians(), distance: 5.0 }
-  calibration = handeye.solve(pairs, Settings { agreement_limits: limits })
-
-  // This logs lines such as "pair 4: it disagrees with the mount by 0.03° and a distance of 50.1207".
-  for each in calibration.rejected { Log.line("pair {each.index}: {each.reason}") }
-  calibration
-}
+```stet fragment
+  limits = handeye.AgreementLimits { angle: 1.0.to_radians(), distance: 5.0 }
+  calibration = handeye.solve(pairs, handeye.Settings { agreement_limits: limits })
 ```
 
-A pair is *usable* if it's valid and turns far enough, and it *agrees* with a mount if its residual's angle and distance are both within the limits. The kept pairs agree with the returned mount, and that mount is the one that they alone give. Each other usable pair has one of two reasons, which hold its residual under that mount:
-- `disagrees`, if it doesn't agree.
-- `borderline`, if it agrees, but wouldn't agree with the mount that it and the kept pairs give together. That's rare, and only happens close to a limit. The pair doesn't pull the mount, and counts as usable and not as kept.
+The program then prints:
 
-If several mounts are possible, the one that keeps more pairs wins, and a tie gives either.
+```text
+rotation: x -0.0000, y -0.0002, z 0.7070, w 0.7072
+offset: 60.0, -25.0, 109.8 mm
+pair 0: off by 0.05° and 0.24 mm
+pair 1: off by 0.01° and 0.18 mm
+pair 3: off by 0.01° and 0.11 mm
+pair 2: set aside, as the flange turned only 1.40°
+pair 4: set aside, as it disagrees with the mount by 0.06° and a distance of 49.873
+```
 
-More than half of the usable pairs have to be kept, and they have to pass the rules on axes and half turns by themselves. If no such mount is found, the cause is `pairs_disagree`, and all the usable pairs are listed as kept, since there's no mount to blame any by. Then check the units, which way round the poses are, and the limits.
+A pair *agrees* with a mount if neither part of its residual is over its limit. `solve` searches for the mount that keeps the most pairs, and a tie gives either. It has to keep more than half of the usable pairs, and each of the others gets one of two reasons, which hold its residual:
+- It `disagrees` if it's over a limit.
+- It's `borderline` if it agrees, but wouldn't once it was fitted with the kept pairs. That's rare, and only happens close to a limit.
 
-**Choosing the limits.** Solve a run that you trust without limits, and take about three times its largest angle and its largest distance. Go by those residuals and not by the camera's data sheet, since a small error in the mount's rotation adds to the distance on a long move. Limits near the noise set good pairs aside or bring a refusal, and wide ones let small errors pull the mount. The angle is above zero and at most a half turn, and the distance is above zero and finite. `TurnAngle.of` and `Distance.of` check what a user typed.
+To choose the limits, solve a sound run without them, and take about three times its largest angle and distance. Don't go by the camera's data sheet, since a small error in the mount's rotation adds to the distance on a long move. Limits near the noise set good pairs aside or bring a refusal, and wide ones let small errors pull the mount.
 
-**One misread station spoils each pair that's made from it.** With pairs between neighbors that's two, so two misread stations among 13 can spoil a third of the pairs. If every pair starts from one home station and that's misread, they're all spoiled. Look for the station that the rejected pairs share.
-
-**What the pairs can't settle.** The search is made for a dozen or more pairs with large turns about varied axes, and noise well inside the limits, of which up to a third are wrong by five times a limit or more. It then sets aside exactly the wrong ones, unless a wrong mount keeps as many pairs as the true one, or more.
-- That can happen because some pairs agree with both, and you get no warning. It did in about one in ten twelve-pair cells with a bumped camera and turns about just x, y and z, and hardly ever with turns about any axis. So turn about many axes, or mark a tilt that you trust.
-- An error that no other pair contradicts goes into the mount. If all of the turns but one are about z, that one alone says how far along z the camera sits.
-- An error that most pairs share looks like the truth, if some mount explains it.
-- A pair that's only a little over a limit may pull the mount until it agrees, and be kept.
-
-**What the search can miss.** It doesn't try every set of pairs. It guesses mounts from 200 samples, and from each pair together with a few others, so a handful of tilts among thousands of turns about z are heard wherever they stand. Then it makes a limited number of fits, and fewer for a long list. The same input always gives the same answer. In these cases it may return a mount that keeps fewer pairs than another, or refuse though a mount exists, and the order of the pairs may then matter:
-- Many pairs are near a limit, as when the limits are near the noise, or barely half of the pairs agree.
-- More than about a dozen pairs would be borderline, as when a reading that's just inside a limit is repeated. Each takes a fit to check.
-- A long list's wrong pairs suggest hundreds of different mounts.
-- In a long list about one axis, the only good tilts are half turns.
-- One limit is so wide that it lets wrong pairs in.
-
-With limits, 10,000 pairs take under a second to solve when a third are wrong, and up to about 3 s when many are near a limit or they're refused.
+A misread station spoils each pair that's made from it, so look for a station that the rejected pairs share. If every pair starts from one home station, misreading that spoils them all.
 
 ## Marking the pairs that you trust
-Turns about z fit any offset along z, so a few tilts decide it, and wrong tilts can tie with the good ones or outvote them. If you know that a pair is sound, set its `trusted`.
+Turns about z fit any offset along z, so a few tilts decide it, and wrong tilts can outvote the good ones. If you've checked a pair, mark it by `MotionPair { ..pair, trusted: true }`. With limits, you then get a mount that keeps all the trusted pairs, even if another keeps more pairs, or else a refusal.
 
-```stet
-import robots/handeye { AgreementLimits, Calibration, MotionPair, Settings, Station }
+You may mark any number of pairs, and they get no extra weight. One is enough if it rules out the wrong mount, even in a long list. A mark is ignored if its pair isn't usable, or if there are no limits.
 
-// `from` and `to` are the two ends of a tilt that was measured again with care.
-pub fn calibrate_with_a_sound_tilt(pairs: [MotionPair], from: Station, to: Station) -> Calibration {
-  sound = MotionPair { ..MotionPair.between(from, to), trusted: true }
-  limits = AgreementLimits { angle: 1.0.to_radians(), distance: 5.0 }
-  handeye.solve(pairs + [sound], Settings { agreement_limits: limits })
-}
-```
+## What can go wrong
+**You can get a wrong mount with no warning** in these cases:
+- The turns are small or their axes are alike. Small residuals only show that the pairs agree, and there's no error estimate.
+- No other pair contradicts an error, or most pairs share one that some mount explains. If all of the turns but one are about z, that one alone sets the offset along z.
+- A wrong mount keeps as many pairs as the true one, or more. With a bumped camera and twelve turns about just x, y and z, that happened in about one run in ten. It hardly ever did with turns about many axes.
+- You trust a wrong pair. One wrong tilt that's trusted overrules all the good ones.
+- A pair that's over a limit pulls the mount until it agrees, and a short trusted tilt doesn't hold the mount against that. With one wrong tilt, a trusted tilt of 10° let the offset go 22 mm out, where one of 60° held it. So mark a large tilt that's well short of a half turn.
+- `half_turn_margin` isn't well above the camera's noise. With noise of 1°, the default let 5 of 2,000 two-pair runs near a half turn give a flipped mount.
+- `axis_separation` is near zero. Rounding costs the offset two more digits each time the axes are ten times closer. About five are left at 0.001°, and axes under about 0.0001° apart are refused.
 
-With limits, you then get only a mount that keeps the trusted pairs, even if another keeps more pairs. A trusted pair is never set aside as borderline. More than half of the usable pairs still have to be kept, and if no such mount is found, the cause is `pairs_disagree`. You may mark any number of pairs, and they get no extra weight. A pair that's invalid or turns too little is still set aside, and its mark is ignored. Without limits, marks change nothing.
+**The search can miss a mount,** since it doesn't try every set of pairs. It's made for a dozen or more large turns about varied axes, with noise well inside the limits, of which up to a third are wrong by five times a limit or more. The same input always gives the same answer. But in these cases it may refuse or keep fewer pairs than it could, and the order of the pairs may matter:
+- Many pairs are near a limit, or barely half of them agree.
+- More than about a dozen pairs would be borderline, since each takes a fit to check.
+- One limit is so wide that it lets wrong pairs in.
+- A long list's wrong pairs suggest hundreds of different mounts, or its only good tilts are half turns.
 
-**Trusting a wrong pair can give a wrong mount,** with no warning. One wrong tilt that's trusted overrules all the good ones, and they're rejected as disagreeing. So mark only what you've checked, and look at which pairs were set aside.
+**A long list can be slow.** Without limits, 100,000 pairs take about 0.25 s, or twice that if some are near a half turn. With limits, 10,000 pairs take under a second when a third are wrong, and up to about 3 s when many are near a limit or they're refused. Marks that the usual mount doesn't meet cost a second search, which can bring that to 5 s, or 7 s with limits as wide as 120°.
 
-One trusted tilt is enough, even in a long list, and so is a trusted turn about z if it rules out the wrong mount. Mark a large tilt that's well short of a half turn if you can.
-
-Marks that the usual mount doesn't meet cost a second search, which can double the time. Refusing 10,000 pairs can then take 5 s, or 7 s with limits as wide as 120°.
+Refusing close axes is slow if they're spread by more than about a degree, since every two pairs are then compared. That takes 0.3 s for 10,000 pairs. With limits, refusing a list whose good axes are too close took 2 s for 10,000 pairs, and 9 s for 30,000.
 
 ## What's proved
-The proofs cover which pairs are used, and what you're told about them. That the mount is the true one, and that the search finds the one that keeps the most pairs, are only tested.
+The proofs cover which pairs are used, and what you're told about them. They rely on the claims of Stet's own libraries, and assume that memory and time don't run out.
 
-**Which pairs are kept**
-- The kept and rejected lists hold each input index exactly once, in ascending order, in a refusal too.
-- A pair is usable exactly when it's valid and both of its turns reach the minimum angle. Any other gets the first reason that applies, with the angle that was measured if it turned too little.
-- Without limits, and in every refusal, the kept pairs are exactly the usable ones.
-- With limits, a usable pair is rejected as disagreeing exactly when its residual under the returned mount is over either, and a tie isn't over. Any other is kept, or rejected as borderline. Both reasons hold that residual.
-- Taking out a pair that's invalid or turns too little, trusted or not, changes neither the mount, nor whether there is one, nor a refusal's cause.
-- A motion with a finite translation is valid if its quaternion is at least 0.001 long and has no part over 1,000 in size. A valid motion's quaternion is scaled to length 1 before it's used.
-- `MotionPair.between` gives an invalid motion if either station's pose is invalid.
+- `solve` always ends and never panics, whatever the pairs hold.
+- Each pair is listed once, as kept or as rejected, and both lists are in ascending order.
+- A pair that isn't usable is rejected, for the first reason that's true of it. Without limits, every other pair is kept.
+- Each residual, including one in a reason, comes from its own pair and the mount that's returned.
+- There's no mount unless two kept pairs have axes more than `axis_separation` apart, for both the flange and the camera.
+- The rotation is a unit quaternion to within `unit_tolerance`, which is 1e-12. Its real part is never negative.
+- A refusal has the lists and the cause that are described above. But `pairs_disagree` isn't proof that no mount exists.
+- Half turns are only blamed if a usable move turns over 150°, or is within half the margin of 180°.
+- Taking out a pair that isn't usable changes neither the mount nor a refusal's cause.
+- Limits leave the mount and the kept pairs alone if every usable pair agrees with that mount.
+- Marks leave the answer alone if it keeps every usable trusted pair anyway. The only refusal that they can cause or lift is `pairs_disagree`.
+- A finite motion is valid if its quaternion is at least 0.001 long and has no part over 1,000 in size. It's scaled to length 1 before it's used.
+- A station with an invalid pose gives an invalid pair.
+- Refining a mount never makes its weighted sum of squared residuals larger, and takes at most 100 steps.
 
-**What limits and marks leave alone**
-- If every usable pair agrees with the mount that you'd get without limits, you get that mount with them too, and all of those pairs are kept.
-- If you'd get a mount with no marks, and it keeps every usable pair that you trust, the marks leave the whole answer as it is.
-- The only refusal that marks can cause or lift is `pairs_disagree`.
+## What's checked on every call
+With limits, the search checks its own answer, and refuses if it finds none that passes. It's proved that no call skips this check of the following:
+- The kept pairs agree with the mount, and each other usable pair really disagrees or is borderline.
+- More than half of the usable pairs are kept, including each one that's trusted.
+- Solving the kept pairs alone, without limits, gives the very same mount.
 
-**The answer**
-- There's no mount unless two kept pairs have axes more than `axis_separation` apart, for the flange and the camera both. A tie isn't enough.
-- The squares of the rotation's four parts add up to 1, to within 1e-12, which is `unit_tolerance`. Its real part is never negative.
-- Each residual is worked out from the pair at its index, and the mount that's returned.
-- Refining never makes the weighted sum of squared residuals larger, and takes at most 100 steps.
-- `solve` always ends and never panics, whatever the pairs hold, unless memory runs out.
-
-**A refusal's cause** is the first of these that applies. Limits don't change the first three.
-1. `too_few_pairs`: fewer than two pairs are usable.
-2. `axes_too_close`: no two usable pairs have axes far enough apart.
-3. `ambiguous_half_turns`: the search for a second mount found one, going by the flange's moves alone and your `half_turn_margin`. That can only happen if a usable move turns over 150°, or is within half the margin of 180°.
-4. `ill_conditioned`, only without limits: solving the offset or refining broke down.
-5. `pairs_disagree`, only with limits. It isn't proof that no mount exists.
-
-## What's checked as it runs
-With limits, the search checks its answer before it returns it, and refuses if it finds none that passes. It's proved that no call skips that check, so whenever you get a mount:
-- Every usable pair that's trusted agrees with it, and is kept. A trusted pair is never rejected as disagreeing or as borderline.
-- A pair that's rejected as borderline really is. Solving it and the kept pairs, in their order and without limits, gives a mount that it disagrees with.
-- More than half of the usable pairs are kept.
-- No pair that was set aside pulls the mount. Solving the kept pairs alone, without limits, gives the very same one, marked or not.
-
-The offset is checked to be finite on every call, and a setting's range is checked where the `Settings` is built.
+The offset is also checked to be finite.
 
 ## What's only tested
-- Measuring a turn's angle, the angle between two axes and a residual. The proofs take those formulas as given, with their rounding, and tests compare them with matrix arithmetic.
-- That scaling a quaternion keeps its rotation, which other lengths are valid, and that a NaN or a zero quaternion isn't.
-- That the search for a second mount finds one when half turns allow it, and only then. Tests compare it with a rule from geometry.
-- That the search for pairs that agree finds a mount when some are wrong, that it sets aside exactly those in the case that it's made for, and how long it takes.
-- That the search finds the mount that keeps the most pairs and all the trusted ones. Twelve pairs are compared with a model that tries every set of them, with a bumped camera or with pairs near a limit. Lists of up to 10,000 in which a few tilts decide the mount are drawn with a known answer, and the longest of those are in slow/long_lists.stet.
-- That without limits, one wrong pair among thirty good ones has the largest residual, and leaves the rotation within 15°.
-- That good pairs are solved and not refused as `ill_conditioned`, and that the mount is the true one, from exact pairs, noisy pairs and half turns.
-- That refining reaches the best fit nearby, and that neither the unit of length nor the order of the pairs matters.
-- The settings' defaults, that a pair isn't trusted by default, the poses that `MotionPair.between` and `camera_pose` work out, and the wording of reasons and refusals.
+All of the tests use simulated measurements. `stet prove` runs the proofs, and `stet test --scripts` runs the tests, apart from the longest lists in slow/long_lists.stet.
 
-All of the tests use simulated measurements.
+- Good pairs are solved, and give the true mount, whether they're exact, noisy or half turns.
+- The search sets aside just the wrong pairs in the case that it's made for, and finds the mount that keeps the most pairs and all the trusted ones. Twelve pairs are compared with a model that tries every set, and lists of up to 10,000 have a known answer.
+- Half turns are refused just when geometry allows a second mount.
+- The formulas for a turn's angle, the angle between two axes and a residual match matrix arithmetic. The proofs take them as given.
+- Without limits, one wrong pair among thirty good ones has the largest residual, and leaves the rotation within 15°.
+- Refining reaches the best fit nearby, and neither the unit of length nor the order of the pairs changes that fit.
+- Scaling a quaternion keeps its rotation, and a NaN or a zero quaternion is invalid.
+- The defaults, the poses from `MotionPair.between` and `camera_pose`, the wording of messages and the speed are only tested too.
