@@ -116,20 +116,19 @@ fn settle(
 
   claim if result is some(found) { is_allowed(found, problem) }
 
-  Problem { pairs, limits, .. } = problem
   var chosen = copy first
   for _ in 0..budget.fits_left {
     // Refitting only ever chooses among the problem's own pairs.
-    invariant is_selection(chosen, pairs.size)
+    invariant is_selection(chosen, problem.pairs.size)
 
     if budget.is_spent() or not history.tried_sets.add(chosen) { return none }
     history.tried_pairs.extend(chosen)
 
-    members = chosen.map(place => pairs[place])
+    members = problem.pairs_at(chosen)
     mount = try budget.fit(members, problem.settings)
     if not is_near_the_trusted(problem, mount) { return none }
 
-    support = members.count(pair => agrees(pair, mount, limits))
+    support = members.count(pair => agrees(pair, mount, problem.limits))
     history.leads.push(Lead { chosen, mount, support })
     if checked_consensus(problem, chosen, mount, edit budget) is some(found) { return found }
 

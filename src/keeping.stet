@@ -130,7 +130,7 @@ fn is_borderline(problem: Problem, places: [Int], place: Int, edit budget: Budge
 
   proof a_gap_makes_it_shorter(places, problem.pairs.size, place)
   pair = problem.pairs[place]
-  members = places.map(each => problem.pairs[each])
+  members = problem.pairs_at(places)
   earlier = places.count(each => each < place)
   together =
     budget.fit(members[..earlier] + [pair] + members[earlier..], problem.settings) else return false
